@@ -1,0 +1,66 @@
+// The bytes that carry one lane of a group. Numbers are little-endian.
+//
+//   1 byte    'V'
+//   1 byte    the group's spread
+//   1 byte    this packet's lane
+//   2 bytes   how many samples the whole group has
+//   8 bytes   the position in the stream of the group's first sample
+//   the rest  the lane's samples, 2 bytes each
+//
+// A packet describes its whole group, so it can be placed without any other packet.
+
+import ./shuffle { GroupSize }
+import ./spread { Lane, Spread }
+
+const packet_tag: u8 = 'V'
+const header_size = 13
+
+// A count of samples from the start of the stream. The limit leaves room to add a group's size.
+pub type Position = Int where 0 <= it <= 1 << 62
+
+// Where a group is in the stream, and how it was dealt.
+pub data Shape { start: Position, size: GroupSize, spread: Spread }
+
+pub fn Shape.end(self) -> Int { @start + @size }
+
+// How many of the group's samples are in a lane. Only a flushed group has lanes that differ.
+pub fn Shape.lane_size(self, lane: Lane) -> Size {
+  require lane < @spread
+
+  (@size + @spread - 1 - lane) / @spread
+}
+
+pub data Packet { shape: Shape, lane: Lane, payload: [u8] }
+  where lane < shape.spread and lane < shape.size and payload.size == 2 * shape.lane_size(lane)
+
+pub fn encode(shape: Shape, lane: Lane, samples: [i16]) -> List<u8> {
+  var bytes = List<u8>()
+  bytes.reserve_exact(header_size + 2 * samples.size)
+  bytes.extend([packet_tag, u8(shape.spread), u8(lane)])
+  bytes.put_le16(u16(shape.size))
+  bytes.put_le64(u64(shape.start))
+  bytes.put_le16s(samples, sample => u16.wrap(sample))
+  bytes
+}
+
+// Returns none unless the bytes are exactly what a sender could have written.
+pub fn decode(bytes: [u8]) -> Packet? {
+  if bytes.size < header_size or bytes[0] != packet_tag { return none }
+  shape = Shape {
+    spread: try Spread.of(bytes[1]),
+    size: try GroupSize.of(bytes.load_le16(3)),
+    start: try Position.of(bytes.load_le64(5)),
+  }
+
+  lane = Int(bytes[2])
+  if lane >= shape.spread or lane >= shape.size { return none }
+  payload = bytes[header_size..]
+  if payload.size != 2 * shape.lane_size(lane) { return none }
+  Packet { shape, lane, payload }
+}
+
+pub simd fn Packet.copy_samples(self, edit out: [i16]) {
+  require 2 * out.size == @payload.size
+
+  for i in 0..out.size { out[i] = i16.wrap(@payload.load_le16(2 * i)) }
+}
