@@ -3,6 +3,7 @@
 
 pub module
 
+import ./internals/sender
 import ./internals/spread
 
 pub type SamplesPerPacket = spread.SamplesPerPacket
@@ -10,3 +11,4 @@ pub type SamplesPerPacket = spread.SamplesPerPacket
 pub type Settings = spread.Settings
 pub type BadSettings = spread.BadSettings
 pub type Spread = spread.Spread
+pub type Sender = sender.Sender

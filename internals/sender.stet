@@ -1,0 +1,60 @@
+// Gathers samples into groups, and deals each group into packets.
+
+import ./packet { Position, Shape }
+import ./shuffle
+import ./spread { Settings, Spread, lane_on_turn }
+
+pub type Sender {
+  settings: Settings,
+  pub readonly spread: Spread,  // The spread of the group that's being gathered.
+  group_start: Position = 0,
+  gathered: List<i16> = [],
+  lanes: List<i16> = [],  // Scratch space, kept so that each group needn't allocate it.
+  outbox: Deque<List<u8>> = Deque(),
+}
+
+pub fn Sender.new(settings: Settings) -> Sender {
+  Sender { settings, spread: settings.widest_spread() }
+}
+
+// How many samples have been pushed.
+pub fn Sender.position(self) -> Int { @group_start + @gathered.size }
+
+// Adds any number of samples to the stream. Each group that they complete becomes packets.
+pub fn Sender.push(edit self, samples: [i16]) {
+  var done: Size = 0
+  while done < samples.size {
+    decreases samples.size - done
+
+    room = @spread * @settings.samples_per_packet - @gathered.size
+    count = min(room, samples.size - done)
+    @gathered.extend(samples[done..done + count])
+    done += count
+    if count == room { @flush() }
+  }
+}
+
+// Ends the current group early, so that all that was pushed is in packets. Call it when the speaker
+// stops, and then send every packet that's waiting. The stream can go on afterward.
+pub fn Sender.flush(edit self) {
+  if @gathered.is_empty() { return }
+  shape = Shape { start: @group_start, size: @gathered.size, spread: @spread }
+  stride = shuffle.stride_for(shape.spread, shape.size)
+  padded_size = shape.spread * stride
+  @gathered.grow_to(padded_size, 0)
+  @lanes.grow_to(padded_size, 0)
+  shuffle.deal(shape.spread, stride, @gathered, edit @lanes[..padded_size])
+
+  for turn in 0..shape.spread {
+    lane = lane_on_turn(shape.spread, turn)
+    samples = @lanes[lane * stride..lane * stride + shape.lane_size(lane)]
+    if not samples.is_empty() { @outbox.push_back(packet.encode(shape, lane, samples)) }
+  }
+
+  @gathered.clear()
+  @group_start = shape.end()
+}
+
+// Takes the next packet to send, if one is waiting. Take one for each frame that you push. That
+// spaces a group's packets out, so that a short outage can't catch them all.
+pub fn Sender.next_packet(edit self) -> List<u8>? { @outbox.pop_front() }

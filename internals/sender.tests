@@ -1,0 +1,48 @@
+fn counting(size: Size) -> List<i16> { List.filled_by(size, i => i16.wrap(i)) }
+
+fn drain(edit sender: Sender) -> List<List<u8>> {
+  var packets = List<List<u8>>()
+  while sender.next_packet() is some(bytes) { packets.push(bytes) }
+  packets
+}
+
+fn samples_in(bytes: [u8]) -> List<i16> { bytes[13..].load_le16s(bits => i16.wrap(bits)) }
+
+test "a group is sent once it's full, with neighbors in different packets" {
+  var sender = Sender(Settings(3, 21))
+  sender.push(counting(11))
+  expect sender.next_packet() is none
+
+  sender.push([11, 12])
+  expect drain(edit sender).map(samples_in) == [[0, 4, 8], [2, 6, 10], [1, 5, 9], [3, 7, 11]]
+  expect sender.position() == 13
+}
+
+test "a flush sends a short group, and no empty packets" {
+  var sender = Sender(Settings(3, 21))
+  sender.push(counting(6))
+  sender.flush()
+  expect drain(edit sender).map(samples_in) == [[0, 4], [2], [1, 5], [3]]
+
+  sender.flush()
+  sender.push([6, 7])
+  sender.flush()
+  expect drain(edit sender) == [
+    packet.encode(Shape { start: 6, size: 2, spread: 4 }, 0, [6]),
+    packet.encode(Shape { start: 6, size: 2, spread: 4 }, 1, [7]),
+  ]
+}
+
+test "the packets don't depend on how the input is cut up" (cuts: List<u8>, limit: u8) {
+  settings = Settings(5, 5 + Int(limit))
+  samples = counting(cuts.sum(cut => Int(cut)))
+  var whole = Sender(settings), pieces = Sender(settings)
+  whole.push(samples)
+  for cut in cuts {
+    pieces.push(samples[pieces.position()..pieces.position() + cut])
+  }
+
+  whole.flush()
+  pieces.flush()
+  expect drain(edit pieces) == drain(edit whole)
+}
