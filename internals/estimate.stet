@@ -1,0 +1,84 @@
+// Estimates missing samples from the nearest ones that arrived.
+//
+// A small hole gets a straight line from one side to the other. A line across a long hole would be
+// a thump, so there the sound fades out after the hole begins, and fades in before it ends.
+
+import ./shuffle { width }
+import ./spread { max_spread }
+
+// A sample has no effect this far away. Any hole in a group that got one packet is within reach.
+pub const reach = max_spread
+
+const weight_bits = 16
+const full_weight = 1 << weight_bits
+
+pub type Distance = Int where 1 <= it <= reach
+
+// How much the samples on each side count toward an estimate, out of full_weight.
+pub type Weights { before: i32, after: i32 }
+  where 0 <= before and 0 <= after and Int(before) + after <= full_weight
+
+// A sample that arrived, and its position in the stream.
+pub data Neighbor { position: Int, value: i16 }
+
+// The weights for a missing sample, given how far back and ahead its neighbors are.
+pub fn weights_for(back: Distance, ahead: Distance) -> Weights {
+  span = min(back + ahead, reach)
+  both = share(2 * span - back - ahead, span)
+  before = share(span - back, span)
+  Weights { before: i32(before), after: i32(both - before) }
+}
+
+// The fraction part / whole as a weight, rounded to the nearest.
+fn share(part: Int, whole: Distance) -> Int { (part * full_weight + whole / 2) / whole }
+
+inline fn Weights.blend(self, before: i16, after: i16) -> i16 {
+  i16((@before * before + @after * after + full_weight / 2) >> weight_bits)
+}
+
+// Estimates the samples from position `start` on, all of which lie between the two neighbors. A
+// hole at an edge of the stream lacks a neighbor on that side.
+pub fn fill_hole(before: Neighbor?, after: Neighbor?, start: Int, edit out: [i16]) {
+  head = min(reach, out.size)
+  tail = max(head, out.size - reach)
+  for i in 0..head { out[i] = estimate_at(start + i, before, after) }
+  out[head..tail].fill(0)
+  for i in tail..out.size { out[i] = estimate_at(start + i, before, after) }
+}
+
+fn estimate_at(position: Int, before: Neighbor?, after: Neighbor?) -> i16 {
+  back = if before is some(it) { min(position - it.position, reach) } else { reach }
+  ahead = if after is some(it) { min(it.position - position, reach) } else { reach }
+  weights_for(back, ahead).blend(before?.value else 0, after?.value else 0)
+}
+
+// Estimates a whole lane at once. Its samples all have their neighbors in the same two lanes, so
+// lanes[to + i] is a blend of lanes[before + i] and lanes[after + i], for each i below count.
+pub simd fn fill_lane(
+  edit lanes: [i16],
+  to: Size,
+  before: Size,
+  after: Size,
+  count: Size,
+  weights: Weights,
+) {
+  require to + count <= lanes.size, before + count <= lanes.size, after + count <= lanes.size
+
+  if count < width {
+    for i in 0..count {
+      lanes[to + i] = weights.blend(lanes[before + i], lanes[after + i])
+    }
+
+    return
+  }
+
+  for next in 0..count by width {
+    at = min(next, count - width)  // The last vector overlaps the one before it.
+    var row = [i16(0); width]
+    for k in 0..width {
+      row[k] = weights.blend(lanes[before + at + k], lanes[after + at + k])
+    }
+
+    for k in 0..width { lanes[to + at + k] = row[k] }
+  }
+}
