@@ -1,0 +1,134 @@
+// A group at the receiver: the lanes that have arrived, and estimates for the rest.
+
+import ./estimate { Neighbor }
+import ./packet { Packet, Shape }
+import ./shuffle { Stride }
+import ./spread { max_spread }
+
+pub type Group {
+  pub readonly shape: Shape,
+  stride: Stride,
+  lanes: List<i16>,
+
+  // Which of the first 16 samples are missing. Every spread divides 16, so the pattern repeats.
+  is_missing: [Bool; max_spread],
+
+  // Whether the missing lanes hold estimates from all the lanes that have arrived.
+  is_mended: Bool,
+} where lanes.size == shape.spread * stride and shape.size <= lanes.size
+
+pub fn Group.new(first: Packet) -> Group {
+  stride = shuffle.stride_for(first.shape.spread, first.shape.size)
+  var group = Group {
+    shape: first.shape,
+    stride,
+    lanes: List.filled(first.shape.spread * stride, i16(0)),
+    is_missing: [true; max_spread],
+    is_mended: false,
+  }
+
+  group.add(first)
+  group
+}
+
+// Whether the sample at this offset has arrived. A lane's number is the offset of its first sample.
+pub fn Group.has(self, offset: Size) -> Bool { not @is_missing[offset % max_spread] }
+
+pub fn Group.add(edit self, packet: Packet) {
+  require packet.shape == @shape
+
+  from = packet.lane * @stride
+  packet.copy_samples(edit @lanes[from..from + @shape.lane_size(packet.lane)])
+  for offset in packet.lane..max_spread by @shape.spread { @is_missing[offset] = false }
+  @is_mended = false
+}
+
+pub fn Group.first_arrived(self) -> Neighbor { @neighbor_at(@first_offset()) }
+pub fn Group.last_arrived(self) -> Neighbor { @neighbor_at(@last_offset()) }
+
+fn Group.first_offset(self) -> Size {
+  for offset in 0..@shape.size {
+    if @has(offset) { return offset }
+  }
+
+  panic("a group is made from a packet, which has a sample")
+}
+
+fn Group.last_offset(self) -> Size {
+  for offset in reverse 0..@shape.size {
+    if @has(offset) { return offset }
+  }
+
+  panic("a group is made from a packet, which has a sample")
+}
+
+fn Group.neighbor_at(self, offset: Size) -> Neighbor {
+  Neighbor { position: @shape.start + offset, value: @lanes[@slot_of(offset)] }
+}
+
+fn Group.slot_of(self, offset: Size) -> Size { shuffle.slot_of(@shape.spread, @stride, offset) }
+
+// Writes the samples from the offset `from` on, and marks those that are estimates. `before` and
+// `after` are the nearest samples outside the group that have arrived.
+pub fn Group.play(
+  edit self,
+  from: Size,
+  before: Neighbor?,
+  after: Neighbor?,
+  edit samples: [i16],
+  edit estimated: [Bool],
+) {
+  require from + samples.size <= @shape.size, estimated.size == samples.size
+
+  if not @is_mended { @mend() }
+  shuffle.weave(@shape.spread, @stride, @lanes, from, edit samples)
+  repeat_pattern(@is_missing, from, edit estimated)
+
+  // The holes at the group's two ends have a neighbor in another group, which may yet change.
+  start = @shape.start + from
+  head = min(@first_offset() - from, samples.size)
+  if head > 0 {
+    estimate.fill_hole(before, @first_arrived(), start, edit samples[..head])
+  }
+
+  tail = max(@last_offset() + 1 - from, 0)
+  if tail < samples.size {
+    estimate.fill_hole(@last_arrived(), after, start + tail, edit samples[tail..])
+  }
+}
+
+// Estimates each missing sample that has an arrived one on both sides within the group. The holes
+// repeat with the spread, so this walks one period of them, and fills a whole lane at each step.
+fn Group.mend(edit self) {
+  first = @first_offset()
+  var before = first
+  for after in first + 1..min(first + @shape.spread + 1, @shape.size) {
+    if not @has(after) { continue }
+    for missing in before + 1..after {
+      estimate.fill_lane(
+        edit @lanes,
+        to: @slot_of(missing),
+        before: @slot_of(before),
+        after: @slot_of(after),
+        count: (@shape.size - after).ceil_div(@shape.spread),
+        weights: estimate.weights_for(missing - before, after - missing),
+      )
+    }
+
+    before = after
+  }
+
+  @is_mended = true
+}
+
+// Fills out with copies of a pattern, beginning `from` items into it.
+simd fn repeat_pattern(pattern: [Bool; max_spread], from: Size, edit out: [Bool]) {
+  var twice = [false; 2 * max_spread]
+  twice[..max_spread].copy_from(pattern)
+  twice[max_spread..].copy_from(pattern)
+  turned = twice[from % max_spread..][..max_spread]
+
+  whole = out.size / max_spread * max_spread
+  for at in 0..whole by max_spread { out[at..at + max_spread].copy_from(turned) }
+  out[whole..].copy_from(turned[..out.size - whole])
+}
