@@ -3,8 +3,12 @@
 
 pub module
 
+import ./internals/receiver
 import ./internals/sender
 import ./internals/spread
+import ./internals/packet
+
+pub type Position = packet.Position
 
 pub type SamplesPerPacket = spread.SamplesPerPacket
 
@@ -12,3 +16,7 @@ pub type Settings = spread.Settings
 pub type BadSettings = spread.BadSettings
 pub type Spread = spread.Spread
 pub type Sender = sender.Sender
+pub type Receiver = receiver.Receiver
+pub type Arrival = receiver.Arrival
+pub type BadPacket = receiver.BadPacket
+pub type Audio = receiver.Audio

@@ -59,6 +59,11 @@ pub fn decode(bytes: [u8]) -> Packet? {
   Packet { shape, lane, payload }
 }
 
+// The position in the stream of the packet's last sample.
+pub fn Packet.last_position(self) -> Int {
+  @shape.start + @lane + (@shape.lane_size(@lane) - 1) * @shape.spread
+}
+
 pub simd fn Packet.copy_samples(self, edit out: [i16]) {
   require 2 * out.size == @payload.size
 

@@ -1,0 +1,133 @@
+// Puts packets back in order, and plays the stream with estimates in place of what's missing.
+//
+// The caller's clock drives the output, and no packet can move it. That's why losses and repeats
+// can't change its length.
+
+import ./estimate { Neighbor }
+import ./group { Group }
+import ./packet { Position }
+
+pub type Receiver {
+  max_lead: Int,
+  pub readonly position: Position = 0,  // How many samples have been played.
+
+  // The groups that have a packet and aren't played out yet. They're in order, and don't overlap.
+  groups: Deque<Group> = Deque(),
+
+  // The last sample that arrived in the groups that are played out.
+  previous: Neighbor? = none,
+}
+
+// What became of a packet. It's late only if every one of its samples has been played already.
+pub type Arrival = stored | repeated | late
+
+pub type BadPacket = malformed | conflicting | too_early
+
+pub BadPacket is Shown {
+  fn text(self) -> Text {
+    match self {
+      :malformed => "the bytes aren't a voice packet"
+      :conflicting => "the packet's group overlaps a different one"
+      :too_early => "the packet's group starts more than max_lead samples ahead"
+    }
+  }
+}
+
+// estimated[i] is true if samples[i] didn't arrive in time.
+pub data Audio { samples: List<i16>, estimated: List<Bool> }
+
+// A receiver keeps every packet until it's played. To bound its memory on a network, give it a
+// max_lead: how many samples ahead of the playing position a group may start.
+pub fn Receiver.new(max_lead: Int = Int.max_value()) -> Receiver {
+  require max_lead >= 0
+
+  Receiver { max_lead }
+}
+
+// Takes a packet, in any order. If a lane arrives twice, the first copy is kept.
+pub fn Receiver.receive(edit self, bytes: [u8]) -> ignorable Arrival fails BadPacket {
+  arriving = packet.decode(bytes) else fail :malformed
+  shape = arriving.shape
+  if arriving.last_position() < @position { return :late }
+  if shape.start - @position > @max_lead { fail :too_early }
+
+  at = @count_groups_before(shape.start)
+  if at == @groups.size or shape.end() <= @groups[at].shape.start {
+    @groups.insert(at, Group(arriving))
+    return :stored
+  }
+
+  edit group = @groups[at]
+  if group.shape != shape { fail :conflicting }
+  if group.has(arriving.lane) { return :repeated }
+  group.add(arriving)
+  :stored
+}
+
+// How many groups end at or before a position.
+fn Receiver.count_groups_before(self, position: Position) -> Size {
+  var low: Size = 0, high: Size = @groups.size
+  while low < high {
+    decreases high - low
+
+    middle = (low + high) / 2
+    if @groups[middle].shape.end() <= position { low = middle + 1 } else { high = middle }
+  }
+
+  low
+}
+
+// Plays the next `count` samples, whether or not they've arrived.
+pub fn Receiver.play(edit self, count: Size) -> Audio {
+  var audio = Audio { samples: List.filled(count, i16(0)), estimated: List.filled(count, false) }
+  @play_into(edit audio.samples, edit audio.estimated)
+  audio
+}
+
+// Like play, but fills the caller's buffers, which have to be the same size.
+pub fn Receiver.play_into(edit self, edit samples: [i16], edit estimated: [Bool]) {
+  require estimated.size == samples.size
+
+  var done: Size = 0
+  while done < samples.size {
+    decreases samples.size - done
+
+    done += if @groups.first() is some(next) and next.shape.start <= @position {
+      @play_group(edit samples[done..], edit estimated[done..])
+    } else {
+      @play_gap(edit samples[done..], edit estimated[done..])
+    }
+  }
+}
+
+// Plays as much of the first group as there's room for, and returns how many samples that was.
+fn Receiver.play_group(edit self, edit samples: [i16], edit estimated: [Bool]) -> Size {
+  after = @groups.get(1)?.first_arrived()
+  edit group = @groups[0]
+  count = min(samples.size, group.shape.end() - @position)
+  from = @position - group.shape.start
+  group.play(from, @previous, after, edit samples[..count], edit estimated[..count])
+  @position += count
+
+  if @position == group.shape.end() {
+    @previous = group.last_arrived()
+    @groups.pop_front()
+  }
+
+  count
+}
+
+// Plays up to the next group that has a packet, and returns how many samples that was.
+fn Receiver.play_gap(edit self, edit samples: [i16], edit estimated: [Bool]) -> Size {
+  next = @groups.first()
+  count = if next is some(group) {
+    min(samples.size, group.shape.start - @position)
+  } else {
+    samples.size
+  }
+
+  estimate.fill_hole(@previous, next?.first_arrived(), @position, edit samples[..count])
+  estimated[..count].fill(true)
+  @position += count
+  count
+}
