@@ -5,10 +5,14 @@
 
 import ./estimate { Neighbor }
 import ./group { Group }
+import ./losses { Losses }
 import ./packet { Position }
+import ./report { Report }
+import ./spread { Settings, lane_on_turn }
 
 pub type Receiver {
   max_lead: Int,
+  losses: Losses,
   pub readonly position: Position = 0,  // How many samples have been played.
 
   // The groups that have a packet and aren't played out yet. They're in order, and don't overlap.
@@ -38,10 +42,10 @@ pub data Audio { samples: List<i16>, estimated: List<Bool> }
 
 // A receiver keeps every packet until it's played. To bound its memory on a network, give it a
 // max_lead: how many samples ahead of the playing position a group may start.
-pub fn Receiver.new(max_lead: Int = Int.max_value()) -> Receiver {
+pub fn Receiver.new(settings: Settings, max_lead: Int = Int.max_value()) -> Receiver {
   require max_lead >= 0
 
-  Receiver { max_lead }
+  Receiver { max_lead, losses: Losses(settings.samples_per_packet) }
 }
 
 // Takes a packet, in any order. If a lane arrives twice, the first copy is kept.
@@ -111,10 +115,24 @@ fn Receiver.play_group(edit self, edit samples: [i16], edit estimated: [Bool]) -
 
   if @position == group.shape.end() {
     @previous = group.last_arrived()
+    note_losses(group, @position, edit @losses)
     @groups.pop_front()
   }
 
   count
+}
+
+// This waits for the group's end, so that a packet that was only partly late isn't counted as lost.
+// A wider spread would just make such packets later.
+fn note_losses(group: Group, now: Position, edit losses: Losses) {
+  for turn in 0..group.shape.spread {
+    lane = lane_on_turn(group.shape.spread, turn)
+    if group.has(lane) {
+      losses.note_arrival()
+    } else {
+      losses.note_loss(group.shape.lane_size(lane), now)
+    }
+  }
 }
 
 // Plays up to the next group that has a packet, and returns how many samples that was.
@@ -129,5 +147,11 @@ fn Receiver.play_gap(edit self, edit samples: [i16], edit estimated: [Bool]) -> 
   estimate.fill_hole(@previous, next?.first_arrived(), @position, edit samples[..count])
   estimated[..count].fill(true)
   @position += count
+  @losses.note_loss(count, @position)
   count
+}
+
+// Bytes for the sender's `hear`, which describe the recent losses. Send one a few times a second.
+pub fn Receiver.report(self) -> List<u8> {
+  Report { position: @position, longest_burst: @losses.longest_burst(@position) }.encode()
 }

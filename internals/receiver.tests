@@ -1,6 +1,7 @@
 import ./packet { Shape }
 
 // Two groups of two packets, which carry 10, 20, 90, 40 and then 50, 60, 70, 80.
+const settings = Settings(2, 6)
 const first = Shape { start: 0, size: 4, spread: 2 }
 const second = Shape { start: 4, size: 4, spread: 2 }
 
@@ -12,7 +13,7 @@ const packets: List<List<u8>> = [
 ]
 
 fn receiver_with(numbers: [Int]) -> Receiver {
-  var receiver = Receiver()
+  var receiver = Receiver(settings)
   for number in numbers { receiver.receive(packets[number]) }
   receiver
 }
@@ -34,7 +35,7 @@ test "a lost packet's samples are estimated, even across a group's edge" {
 }
 
 test "with no packets at all, the output is silence of the right length" {
-  var receiver = Receiver()
+  var receiver = Receiver(settings)
   expect receiver.play(0).samples == []
   expect receiver.play(50)
     == Audio { samples: List.filled(50, i16(0)), estimated: List.filled(50, true) }
@@ -70,7 +71,7 @@ test "a packet that overlaps another group is refused" {
 }
 
 test "max_lead counts from the playing position" {
-  var receiver = Receiver(max_lead: 3)
+  var receiver = Receiver(settings, max_lead: 3)
   expect receiver.receive(packets[2]) fails :too_early
   _ = receiver.play(1)
   expect receiver.receive(packets[2]) == :stored
@@ -81,4 +82,30 @@ test "a packet from the far future disturbs nothing" {
   receiver.receive(packet.encode(Shape { start: 1 << 62, size: 1, spread: 1 }, 0, [999]))
   expect receiver.receive("hello") fails :malformed
   expect receiver.play(5).samples == [10, 20, 90, 40, 38]
+}
+
+test "the report has the longest run of lost packets, however the playing is cut up" {
+  (arrived, burst) = each<(List<Int>, u8)>(
+    ([0, 1, 2, 3], 0),
+    ([0, 2], 1),
+    ([0, 3], 2),
+    ([2, 3], 2),
+    ([0], 3),
+    ([3], 3),
+    ([], 4),
+  )
+
+  var receiver = receiver_with(arrived)
+  cut = each(0..=8)
+  _ = receiver.play(cut)
+  _ = receiver.play(8 - cut)
+  expect report.decode(receiver.report()) == Report { position: 8, longest_burst: burst }
+}
+
+test "a burst is counted in sending order, and not in the order of lanes" {
+  var receiver = Receiver(settings)
+  shape = Shape { start: 0, size: 8, spread: 4 }
+  for lane in [1, 3] { receiver.receive(packet.encode(shape, lane, [0, 0])) }
+  _ = receiver.play(8)
+  expect report.decode(receiver.report())?.longest_burst == 2
 }
