@@ -1,22 +1,30 @@
 // Scatters neighboring voice samples across several packets, so that a lost packet leaves small
 // holes that can be filled from either side.
+//
+// Push 16-bit mono samples into a Sender, and carry its packets to a Receiver, which plays them.
+// Carry the Receiver's reports back, and the Sender adjusts its spread.
 
 pub module
 
+import ./internals/packet
 import ./internals/receiver
+import ./internals/report
 import ./internals/sender
 import ./internals/spread
-import ./internals/packet
-
-pub type Position = packet.Position
-
-pub type SamplesPerPacket = spread.SamplesPerPacket
 
 pub type Settings = spread.Settings
-pub type BadSettings = spread.BadSettings
+pub type SamplesPerPacket = spread.SamplesPerPacket
 pub type Spread = spread.Spread
+pub type Position = packet.Position
+
 pub type Sender = sender.Sender
 pub type Receiver = receiver.Receiver
 pub type Arrival = receiver.Arrival
-pub type BadPacket = receiver.BadPacket
 pub type Audio = receiver.Audio
+
+pub type BadSettings = spread.BadSettings
+pub type BadPacket = receiver.BadPacket
+pub type BadReport = sender.BadReport
+
+// Tells a report from a voice packet, for a call in which both come in on one socket.
+pub fn is_report(bytes: [u8]) -> Bool { report.decode(bytes) is not none }

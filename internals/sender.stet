@@ -1,20 +1,31 @@
 // Gathers samples into groups, and deals each group into packets.
 
 import ./packet { Position, Shape }
+import ./report
 import ./shuffle
 import ./spread { Settings, Spread, lane_on_turn }
 
 pub type Sender {
   settings: Settings,
   pub readonly spread: Spread,  // The spread of the group that's being gathered.
+  next_spread: Spread,
+  latest_report: Position = 0,
   group_start: Position = 0,
   gathered: List<i16> = [],
   lanes: List<i16> = [],  // Scratch space, kept so that each group needn't allocate it.
   outbox: Deque<List<u8>> = Deque(),
 }
 
+pub data BadReport {}
+
+pub BadReport is Shown {
+  fn text(self) -> Text { "the bytes aren't a loss report" }
+}
+
+// Until it hears a report, a sender assumes the worst, and spreads as widely as it may.
 pub fn Sender.new(settings: Settings) -> Sender {
-  Sender { settings, spread: settings.widest_spread() }
+  widest = settings.widest_spread()
+  Sender { settings, spread: widest, next_spread: widest }
 }
 
 // How many samples have been pushed.
@@ -34,8 +45,8 @@ pub fn Sender.push(edit self, samples: [i16]) {
   }
 }
 
-// Ends the current group early, so that all that was pushed is in packets. Call it when the speaker
-// stops, and then send every packet that's waiting. The stream can go on afterward.
+// Ends the current group early, so that all that was pushed is in packets. Call it at the end of
+// the stream, and then send every packet that's waiting.
 pub fn Sender.flush(edit self) {
   if @gathered.is_empty() { return }
   shape = Shape { start: @group_start, size: @gathered.size, spread: @spread }
@@ -53,8 +64,21 @@ pub fn Sender.flush(edit self) {
 
   @gathered.clear()
   @group_start = shape.end()
+  @spread = @next_spread
 }
 
 // Takes the next packet to send, if one is waiting. Take one for each frame that you push. That
 // spaces a group's packets out, so that a short outage can't catch them all.
 pub fn Sender.next_packet(edit self) -> List<u8>? { @outbox.pop_front() }
+
+// Takes a receiver's report, which sets the spread of the groups that haven't begun. It returns
+// false and does nothing if the report is no newer than one that it has used. It does the same if
+// the report is about samples that were never pushed, since every true one would then look old.
+pub fn Sender.hear(edit self, bytes: [u8]) -> ignorable Bool fails BadReport {
+  heard = report.decode(bytes) else fail BadReport {}
+  if heard.position <= @latest_report or heard.position > @position() { return false }
+  @latest_report = heard.position
+  @next_spread = heard.spread_needed(@settings.widest_spread())
+  if @gathered.is_empty() { @spread = @next_spread }
+  true
+}

@@ -46,3 +46,34 @@ test "the packets don't depend on how the input is cut up" (cuts: List<u8>, limi
   pieces.flush()
   expect drain(edit pieces) == drain(edit whole)
 }
+
+fn report_of(position: Position, longest_burst: u8) -> List<u8> {
+  report.Report { position, longest_burst }.encode()
+}
+
+test "longer bursts get wider spreads, up to the limit" {
+  (burst, wanted) = each((0, 2), (1, 2), (2, 4), (3, 8), (4, 8), (5, 16), (255, 16))
+  (limit, widest) = each((1, 1), (3, 2), (14, 4), (15, 8), (1000, 16))
+  var sender = Sender(Settings(1, limit))
+  sender.push(counting(16))
+  expect sender.hear(report_of(16, u8(burst)))
+  expect sender.spread == min(wanted, widest)
+}
+
+test "a report waits for the end of the group that has begun" {
+  var sender = Sender(Settings(3, 21))
+  sender.push([0])
+  expect sender.hear(report_of(1, 0))
+  sender.push(counting(11 + 6))
+  expect drain(edit sender).map(bytes => bytes[1]) == [4, 4, 4, 4, 2, 2]
+}
+
+test "old, repeated, impossible and damaged reports are ignored" {
+  var sender = Sender(Settings(1, 100))
+  sender.push(counting(16))
+  expect sender.hear(report_of(10, 2))
+  expect not sender.hear(report_of(each(9, 10, 17, 1 << 62), 0))
+  expect sender.hear("R") fails BadReport {}
+  expect sender.spread == 4
+  expect sender.hear(report_of(11, 0)) and sender.spread == 2
+}
