@@ -1,0 +1,211 @@
+// Runs whole calls through the package as a user sees it, beside a slow model of the rules.
+
+import random
+import spreader { Receiver, Sender, Settings }
+
+// The positions of a packet's samples, read from its header without the package's help.
+fn positions_in(bytes: [u8]) -> List<Int> {
+  (spread, lane) = (Int(bytes[1]), Int(bytes[2]))
+  var positions = List<Int>()
+  for offset in 0..Int(bytes.load_le16(3)) {
+    if offset % spread == lane { positions.push(Int(bytes.load_le64(5)) + offset) }
+  }
+
+  positions
+}
+
+// What a listener should hear, given the samples that were spoken and those that got through.
+type Model { input: List<i16>, arrived: Set<Int> = Set(), played: Int = 0 }
+
+fn Model.receive(edit self, bytes: [u8]) -> spreader.Arrival {
+  positions = positions_in(bytes)
+  if positions.all(position => position < @played) { return :late }
+  if @arrived.has(positions[0]) { return :repeated }
+  @arrived.extend(positions)
+  :stored
+}
+
+// The distance to the nearest arrived sample in a direction, and its value. It's silence from 16
+// on.
+fn Model.neighbor(self, direction: Int) -> (F64, F64) {
+  for distance in 1..16 {
+    position = @played + direction * distance
+    if @arrived.has(position) { return (F64(distance), F64(@input[position])) }
+  }
+
+  (16.0, 0.0)
+}
+
+fn Model.estimate(self) -> F64 {
+  (back, before) = @neighbor(-1)
+  (ahead, after) = @neighbor(1)
+  if back + ahead <= 16.0 {
+    before + (after - before) * back / (back + ahead)
+  } else {
+    before * (1.0 - back / 16.0) + after * (1.0 - ahead / 16.0)
+  }
+}
+
+fn Model.check(edit self, audio: spreader.Audio, count: Int) {
+  expect audio.samples.size == count and audio.estimated.size == count
+  for i, sample in audio.samples {
+    expect audio.estimated[i] == not @arrived.has(@played)
+    if audio.estimated[i] {
+      // Rounding the weights and rounding the result each cost up to a half.
+      expect (F64(sample) - @estimate()).abs() <= 1.0
+    } else {
+      expect sample == @input[@played]
+    }
+
+    @played += 1
+  }
+}
+
+fn noise(edit rng: random.Rng, size: Size) -> List<i16> {
+  List.filled_by(size, _ => i16(rng.below(65_536) - 32_768))
+}
+
+// Any report at all, about the samples that have been pushed so far.
+fn forged_report(edit rng: random.Rng, sender: Sender) -> List<u8> {
+  var bytes: List<u8> = ['R', u8(rng.below(7))]
+  bytes.put_le64(u64(sender.position()))
+  bytes
+}
+
+type PacketSize = Int where 1 <= it <= 40
+type Frames = Int where 1 <= it <= 40
+type Percent = Int where 0 <= it <= 100
+
+test "a call over a network that loses, repeats and reorders agrees with the model" (
+  seed: u64,
+  packet_size: PacketSize,
+  limit: Frames,
+  loss: Percent,
+) {
+  var rng = random.new(seed)
+  settings = Settings(packet_size, limit * packet_size)
+  var sender = Sender(settings), receiver = Receiver(settings)
+  var model = Model { input: noise(edit rng, rng.below(80 * packet_size)) }
+  var in_flight = List<List<u8>>()
+  lag = rng.below(40 * packet_size)
+
+  while model.played < model.input.size {
+    pushed = sender.position()
+    sender.push(model.input[pushed..min(pushed + rng.below(3 * packet_size), model.input.size)])
+    is_over = sender.position() == model.input.size
+    if is_over or rng.below(50) == 0 { sender.flush() }
+    if rng.below(8) == 0 { sender.hear(receiver.report()) }
+    if rng.below(8) == 0 { sender.hear(forged_report(edit rng, sender)) }
+
+    while sender.next_packet() is some(bytes) {
+      if rng.below(100) >= loss { in_flight.push(bytes) }
+    }
+
+    for _ in 0..rng.below(6) {
+      if in_flight.is_empty() { break }
+      pick = rng.below(in_flight.size)
+      expect receiver.receive(in_flight[pick]) == model.receive(in_flight[pick])
+      if rng.below(4) > 0 { in_flight.remove(pick) }
+    }
+
+    due = sender.position() - (if is_over { 0 } else { lag }) - model.played
+    count = rng.below(max(min(due, 5 * packet_size), 0) + 1)
+    model.check(receiver.play(count), count)
+  }
+
+  expect receiver.position == model.input.size
+}
+
+test "a listener who waits just the delay limit misses nothing, whatever the reports say" (
+  seed: u64,
+  packet_size: PacketSize,
+  limit: Frames,
+) {
+  var rng = random.new(seed)
+  settings = Settings(packet_size, limit * packet_size)
+  var sender = Sender(settings), receiver = Receiver(settings)
+  input = noise(edit rng, 100 * packet_size)
+
+  // On each tick a frame has just been spoken, and one packet crosses the network at once.
+  for tick in 1..=100 {
+    sender.push(input[(tick - 1) * packet_size..tick * packet_size])
+    if rng.below(4) == 0 { sender.hear(forged_report(edit rng, sender)) }
+    if sender.next_packet() is some(bytes) { expect receiver.receive(bytes) == :stored }
+    if tick >= limit {
+      audio = receiver.play(packet_size)
+      expect audio.samples == input[(tick - limit) * packet_size..][..packet_size]
+      expect not audio.estimated.has(true)
+    }
+  }
+}
+
+test "the spread widens for a burst, and narrows once the network has been calm" {
+  settings = Settings(2, 62)
+  var sender = Sender(settings), receiver = Receiver(settings)
+  var spreads = List<Int>()
+  for tick in 0..700 {
+    sender.push([1, 2])
+    if sender.next_packet() is some(bytes) {
+      expect not spreader.is_report(bytes)
+      spreads.push(bytes[1])
+      if not (100 <= tick < 103) { receiver.receive(bytes) }
+    }
+
+    if tick >= 30 { _ = receiver.play(2) }
+    expect spreader.is_report(receiver.report())
+    if tick % 10 == 0 { sender.hear(receiver.report()) }
+  }
+
+  spreads.dedup()
+  expect spreads == [16, 2, 8, 2]
+}
+
+// Random bytes are almost never a packet, so these have a possible header, and collide often.
+type Attack = forge(u8, u8, u8, u8) | garbage(List<u8>) | play(u8)
+
+fn forged_packet(start: u8, size: u8, spread: Int, lane: Int) -> List<u8> {
+  var bytes: List<u8> = ['V', u8(spread), u8(lane)]
+  bytes.put_le16(size)
+  bytes.put_le64(start)
+  for _ in positions_in(bytes) { bytes.put_le16(0x8000) }
+  bytes
+}
+
+test "hostile packets can't crash a receiver, and refused ones change nothing" (
+  attacks: List<Attack>,
+) {
+  settings = Settings(4, 100)
+  var receiver = Receiver(settings, max_lead: 200), spared = Receiver(settings, max_lead: 200)
+  for attack in attacks + [:play(255), :play(255)] {
+    bytes = match attack {
+      :forge(start, size, power, lane) => {
+        spread = 1 << (power % 5)
+        forged_packet(start, size, spread, Int(lane) % spread)
+      }
+      :garbage(garbage) => copy garbage
+      :play(count) => {
+        audio = receiver.play(count)
+        expect audio.samples.size == count and audio == spared.play(count)
+        continue
+      }
+    }
+
+    arrival = receiver.receive(bytes) catch _ { continue }
+    if arrival == :stored { spared.receive(bytes) }
+  }
+
+  expect receiver.report() == spared.report()
+}
+
+test "the largest group comes back whole, less a lost packet" {
+  settings = Settings(4095, Int.max_value())
+  var rng = random.new(1), sender = Sender(settings), receiver = Receiver(settings)
+  var model = Model { input: noise(edit rng, 16 * 4095) }
+  sender.push(model.input)
+  _ = sender.next_packet()
+  while sender.next_packet() is some(bytes) {
+    expect receiver.receive(bytes) == model.receive(bytes)
+  }
+
+  model.check(receiver.play(model.input.size), model.input.size)
+}
