@@ -122,7 +122,7 @@ fn Group.mend(edit self) {
 }
 
 // Fills out with copies of a pattern, beginning `from` items into it.
-simd fn repeat_pattern(pattern: [Bool; max_spread], from: Size, edit out: [Bool]) {
+fn repeat_pattern(pattern: [Bool; max_spread], from: Size, edit out: [Bool]) {
   var twice = [false; 2 * max_spread]
   twice[..max_spread].copy_from(pattern)
   twice[max_spread..].copy_from(pattern)
