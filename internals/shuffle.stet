@@ -28,7 +28,7 @@ pub fn slot_of(spread: Spread, stride: Stride, offset: Size) -> Size {
 // Deals a padded group of samples into its lanes.
 pub fn deal(spread: Spread, stride: Stride, samples: [i16], edit lanes: [i16]) {
   require samples.size == spread * stride, lanes.size == samples.size
-  tested claim every i, sample in samples { lanes[i % spread * stride + i / spread] == sample }
+  claim every i, sample in samples { lanes[i % spread * stride + i / spread] == sample }
 
   match spread {
     1 => lanes.copy_from(samples)
@@ -41,10 +41,18 @@ pub fn deal(spread: Spread, stride: Stride, samples: [i16], edit lanes: [i16]) {
 
 simd fn deal_by<n>(stride: Stride, samples: [i16], edit lanes: [i16]) {
   require samples.size == n * stride, lanes.size == samples.size
+  claim every i, sample in samples { lanes[i % n * stride + i / n] == sample }
 
-  for column in 0..stride by width {
+  for vector in 0..stride / width {
+    invariant every i in 0..vector * width * n { lanes[i % n * stride + i / n] == samples[i] }
+
+    column = vector * width
     block = samples[column * n..(column + width) * n]
     for lane in 0..n {
+      invariant every i in 0..(column + width) * n {
+        if i < column * n or i % n < lane { lanes[i % n * stride + i / n] == samples[i] }
+      }
+
       edit row = lanes[lane * stride + column..lane * stride + column + width]
       for k in 0..width { row[k] = block[k * n + lane] }
     }
@@ -54,7 +62,7 @@ simd fn deal_by<n>(stride: Stride, samples: [i16], edit lanes: [i16]) {
 // Fills out with a group's samples in their original order, beginning at the offset `from`.
 pub fn weave(spread: Spread, stride: Stride, lanes: [i16], from: Size, edit out: [i16]) {
   require lanes.size == spread * stride, from + out.size <= lanes.size
-  tested claim every i, sample in out {
+  claim every i, sample in out {
     sample == lanes[(from + i) % spread * stride + (from + i) / spread]
   }
 
@@ -69,9 +77,11 @@ pub fn weave(spread: Spread, stride: Stride, lanes: [i16], from: Size, edit out:
 
 simd fn weave_by<n>(stride: Stride, lanes: [i16], from: Size, edit out: [i16]) {
   require lanes.size == n * stride, from + out.size <= lanes.size
+  claim every i, sample in out { sample == lanes[(from + i) % n * stride + (from + i) / n] }
 
   var done: Size = 0
   while done < out.size {
+    invariant every i in 0..done { out[i] == lanes[(from + i) % n * stride + (from + i) / n] }
     decreases out.size - done
 
     column = (from + done) / (n * width) * width
@@ -92,13 +102,28 @@ simd fn weave_by<n>(stride: Stride, lanes: [i16], from: Size, edit out: [i16]) {
 
 inline fn weave_block<n>(stride: Stride, lanes: [i16], column: Size, edit block: [i16]) {
   require lanes.size == n * stride, column + width <= stride, block.size == n * width
+  claim every i, sample in block { sample == lanes[i % n * stride + column + i / n] }
 
   var rows = [[i16(0); width]; n]
   for lane in 0..n {
+    invariant every done in 0..lane {
+      every k in 0..width { rows[done][k] == lanes[done * stride + column + k] }
+    }
+
     for k in 0..width { rows[lane][k] = lanes[lane * stride + column + k] }
   }
 
   for lane in 0..n {
-    for k in 0..width { block[k * n + lane] = rows[lane][k] }
+    invariant every i, sample in block {
+      if i % n < lane { sample == rows[i % n][i / n] }
+    }
+
+    for k in 0..width {
+      invariant every i, sample in block {
+        if i % n < lane or (i % n == lane and i / n < k) { sample == rows[i % n][i / n] }
+      }
+
+      block[k * n + lane] = rows[lane][k]
+    }
   }
 }
