@@ -6,6 +6,9 @@
 
 pub module
 
+// These modules read bytes from the network, so every index and conversion has to be proved safe.
+must only panic explicitly
+
 import ./internals/packet
 import ./internals/receiver
 import ./internals/report

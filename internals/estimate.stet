@@ -3,6 +3,7 @@
 // A small hole gets a straight line from one side to the other. A line across a long hole would be
 // a thump, so there the sound fades out after the hole begins, and fades in before it ends.
 
+import ./packet { Position }
 import ./shuffle { width }
 import ./spread { max_spread }
 
@@ -19,7 +20,7 @@ pub type Weights { before: i32, after: i32 }
   where 0 <= before and 0 <= after and Int(before) + after <= full_weight
 
 // A sample that arrived, and its position in the stream.
-pub data Neighbor { position: Int, value: i16 }
+pub data Neighbor { position: Position, value: i16 }
 
 // The weights for a missing sample, given how far back and ahead its neighbors are.
 pub fn weights_for(back: Distance, ahead: Distance) -> Weights {
@@ -30,7 +31,11 @@ pub fn weights_for(back: Distance, ahead: Distance) -> Weights {
 }
 
 // The fraction part / whole as a weight, rounded to the nearest.
-fn share(part: Int, whole: Distance) -> Int { (part * full_weight + whole / 2) / whole }
+fn share(part: Int, whole: Distance) -> Int {
+  require 0 <= part <= whole
+
+  (part * full_weight + whole / 2) / whole
+}
 
 inline fn Weights.blend(self, before: i16, after: i16) -> i16 {
   i16((@before * before + @after * after + full_weight / 2) >> weight_bits)
@@ -38,7 +43,10 @@ inline fn Weights.blend(self, before: i16, after: i16) -> i16 {
 
 // Estimates the samples from position `start` on, all of which lie between the two neighbors. A
 // hole at an edge of the stream lacks a neighbor on that side.
-pub fn fill_hole(before: Neighbor?, after: Neighbor?, start: Int, edit out: [i16]) {
+pub fn fill_hole(before: Neighbor?, after: Neighbor?, start: Position, edit out: [i16]) {
+  require if before is some(it) { it.position < start }
+  require if after is some(it) { start + out.size <= it.position }
+
   head = min(reach, out.size)
   tail = max(head, out.size - reach)
   for i in 0..head { out[i] = estimate_at(start + i, before, after) }
@@ -47,6 +55,10 @@ pub fn fill_hole(before: Neighbor?, after: Neighbor?, start: Int, edit out: [i16
 }
 
 fn estimate_at(position: Int, before: Neighbor?, after: Neighbor?) -> i16 {
+  require position >= 0
+  require if before is some(it) { it.position < position }
+  require if after is some(it) { position < it.position }
+
   back = if before is some(it) { min(position - it.position, reach) } else { reach }
   ahead = if after is some(it) { min(it.position - position, reach) } else { reach }
   weights_for(back, ahead).blend(before?.value else 0, after?.value else 0)

@@ -48,9 +48,9 @@ test "a lane is estimated as its samples would be one by one" (
 
   expected = pairs.map(
     ((before, after)) => estimate_at(
-      0,
-      Neighbor { position: -back, value: before },
-      Neighbor { position: ahead, value: after },
+      100,
+      Neighbor { position: 100 - back, value: before },
+      Neighbor { position: 100 + ahead, value: after },
     )
   )
 

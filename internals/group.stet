@@ -18,6 +18,8 @@ pub type Group {
 } where lanes.size == shape.spread * stride and shape.size <= lanes.size
 
 pub fn Group.new(first: Packet) -> Group {
+  claim result.shape == first.shape
+
   stride = shuffle.stride_for(first.shape.spread, first.shape.size)
   var group = Group {
     shape: first.shape,
@@ -36,6 +38,7 @@ pub fn Group.has(self, offset: Size) -> Bool { not @is_missing[offset % max_spre
 
 pub fn Group.add(edit self, packet: Packet) {
   require packet.shape == @shape
+  claim @shape == old @shape
 
   from = packet.lane * @stride
   packet.copy_samples(edit @lanes[from..from + @shape.lane_size(packet.lane)])
@@ -63,10 +66,16 @@ fn Group.last_offset(self) -> Size {
 }
 
 fn Group.neighbor_at(self, offset: Size) -> Neighbor {
+  require offset < @shape.size
+
   Neighbor { position: @shape.start + offset, value: @lanes[@slot_of(offset)] }
 }
 
-fn Group.slot_of(self, offset: Size) -> Size { shuffle.slot_of(@shape.spread, @stride, offset) }
+fn Group.slot_of(self, offset: Size) -> Size {
+  require offset < @shape.size
+
+  shuffle.slot_of(@shape.spread, @stride, offset)
+}
 
 // Writes the samples from the offset `from` on, and marks those that are estimates. `before` and
 // `after` are the nearest samples outside the group that have arrived.
@@ -79,6 +88,9 @@ pub fn Group.play(
   edit estimated: [Bool],
 ) {
   require from + samples.size <= @shape.size, estimated.size == samples.size
+  require if before is some(it) { it.position < @shape.start + from }
+  require if after is some(it) { @shape.end() <= it.position }
+  claim @shape == old @shape
 
   if not @is_mended { @mend() }
   shuffle.weave(@shape.spread, @stride, @lanes, from, edit samples)
@@ -100,6 +112,8 @@ pub fn Group.play(
 // Estimates each missing sample that has an arrived one on both sides within the group. The holes
 // repeat with the spread, so this walks one period of them, and fills a whole lane at each step.
 fn Group.mend(edit self) {
+  claim @shape == old @shape
+
   first = @first_offset()
   var before = first
   for after in first + 1..min(first + @shape.spread + 1, @shape.size) {

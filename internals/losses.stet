@@ -9,13 +9,16 @@ import ./spread { SamplesPerPacket }
 // Five seconds, if a packet is 20 ms.
 const frames_per_period = 250
 
+// A report has one byte for a burst, so counting stops here.
+const longest_reported = 255
+
 // Bursts are counted in samples, since a gap doesn't say how many packets it had.
 pub type Losses {
   samples_per_packet: SamplesPerPacket,
-  burst: Int = 0,   // The burst that's still going on, if any.
-  period: Int = 0,  // The period of the latest loss.
-  longest_in_period: Int = 0,
-  longest_in_period_before: Int = 0,
+  burst: Size = 0,       // The burst that's still going on, if any.
+  period: Position = 0,  // The period of the latest loss.
+  longest_in_period: Size = 0,
+  longest_in_period_before: Size = 0,
 }
 
 pub fn Losses.new(samples_per_packet: SamplesPerPacket) -> Losses { Losses { samples_per_packet } }
@@ -31,7 +34,7 @@ pub fn Losses.note_loss(edit self, samples: Size, now: Position) {
     @period = period
   }
 
-  @burst += samples
+  @burst = min(@burst + samples, longest_reported * @samples_per_packet)
   @longest_in_period = max(@longest_in_period, @burst)
 }
 
@@ -43,7 +46,9 @@ pub fn Losses.longest_burst(self, now: Position) -> u8 {
     else => 0
   }
 
-  u8(min(samples.ceil_div(@samples_per_packet), 255))
+  u8(min(samples.ceil_div(@samples_per_packet), longest_reported))
 }
 
-fn Losses.period_at(self, now: Position) -> Int { now / (frames_per_period * @samples_per_packet) }
+fn Losses.period_at(self, now: Position) -> Position {
+  now / (frames_per_period * @samples_per_packet)
+}

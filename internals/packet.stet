@@ -15,13 +15,24 @@ import ./spread { Lane, Spread }
 const packet_tag: u8 = 'V'
 const header_size = 13
 
-// A count of samples from the start of the stream. The limit leaves room to add a group's size.
-pub type Position = Int where 0 <= it <= 1 << 62
+// At 48 kHz, a stream reaches this after three million years.
+const max_position = 1 << 62
+
+// A count of samples from the start of the stream.
+pub type Position = Int where 0 <= it <= max_position
+
+// Moves a position on. Only the caller's own samples do that, and never a packet.
+pub fn advance(position: Position, count: Size) -> Position {
+  claim result == position + count
+
+  Position.of(position + count) else panic("the stream is longer than 2^62 samples")
+}
 
 // Where a group is in the stream, and how it was dealt.
 pub data Shape { start: Position, size: GroupSize, spread: Spread }
+  where start + size <= max_position
 
-pub fn Shape.end(self) -> Int { @start + @size }
+pub fn Shape.end(self) -> Position { @start + @size }
 
 // How many of the group's samples are in a lane. Only a flushed group has lanes that differ.
 pub fn Shape.lane_size(self, lane: Lane) -> Size {
@@ -46,12 +57,12 @@ pub fn encode(shape: Shape, lane: Lane, samples: [i16]) -> List<u8> {
 // Returns none unless the bytes are exactly what a sender could have written.
 pub fn decode(bytes: [u8]) -> Packet? {
   if bytes.size < header_size or bytes[0] != packet_tag { return none }
-  shape = Shape {
-    spread: try Spread.of(bytes[1]),
-    size: try GroupSize.of(bytes.load_le16(3)),
-    start: try Position.of(bytes.load_le64(5)),
-  }
+  spread = try Spread.of(bytes[1])
+  size = try GroupSize.of(bytes.load_le16(3))
+  start = try Position.of(bytes.load_le64(5))
+  if start + size > max_position { return none }
 
+  shape = Shape { start, size, spread }
   lane = Int(bytes[2])
   if lane >= shape.spread or lane >= shape.size { return none }
   payload = bytes[header_size..]

@@ -7,7 +7,7 @@ test "the format, worked by hand" {
 
 test "decoding undoes encoding" (start: Position, spread: Spread, pick: u8, group: List<i16>) {
   size = GroupSize.of(group.size) else return
-  shape = Shape { start, size, spread }
+  shape = Shape { start: min(start, max_position - size), size, spread }
   lane = Int(pick) % min(spread, size)
   var samples = List<i16>()
   for i, sample in group {
@@ -37,4 +37,12 @@ test "an impossible header is refused" {
 
 test "a packet with no samples is refused" {
   expect decode(encode(Shape { start: 0, size: 1, spread: 2 }, 1, [])) is none
+}
+
+test "a group may end at the last position, but not after it" {
+  var bytes = copy sample_packet
+  bytes.store_le64(5, max_position - 5)
+  expect decode(bytes) is not none
+  bytes.store_le64(5, max_position - 4)
+  expect decode(bytes) is none
 }

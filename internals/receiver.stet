@@ -15,11 +15,20 @@ pub type Receiver {
   losses: Losses,
   pub readonly position: Position = 0,  // How many samples have been played.
 
-  // The groups that have a packet and aren't played out yet. They're in order, and don't overlap.
+  // The groups that have a packet and aren't played out yet.
   groups: Deque<Group> = Deque(),
 
   // The last sample that arrived in the groups that are played out.
   previous: Neighbor? = none,
+}
+  claim every group in @groups.items() { @position < group.shape.end() }
+  claim are_in_order(@groups.items())
+  claim if @previous is some(it) { it.position < @position }
+
+spec fn are_in_order(groups: [Group]) -> Bool {
+  every later in 0..groups.size {
+    every earlier in 0..later { groups[earlier].shape.end() <= groups[later].shape.start }
+  }
 }
 
 // What became of a packet. It's late only if every one of its samples has been played already.
@@ -70,8 +79,14 @@ pub fn Receiver.receive(edit self, bytes: [u8]) -> ignorable Arrival fails BadPa
 
 // How many groups end at or before a position.
 fn Receiver.count_groups_before(self, position: Position) -> Size {
+  claim result <= @groups.size
+  claim every i, group in @groups.items() { (i < result) == (group.shape.end() <= position) }
+
   var low: Size = 0, high: Size = @groups.size
   while low < high {
+    invariant low <= high <= @groups.size
+    invariant every i in 0..low { @groups.items()[i].shape.end() <= position }
+    invariant every i in high..@groups.size { @groups.items()[i].shape.end() > position }
     decreases high - low
 
     middle = (low + high) / 2
@@ -106,6 +121,10 @@ pub fn Receiver.play_into(edit self, edit samples: [i16], edit estimated: [Bool]
 
 // Plays as much of the first group as there's room for, and returns how many samples that was.
 fn Receiver.play_group(edit self, edit samples: [i16], edit estimated: [Bool]) -> Size {
+  proved require estimated.size == samples.size > 0
+  proved require @groups.size > 0 and @groups[0].shape.start <= @position
+  claim 0 < result <= samples.size and @position == old @position + result
+
   after = @groups.get(1)?.first_arrived()
   edit group = @groups[0]
   count = min(samples.size, group.shape.end() - @position)
@@ -137,6 +156,10 @@ fn note_losses(group: Group, now: Position, edit losses: Losses) {
 
 // Plays up to the next group that has a packet, and returns how many samples that was.
 fn Receiver.play_gap(edit self, edit samples: [i16], edit estimated: [Bool]) -> Size {
+  proved require estimated.size == samples.size > 0
+  proved require @groups.size == 0 or @position < @groups[0].shape.start
+  claim 0 < result <= samples.size and @position == old @position + result
+
   next = @groups.first()
   count = if next is some(group) {
     min(samples.size, group.shape.start - @position)
@@ -146,7 +169,7 @@ fn Receiver.play_gap(edit self, edit samples: [i16], edit estimated: [Bool]) -> 
 
   estimate.fill_hole(@previous, next?.first_arrived(), @position, edit samples[..count])
   estimated[..count].fill(true)
-  @position += count
+  @position = packet.advance(@position, count)
   @losses.note_loss(count, @position)
   count
 }

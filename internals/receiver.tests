@@ -79,7 +79,7 @@ test "max_lead counts from the playing position" {
 
 test "a packet from the far future disturbs nothing" {
   var receiver = receiver_with([0, 1])
-  receiver.receive(packet.encode(Shape { start: 1 << 62, size: 1, spread: 1 }, 0, [999]))
+  receiver.receive(packet.encode(Shape { start: (1 << 62) - 1, size: 1, spread: 1 }, 0, [999]))
   expect receiver.receive("hello") fails :malformed
   expect receiver.play(5).samples == [10, 20, 90, 40, 38]
 }

@@ -15,6 +15,7 @@ pub type Sender {
   lanes: List<i16> = [],  // Scratch space, kept so that each group needn't allocate it.
   outbox: Deque<List<u8>> = Deque(),
 }
+  claim @gathered.size < @spread * @settings.samples_per_packet
 
 pub data BadReport {}
 
@@ -39,16 +40,24 @@ pub fn Sender.push(edit self, samples: [i16]) {
 
     room = @spread * @settings.samples_per_packet - @gathered.size
     count = min(room, samples.size - done)
-    @gathered.extend(samples[done..done + count])
+    more = samples[done..done + count]
+    if count == room { @close_group(more) } else { @gathered.extend(more) }
     done += count
-    if count == room { @flush() }
   }
 }
 
 // Ends the current group early, so that all that was pushed is in packets. Call it at the end of
 // the stream, and then send every packet that's waiting.
 pub fn Sender.flush(edit self) {
-  if @gathered.is_empty() { return }
+  if not @gathered.is_empty() { @close_group([]) }
+}
+
+// Adds the group's last samples, and deals it into the outbox.
+fn Sender.close_group(edit self, last: [i16]) {
+  proved require 1 <= @gathered.size + last.size <= @spread * @settings.samples_per_packet
+
+  @gathered.extend(last)
+  end = packet.advance(@group_start, @gathered.size)
   shape = Shape { start: @group_start, size: @gathered.size, spread: @spread }
   stride = shuffle.stride_for(shape.spread, shape.size)
   padded_size = shape.spread * stride
@@ -63,7 +72,7 @@ pub fn Sender.flush(edit self) {
   }
 
   @gathered.clear()
-  @group_start = shape.end()
+  @group_start = end
   @spread = @next_spread
 }
 

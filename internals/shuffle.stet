@@ -22,6 +22,9 @@ pub fn stride_for(spread: Spread, size: GroupSize) -> Stride {
 
 // Where the sample at an offset in its group is kept.
 pub fn slot_of(spread: Spread, stride: Stride, offset: Size) -> Size {
+  require offset < spread * stride
+  claim result < spread * stride
+
   offset % spread * stride + offset / spread
 }
 
