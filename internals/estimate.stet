@@ -38,6 +38,9 @@ fn share(part: Int, whole: Distance) -> Int {
 }
 
 inline fn Weights.blend(self, before: i16, after: i16) -> i16 {
+  // An estimate is never louder than the louder of its sources.
+  claim min(0, min(before, after)) <= result <= max(0, max(before, after))
+
   i16((@before * before + @after * after + full_weight / 2) >> weight_bits)
 }
 

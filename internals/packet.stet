@@ -45,6 +45,8 @@ pub data Packet { shape: Shape, lane: Lane, payload: [u8] }
   where lane < shape.spread and lane < shape.size and payload.size == 2 * shape.lane_size(lane)
 
 pub fn encode(shape: Shape, lane: Lane, samples: [i16]) -> List<u8> {
+  claim result.size == 13 + 2 * samples.size and result[1] == shape.spread
+
   var bytes = List<u8>()
   bytes.reserve_exact(header_size + 2 * samples.size)
   bytes.extend([packet_tag, u8(shape.spread), u8(lane)])

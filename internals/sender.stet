@@ -16,6 +16,22 @@ pub type Sender {
   outbox: Deque<List<u8>> = Deque(),
 }
   claim @gathered.size < @spread * @settings.samples_per_packet
+  claim is_within_limit(@settings, @spread) and is_within_limit(@settings, @next_spread)
+  claim every bytes in @outbox.items() { is_packet_within_limit(@settings, bytes) }
+
+  // Once a group has a sample, its spread is fixed.
+  claim every pub method {
+    if old @gathered.size > 0 and @group_start == old @group_start { @spread == old @spread }
+  }
+
+spec fn is_within_limit(settings: Settings, spread: Int) -> Bool {
+  (2 * spread - 1) * settings.samples_per_packet <= settings.delay_limit
+}
+
+// The spread in the packet's header fits the limit, and it carries at most a frame of samples.
+spec fn is_packet_within_limit(settings: Settings, bytes: [u8]) -> Bool {
+  13 < bytes.size <= 13 + 2 * settings.samples_per_packet and is_within_limit(settings, bytes[1])
+}
 
 pub data BadReport {}
 
@@ -34,8 +50,13 @@ pub fn Sender.position(self) -> Int { @group_start + @gathered.size }
 
 // Adds any number of samples to the stream. Each group that they complete becomes packets.
 pub fn Sender.push(edit self, samples: [i16]) {
+  claim @position() == (old self).position() + samples.size
+
   var done: Size = 0
   while done < samples.size {
+    invariant @group_start + @gathered.size == old @group_start + old @gathered.size + done
+    invariant @group_start > old @group_start
+      or (@group_start == old @group_start and @spread == old @spread)
     decreases samples.size - done
 
     room = @spread * @settings.samples_per_packet - @gathered.size
@@ -49,12 +70,15 @@ pub fn Sender.push(edit self, samples: [i16]) {
 // Ends the current group early, so that all that was pushed is in packets. Call it at the end of
 // the stream, and then send every packet that's waiting.
 pub fn Sender.flush(edit self) {
+  claim @position() == (old self).position() and @gathered.is_empty()
+
   if not @gathered.is_empty() { @close_group([]) }
 }
 
 // Adds the group's last samples, and deals it into the outbox.
 fn Sender.close_group(edit self, last: [i16]) {
   proved require 1 <= @gathered.size + last.size <= @spread * @settings.samples_per_packet
+  claim @group_start == old @group_start + old @gathered.size + last.size and @gathered.is_empty()
 
   @gathered.extend(last)
   end = packet.advance(@group_start, @gathered.size)
@@ -66,6 +90,8 @@ fn Sender.close_group(edit self, last: [i16]) {
   shuffle.deal(shape.spread, stride, @gathered, edit @lanes[..padded_size])
 
   for turn in 0..shape.spread {
+    invariant every bytes in @outbox.items() { is_packet_within_limit(@settings, bytes) }
+
     lane = lane_on_turn(shape.spread, turn)
     samples = @lanes[lane * stride..lane * stride + shape.lane_size(lane)]
     if not samples.is_empty() { @outbox.push_back(packet.encode(shape, lane, samples)) }
@@ -78,12 +104,18 @@ fn Sender.close_group(edit self, last: [i16]) {
 
 // Takes the next packet to send, if one is waiting. Take one for each frame that you push. That
 // spaces a group's packets out, so that a short outage can't catch them all.
-pub fn Sender.next_packet(edit self) -> List<u8>? { @outbox.pop_front() }
+pub fn Sender.next_packet(edit self) -> List<u8>? {
+  claim if result is some(bytes) { is_packet_within_limit(@settings, bytes) }
+
+  @outbox.pop_front()
+}
 
 // Takes a receiver's report, which sets the spread of the groups that haven't begun. It returns
 // false and does nothing if the report is no newer than one that it has used. It does the same if
 // the report is about samples that were never pushed, since every true one would then look old.
 pub fn Sender.hear(edit self, bytes: [u8]) -> ignorable Bool fails BadReport {
+  claim if fails or not result { identical(self, old self) }
+
   heard = report.decode(bytes) else fail BadReport {}
   if heard.position <= @latest_report or heard.position > @position() { return false }
   @latest_report = heard.position
