@@ -78,6 +78,9 @@ pub simd fn fill_lane(
   weights: Weights,
 ) {
   require to + count <= lanes.size, before + count <= lanes.size, after + count <= lanes.size
+  claim every i in 0..lanes.size {
+    if i < to or i >= to + count { lanes[i] == (old lanes)[i] }
+  }
 
   if count < width {
     for i in 0..count {

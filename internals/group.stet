@@ -16,9 +16,18 @@ pub type Group {
   // Whether the missing lanes hold estimates from all the lanes that have arrived.
   is_mended: Bool,
 } where lanes.size == shape.spread * stride and shape.size <= lanes.size
+  claim every offset in 0..max_spread { @is_missing[offset] == @is_missing[offset % @shape.spread] }
+
+// The sample that has arrived for a position in the stream, if there is one.
+pub spec fn Group.sample_at(self, position: Int) -> i16? {
+  offset = position - @shape.start
+  if offset < 0 or offset >= @shape.size or @is_missing[offset % @shape.spread] { return none }
+  @lanes.get(offset % @shape.spread * @stride + offset / @shape.spread).map(sample => sample)
+}
 
 pub fn Group.new(first: Packet) -> Group {
   claim result.shape == first.shape
+  claim every position: Int { result.sample_at(position) == first.sample_at(position) }
 
   stride = shuffle.stride_for(first.shape.spread, first.shape.size)
   var group = Group {
@@ -39,6 +48,9 @@ pub fn Group.has(self, offset: Size) -> Bool { not @is_missing[offset % max_spre
 pub fn Group.add(edit self, packet: Packet) {
   require packet.shape == @shape
   claim @shape == old @shape
+  claim every position: Int {
+    @sample_at(position) == (packet.sample_at(position) else (old self).sample_at(position))
+  }
 
   from = packet.lane * @stride
   packet.copy_samples(edit @lanes[from..from + @shape.lane_size(packet.lane)])
@@ -50,6 +62,9 @@ pub fn Group.first_arrived(self) -> Neighbor { @neighbor_at(@first_offset()) }
 pub fn Group.last_arrived(self) -> Neighbor { @neighbor_at(@last_offset()) }
 
 fn Group.first_offset(self) -> Size {
+  claim result < @shape.size and @has(result)
+  claim every offset in 0..result { not @has(offset) }
+
   for offset in 0..@shape.size {
     if @has(offset) { return offset }
   }
@@ -58,6 +73,9 @@ fn Group.first_offset(self) -> Size {
 }
 
 fn Group.last_offset(self) -> Size {
+  claim result < @shape.size and @has(result)
+  claim every offset in result + 1..@shape.size { not @has(offset) }
+
   for offset in reverse 0..@shape.size {
     if @has(offset) { return offset }
   }
@@ -91,6 +109,10 @@ pub fn Group.play(
   require if before is some(it) { it.position < @shape.start + from }
   require if after is some(it) { @shape.end() <= it.position }
   claim @shape == old @shape
+  claim every position: Int { @sample_at(position) == (old self).sample_at(position) }
+  claim every i in 0..samples.size {
+    @sample_at(@shape.start + from + i) == if estimated[i] { none } else { some(samples[i]) }
+  }
 
   if not @is_mended { @mend() }
   shuffle.weave(@shape.spread, @stride, @lanes, from, edit samples)
@@ -113,12 +135,24 @@ pub fn Group.play(
 // repeat with the spread, so this walks one period of them, and fills a whole lane at each step.
 fn Group.mend(edit self) {
   claim @shape == old @shape
+  claim every position: Int { @sample_at(position) == (old self).sample_at(position) }
 
   first = @first_offset()
   var before = first
   for after in first + 1..min(first + @shape.spread + 1, @shape.size) {
+    invariant before < after and every offset in before + 1..after { not @has(offset) }
+    invariant has_same_arrivals(self, old self)
+
     if not @has(after) { continue }
     for missing in before + 1..after {
+      invariant has_same_arrivals(self, old self)
+
+      prove not @has(missing)
+      prove @is_missing[missing % @shape.spread] by { cases @shape.spread }
+      prove missing / @shape.spread + (@shape.size - after).ceil_div(@shape.spread) <= @stride by {
+        cases @shape.spread
+      }
+
       estimate.fill_lane(
         edit @lanes,
         to: @slot_of(missing),
@@ -135,8 +169,21 @@ fn Group.mend(edit self) {
   @is_mended = true
 }
 
+// Whether two groups differ only in the lanes that are missing.
+spec fn has_same_arrivals(a: Group, b: Group) -> Bool {
+  a.shape == b.shape
+    and a.stride == b.stride
+    and a.is_missing == b.is_missing
+    and every lane in 0..a.shape.spread {
+      a.is_missing[lane]
+        or every slot in lane * a.stride..(lane + 1) * a.stride { a.lanes[slot] == b.lanes[slot] }
+    }
+}
+
 // Fills out with copies of a pattern, beginning `from` items into it.
 fn repeat_pattern(pattern: [Bool; max_spread], from: Size, edit out: [Bool]) {
+  claim every i, item in out { item == pattern[(from + i) % max_spread] }
+
   var twice = [false; 2 * max_spread]
   twice[..max_spread].copy_from(pattern)
   twice[max_spread..].copy_from(pattern)

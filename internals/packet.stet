@@ -74,11 +74,24 @@ pub fn decode(bytes: [u8]) -> Packet? {
 
 // The position in the stream of the packet's last sample.
 pub fn Packet.last_position(self) -> Int {
+  claim @sample_at(result) is not none and result < @shape.end()
+  claim every position: Int {
+    if position > result { @sample_at(position) is none }
+  }
+
   @shape.start + @lane + (@shape.lane_size(@lane) - 1) * @shape.spread
+}
+
+// The sample that the packet carries for a position in the stream, if it has one.
+pub spec fn Packet.sample_at(self, position: Int) -> i16? {
+  offset = position - @shape.start
+  if offset < 0 or offset >= @shape.size or offset % @shape.spread != @lane { return none }
+  i16.wrap(try @payload.le16(2 * (offset / @shape.spread)))
 }
 
 pub simd fn Packet.copy_samples(self, edit out: [i16]) {
   require 2 * out.size == @payload.size
+  claim every i, sample in out { sample == i16.wrap(@payload.load_le16(2 * i)) }
 
   for i in 0..out.size { out[i] = i16.wrap(@payload.load_le16(2 * i)) }
 }
