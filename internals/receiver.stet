@@ -31,6 +31,29 @@ spec fn are_in_order(groups: [Group]) -> Bool {
   }
 }
 
+// Whether a sample has arrived for this position, and has this value. Groups don't overlap, so a
+// position has one value at most.
+pub spec fn Receiver.holds(self, position: Int, sample: i16) -> Bool {
+  any group in @groups.items() { group.sample_at(position) == sample }
+}
+
+// Whether the output is what a receiver held: each arrived sample in its place, and the rest
+// marked.
+spec fn Receiver.is_played_as(self, samples: [i16], estimated: [Bool]) -> Bool {
+  estimated.size == samples.size and every i in 0..samples.size {
+    every sample: i16 {
+      @holds(@position + i, sample) == (not estimated[i] and samples[i] == sample)
+    }
+  }
+}
+
+// Whether the samples that are still to be played are just those that an earlier receiver held.
+spec fn Receiver.keeps_the_rest_of(self, earlier: Receiver) -> Bool {
+  every position: Int, sample: i16 {
+    if position >= @position { @holds(position, sample) == earlier.holds(position, sample) }
+  }
+}
+
 // What became of a packet. It's late only if every one of its samples has been played already.
 pub type Arrival = stored | repeated | late
 
@@ -59,6 +82,27 @@ pub fn Receiver.new(settings: Settings, max_lead: Int = Int.max_value()) -> Rece
 
 // Takes a packet, in any order. If a lane arrives twice, the first copy is kept.
 pub fn Receiver.receive(edit self, bytes: [u8]) -> ignorable Arrival fails BadPacket {
+  claim @position == old @position
+  claim if fails or result != :stored { identical(self, old self) }
+  claim if succeeds and result == :stored {
+    packet.decode(bytes) is some(stored) and every position: Int, sample: i16 {
+      @holds(position, sample)
+        == ((old self).holds(position, sample) or stored.sample_at(position) == sample)
+    }
+  }
+
+  // A packet that's on time is turned away only for a reason.
+  claim if packet.decode(bytes) is some(offered) and offered.last_position() >= @position {
+    if fails {
+      offered.shape.start - @position > @max_lead or any group in @groups.items() {
+        group.shape != offered.shape and group.shape.overlaps(offered.shape)
+      }
+    } else {
+      result == :stored
+        or any group in @groups.items() { group.shape == offered.shape and group.has(offered.lane) }
+    }
+  }
+
   arriving = packet.decode(bytes) else fail :malformed
   shape = arriving.shape
   if arriving.last_position() < @position { return :late }
@@ -98,6 +142,9 @@ fn Receiver.count_groups_before(self, position: Position) -> Size {
 
 // Plays the next `count` samples, whether or not they've arrived.
 pub fn Receiver.play(edit self, count: Size) -> Audio {
+  claim result.samples.size == count and @position == old @position + count
+  claim (old self).is_played_as(result.samples, result.estimated) and @keeps_the_rest_of(old self)
+
   var audio = Audio { samples: List.filled(count, i16(0)), estimated: List.filled(count, false) }
   @play_into(edit audio.samples, edit audio.estimated)
   audio
@@ -106,9 +153,14 @@ pub fn Receiver.play(edit self, count: Size) -> Audio {
 // Like play, but fills the caller's buffers, which have to be the same size.
 pub fn Receiver.play_into(edit self, edit samples: [i16], edit estimated: [Bool]) {
   require estimated.size == samples.size
+  claim @position == old @position + samples.size
+  claim (old self).is_played_as(samples, estimated) and @keeps_the_rest_of(old self)
+  claim never allocates
 
   var done: Size = 0
   while done < samples.size {
+    invariant @position == old @position + done and @keeps_the_rest_of(old self)
+    invariant (old self).is_played_as(samples[..done], estimated[..done])
     decreases samples.size - done
 
     done += if @groups.first() is some(next) and next.shape.start <= @position {
@@ -124,8 +176,10 @@ fn Receiver.play_group(edit self, edit samples: [i16], edit estimated: [Bool]) -
   proved require estimated.size == samples.size > 0
   proved require @groups.size > 0 and @groups[0].shape.start <= @position
   claim 0 < result <= samples.size and @position == old @position + result
+  claim (old self).is_played_as(samples[..result], estimated[..result])
+  claim @keeps_the_rest_of(old self)
 
-  after = @groups.get(1)?.first_arrived()
+  after = @first_arrived_in(1)
   edit group = @groups[0]
   count = min(samples.size, group.shape.end() - @position)
   from = @position - group.shape.start
@@ -139,6 +193,10 @@ fn Receiver.play_group(edit self, edit samples: [i16], edit estimated: [Bool]) -
   }
 
   count
+}
+
+fn Receiver.first_arrived_in(self, index: Size) -> Neighbor? {
+  if index < @groups.size { @groups[index].first_arrived() } else { none }
 }
 
 // This waits for the group's end, so that a packet that was only partly late isn't counted as lost.
@@ -159,15 +217,13 @@ fn Receiver.play_gap(edit self, edit samples: [i16], edit estimated: [Bool]) -> 
   proved require estimated.size == samples.size > 0
   proved require @groups.size == 0 or @position < @groups[0].shape.start
   claim 0 < result <= samples.size and @position == old @position + result
+  claim (old self).is_played_as(samples[..result], estimated[..result])
+  claim @keeps_the_rest_of(old self)
 
-  next = @groups.first()
-  count = if next is some(group) {
-    min(samples.size, group.shape.start - @position)
-  } else {
-    samples.size
-  }
+  var count = samples.size
+  if @groups.first() is some(next) { count = min(count, next.shape.start - @position) }
 
-  estimate.fill_hole(@previous, next?.first_arrived(), @position, edit samples[..count])
+  estimate.fill_hole(@previous, @first_arrived_in(0), @position, edit samples[..count])
   estimated[..count].fill(true)
   @position = packet.advance(@position, count)
   @losses.note_loss(count, @position)
