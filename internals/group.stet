@@ -13,10 +13,18 @@ pub type Group {
   // Which of the first 16 samples are missing. Every spread divides 16, so the pattern repeats.
   is_missing: [Bool; max_spread],
 
+  // The first and last samples that have arrived.
+  first_offset: Size,
+  last_offset: Size,
+
   // Whether the missing lanes hold estimates from all the lanes that have arrived.
   is_mended: Bool,
 } where lanes.size == shape.spread * stride and shape.size <= lanes.size
   claim every offset in 0..max_spread { @is_missing[offset] == @is_missing[offset % @shape.spread] }
+  claim @first_offset < @shape.size and @last_offset < @shape.size
+  claim every offset in 0..@shape.size {
+    @is_missing[offset % max_spread] or @first_offset <= offset <= @last_offset
+  }
 
 // The sample that has arrived for a position in the stream, if there is one.
 pub spec fn Group.sample_at(self, position: Int) -> i16? {
@@ -35,6 +43,8 @@ pub fn Group.new(first: Packet) -> Group {
     stride,
     lanes: List.filled(first.shape.spread * stride, i16(0)),
     is_missing: [true; max_spread],
+    first_offset: first.lane,
+    last_offset: first.lane,
     is_mended: false,
   }
 
@@ -55,33 +65,13 @@ pub fn Group.add(edit self, packet: Packet) {
   from = packet.lane * @stride
   packet.copy_samples(edit @lanes[from..from + @shape.lane_size(packet.lane)])
   for offset in packet.lane..max_spread by @shape.spread { @is_missing[offset] = false }
+  @first_offset = min(@first_offset, packet.lane)
+  @last_offset = max(@last_offset, packet.last_position() - @shape.start)
   @is_mended = false
 }
 
-pub fn Group.first_arrived(self) -> Neighbor { @neighbor_at(@first_offset()) }
-pub fn Group.last_arrived(self) -> Neighbor { @neighbor_at(@last_offset()) }
-
-fn Group.first_offset(self) -> Size {
-  claim result < @shape.size and @has(result)
-  claim every offset in 0..result { not @has(offset) }
-
-  for offset in 0..@shape.size {
-    if @has(offset) { return offset }
-  }
-
-  panic("a group is made from a packet, which has a sample")
-}
-
-fn Group.last_offset(self) -> Size {
-  claim result < @shape.size and @has(result)
-  claim every offset in result + 1..@shape.size { not @has(offset) }
-
-  for offset in reverse 0..@shape.size {
-    if @has(offset) { return offset }
-  }
-
-  panic("a group is made from a packet, which has a sample")
-}
+pub fn Group.first_arrived(self) -> Neighbor { @neighbor_at(@first_offset) }
+pub fn Group.last_arrived(self) -> Neighbor { @neighbor_at(@last_offset) }
 
 fn Group.neighbor_at(self, offset: Size) -> Neighbor {
   require offset < @shape.size
@@ -120,12 +110,12 @@ pub fn Group.play(
 
   // The holes at the group's two ends have a neighbor in another group, which may yet change.
   start = @shape.start + from
-  head = min(@first_offset() - from, samples.size)
+  head = min(@first_offset - from, samples.size)
   if head > 0 {
     estimate.fill_hole(before, @first_arrived(), start, edit samples[..head])
   }
 
-  tail = max(@last_offset() + 1 - from, 0)
+  tail = max(@last_offset + 1 - from, 0)
   if tail < samples.size {
     estimate.fill_hole(@last_arrived(), after, start + tail, edit samples[tail..])
   }
@@ -137,9 +127,8 @@ fn Group.mend(edit self) {
   claim @shape == old @shape
   claim every position: Int { @sample_at(position) == (old self).sample_at(position) }
 
-  first = @first_offset()
-  var before = first
-  for after in first + 1..min(first + @shape.spread + 1, @shape.size) {
+  var before = @first_offset
+  for after in @first_offset + 1..min(@first_offset + @shape.spread + 1, @shape.size) {
     invariant before < after and every offset in before + 1..after { not @has(offset) }
     invariant has_same_arrivals(self, old self)
 
@@ -172,6 +161,8 @@ fn Group.mend(edit self) {
 // Whether two groups differ only in the lanes that are missing.
 spec fn has_same_arrivals(a: Group, b: Group) -> Bool {
   a.shape == b.shape
+    and a.first_offset == b.first_offset
+    and a.last_offset == b.last_offset
     and a.stride == b.stride
     and a.is_missing == b.is_missing
     and every lane in 0..a.shape.spread {
