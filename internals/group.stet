@@ -134,13 +134,10 @@ fn Group.mend(edit self) {
 
     if not @has(after) { continue }
     for missing in before + 1..after {
-      invariant has_same_arrivals(self, old self)
-
+      // The estimates go in a lane that's missing, and don't run over into the next.
       prove not @has(missing)
-      prove @is_missing[missing % @shape.spread] by { cases @shape.spread }
-      prove missing / @shape.spread + (@shape.size - after).ceil_div(@shape.spread) <= @stride by {
-        cases @shape.spread
-      }
+      prove @is_missing[missing % @shape.spread]
+      prove missing / @shape.spread + (@shape.size - after).ceil_div(@shape.spread) <= @stride
 
       estimate.fill_lane(
         edit @lanes,

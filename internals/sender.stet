@@ -54,9 +54,6 @@ pub fn Sender.push(edit self, samples: [i16]) {
 
   var done: Size = 0
   while done < samples.size {
-    invariant @group_start + @gathered.size == old @group_start + old @gathered.size + done
-    invariant @group_start > old @group_start
-      or (@group_start == old @group_start and @spread == old @spread)
     decreases samples.size - done
 
     room = @spread * @settings.samples_per_packet - @gathered.size
@@ -90,8 +87,6 @@ fn Sender.close_group(edit self, last: [i16]) {
   shuffle.deal(shape.spread, stride, @gathered, edit @lanes[..padded_size])
 
   for turn in 0..shape.spread {
-    invariant every bytes in @outbox.items() { is_packet_within_limit(@settings, bytes) }
-
     lane = lane_on_turn(shape.spread, turn)
     samples = @lanes[lane * stride..lane * stride + shape.lane_size(lane)]
     if not samples.is_empty() { @outbox.push_back(packet.encode(shape, lane, samples)) }

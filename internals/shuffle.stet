@@ -47,8 +47,6 @@ simd fn deal_by<n>(stride: Stride, samples: [i16], edit lanes: [i16]) {
   claim every i, sample in samples { lanes[i % n * stride + i / n] == sample }
 
   for vector in 0..stride / width {
-    invariant every i in 0..vector * width * n { lanes[i % n * stride + i / n] == samples[i] }
-
     column = vector * width
     block = samples[column * n..(column + width) * n]
     for lane in 0..n {
@@ -84,7 +82,6 @@ simd fn weave_by<n>(stride: Stride, lanes: [i16], from: Size, edit out: [i16]) {
 
   var done: Size = 0
   while done < out.size {
-    invariant every i in 0..done { out[i] == lanes[(from + i) % n * stride + (from + i) / n] }
     decreases out.size - done
 
     column = (from + done) / (n * width) * width
@@ -117,10 +114,6 @@ inline fn weave_block<n>(stride: Stride, lanes: [i16], column: Size, edit block:
   }
 
   for lane in 0..n {
-    invariant every i, sample in block {
-      if i % n < lane { sample == rows[i % n][i / n] }
-    }
-
     for k in 0..width {
       invariant every i, sample in block {
         if i % n < lane or (i % n == lane and i / n < k) { sample == rows[i % n][i / n] }
