@@ -158,6 +158,7 @@ pub fn Receiver.play_into(edit self, edit samples: [i16], edit estimated: [Bool]
   claim @position == old @position + samples.size
   claim (old self).is_played_as(samples, estimated) and @keeps_the_rest_of(old self)
   claim never allocates
+  claim terminates
 
   var done: Size = 0
   while done < samples.size {

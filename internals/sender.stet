@@ -51,6 +51,7 @@ pub fn Sender.position(self) -> Int { @group_start + @gathered.size }
 // Adds any number of samples to the stream. Each group that they complete becomes packets.
 pub fn Sender.push(edit self, samples: [i16]) {
   claim @position() == (old self).position() + samples.size
+  claim terminates
 
   var done: Size = 0
   while done < samples.size {
