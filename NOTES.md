@@ -12,3 +12,14 @@
 5. The spread changes only between groups.
 6. An estimate is never louder than the louder of the samples that it came from.
 7. No bytes from the network can crash either end, and a refused packet changes nothing.
+
+## Other rules
+- A sample is in time if its packet is received before that sample is played, even if the packet's earlier samples were missed.
+- If a packet comes twice with different samples, or two groups overlap, the first to arrive is kept.
+- A packet has 1 to 4,095 samples. The delay limit has to be at least one packet.
+- With no `max_lead`, a receiver keeps a packet however early it is.
+- A hole of up to 15 samples gets a straight line between its neighbors. In a longer one, the sound fades to silence over 16 samples, and back in over the last 16.
+- A group's packets are sent in bit-reversed order, so losing up to half a group's worth in a row never takes three neighboring samples from full groups of the same spread.
+- A sender starts at the widest spread allowed. After a report it uses the narrowest that's at least twice the longest recent burst, and at least 2, as far as the limit allows.
+- A burst stays in the reports for 250 to 500 frames. A packet that comes before its group has finished playing, and still has a sample due, isn't counted as lost.
+- A report about more samples than were pushed is ignored.
