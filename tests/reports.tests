@@ -1,0 +1,94 @@
+// What a receiver reports when packets are held up, and what the sender makes of it.
+
+import spreader { Arrival, Receiver, Sender, Settings }
+
+// Both ends of a call at 160 samples to a packet, and all the packets that were sent.
+type Call { sender: Sender, receiver: Receiver, packets: List<List<u8>> }
+
+fn Call.new(pushed: Size, delay_limit: Int = 1120) -> Call {
+  settings = Settings(160, delay_limit)
+  var sender = Sender(settings), packets = List<List<u8>>()
+  sender.push(List.filled(pushed, i16(1)))
+  while sender.next_packet() is some(bytes) { packets.push(bytes) }
+  Call { sender, receiver: Receiver(settings), packets }
+}
+
+fn Call.play(edit self, count: Size) { _ = @receiver.play(count) }
+
+// Packets are numbered from 1, in sending order.
+fn Call.receive(edit self, first: Int, last: Int, arrival: Arrival = :stored) {
+  for number in first..=last { expect @receiver.receive(@packets[number - 1]) == arrival }
+}
+
+fn Call.burst(self) -> u8 { @receiver.report()[1] }
+
+fn Call.spread_after_report(edit self) -> Int {
+  expect @sender.hear(@receiver.report())
+  @sender.spread
+}
+
+test "packets that were only held up aren't lost" {
+  var call = Call(640)
+  call.play(480)
+  call.receive(1, 4)
+  call.play(160)
+  expect call.burst() == 0 and call.spread_after_report() == 2
+}
+
+test "the missing packets of a held-up group count once" {
+  var call = Call(640)
+  call.play(480)
+  call.receive(4, 4)
+  call.play(160)
+  expect call.burst() == 3
+}
+
+test "a stall doesn't keep the sender at its widest spread" {
+  var call = Call(2560, delay_limit: 4960)
+  call.play(800)
+  call.receive(1, 16)
+  call.play(1760)
+  expect call.burst() == 0 and call.spread_after_report() == 2
+}
+
+test "a stall doesn't lengthen the burst before it" {
+  var call = Call(1280)
+  call.receive(1, 3)
+  call.play(960)
+  call.receive(5, 8)
+  call.play(320)
+  expect call.burst() == 1
+}
+
+test "a group that was lost before a held-up one still counts" {
+  var call = Call(1280)
+  call.play(960)
+  call.receive(5, 8)
+  call.play(320)
+  expect call.burst() == 4
+}
+
+test "a half-played packet that's a whole group isn't lost" {
+  var call = Call(160, delay_limit: 160)
+  call.play(80)
+  call.receive(1, 1)
+  call.play(80)
+  expect call.burst() == 0
+}
+
+test "once a group has a packet, none of it counts until it has finished playing" {
+  var call = Call(640)
+  call.play(480)
+  expect call.burst() == 3
+  call.receive(1, 1)
+  expect call.burst() == 0
+  call.play(160)
+  expect call.burst() == 3
+}
+
+test "packets that come with no sample due are late, and lost" {
+  var call = Call(640)
+  call.play(640)
+  call.receive(1, 4, :late)
+  expect call.burst() == 4
+}
