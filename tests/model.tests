@@ -160,6 +160,96 @@ test "the spread widens for a burst, and narrows once the network has been calm"
   expect spreads == [16, 2, 8, 2]
 }
 
+// A packet as the sender made it, and whether the receiver has stored it.
+data Sent { bytes: List<u8>, group_start: Int, group_end: Int, size: Int, is_stored: Bool = false }
+
+// All the packets of a call in sending order, with changes of spread and some short groups.
+fn send_call(edit rng: random.Rng, settings: Settings, frames: Int) -> List<Sent> {
+  var sender = Sender(settings), sent = List<Sent>()
+  for frame in 1..=frames {
+    sender.push(noise(edit rng, settings.samples_per_packet + rng.below(2)))
+    if frame == frames or rng.below(50) == 0 { sender.flush() }
+    if rng.below(8) == 0 { sender.hear(forged_report(edit rng, sender)) }
+    while sender.next_packet() is some(bytes) {
+      group_start = Int(bytes.load_le64(5))
+      group_end = group_start + Int(bytes.load_le16(3))
+      sent.push(Sent { bytes, group_start, group_end, size: positions_in(bytes).size })
+    }
+  }
+
+  sent
+}
+
+// The burst that a report should give. It depends on which packets were stored, and not on when.
+fn burst_to_report(sent: [Sent], played: Int, packet_size: Int) -> Int {
+  period = 250 * packet_size
+  var run = 0, longest = 0
+  for group in sent.chunks_by(packet => packet.group_start) {
+    (start, end) = (group[0].group_start, min(group[0].group_end, played))
+    if start >= played { break }
+    is_recent = end / period >= played / period - 1
+
+    if not group.any(packet => packet.is_stored) {
+      run += end - start
+      if is_recent { longest = max(longest, run) }
+    } else if group[0].group_end <= played {
+      for packet in group {
+        run = if packet.is_stored { 0 } else { run + packet.size }
+        if is_recent { longest = max(longest, run) }
+      }
+    }
+  }
+
+  min(longest.ceil_div(packet_size), 255)
+}
+
+fn check_report(receiver: Receiver, sent: [Sent], packet_size: Int) {
+  burst = Int(receiver.report()[1])
+
+  // Whatever the rule, that many packets in a row have to be really missing.
+  expect burst == 0 or sent.split_where(packet => packet.is_stored).any(run => run.size >= burst)
+  expect burst == burst_to_report(sent, receiver.position, packet_size)
+}
+
+// Long enough that the first bursts are forgotten.
+type CallFrames = Int where 1 <= it <= 800
+
+test "reports count just the missing packets, however long the others were held up" (
+  seed: u64,
+  packet_size: PacketSize,
+  limit: Frames,
+  frames: CallFrames,
+  loss: Percent,
+) {
+  var rng = random.new(seed)
+  settings = Settings(packet_size, limit * packet_size)
+  var sent = send_call(edit rng, settings, frames), receiver = Receiver(settings)
+  var in_flight = List<Int>(), next = 0
+  length = sent[sent.size - 1].group_end
+
+  while receiver.position < length {
+    horizon = receiver.position + rng.below(40 * packet_size)
+    while next < sent.size and sent[next].group_start <= horizon {
+      if rng.below(100) >= loss { in_flight.push(next) }
+      next += 1
+    }
+
+    // Some of what's in flight comes, in any order and maybe again. The rest is held up.
+    arrivals = if rng.below(3) == 0 { rng.below(4) } else { 2 * in_flight.size }
+    for _ in 0..arrivals {
+      if in_flight.is_empty() { break }
+      pick = rng.below(in_flight.size)
+      number = in_flight[pick]
+      if receiver.receive(sent[number].bytes) == :stored { sent[number].is_stored = true }
+      if rng.below(4) > 0 { in_flight.remove(pick) }
+    }
+
+    check_report(receiver, sent, packet_size)
+    _ = receiver.play(min(rng.below(limit * packet_size + 1), length - receiver.position))
+    check_report(receiver, sent, packet_size)
+  }
+}
+
 // Random bytes are almost never a packet, so these have a possible header, and collide often.
 type Attack = forge(u8, u8, u8, u8) | garbage(List<u8>) | play(u8)
 
