@@ -26,7 +26,7 @@ pub fn Losses.new(samples_per_packet: SamplesPerPacket) -> Losses { Losses { sam
 pub fn Losses.note_arrival(edit self) { @burst = 0 }
 
 // Notes that the next packets in sending order, which held this many samples, never came.
-pub fn Losses.note_loss(edit self, samples: Size, now: Position) {
+pub fn Losses.note_loss(edit self, samples: Position, now: Position) {
   period = @period_at(now)
   if period != @period {
     @longest_in_period_before = if period == @period + 1 { @longest_in_period } else { 0 }

@@ -12,8 +12,12 @@ import ./spread { Settings, lane_on_turn }
 
 pub type Receiver {
   max_lead: Int,
-  losses: Losses,
   pub readonly position: Position = 0,  // How many samples have been played.
+
+  // The losses up to the end of the last group that's played out. Nothing can change those, but a
+  // packet may still come for what has been played since.
+  losses: Losses,
+  settled: Position = 0,
 
   // The groups that have a packet and aren't played out yet.
   groups: Deque<Group> = Deque(),
@@ -191,7 +195,9 @@ fn Receiver.play_group(edit self, edit samples: [i16], edit estimated: [Bool]) -
 
   if @position == group.shape.end() {
     @previous = group.last_arrived()
+    note_gap(@settled, group.shape.start, edit @losses)
     note_losses(group, @position, edit @losses)
+    @settled = @position
     @groups.pop_front()
   }
 
@@ -200,6 +206,11 @@ fn Receiver.play_group(edit self, edit samples: [i16], edit estimated: [Bool]) -
 
 fn Receiver.first_arrived_in(self, index: Size) -> Neighbor? {
   if index < @groups.size { @groups[index].first_arrived() } else { none }
+}
+
+// Counts a stretch that has no packet as lost. It's empty if its groups touch or overlap.
+fn note_gap(start: Position, end: Position, edit losses: Losses) {
+  if start < end { losses.note_loss(end - start, end) }
 }
 
 // This waits for the group's end, so that a packet that was only partly late isn't counted as lost.
@@ -229,11 +240,15 @@ fn Receiver.play_gap(edit self, edit samples: [i16], edit estimated: [Bool]) -> 
   estimate.fill_hole(@previous, @first_arrived_in(0), @position, edit samples[..count])
   estimated[..count].fill(true)
   @position = packet.advance(@position, count)
-  @losses.note_loss(count, @position)
   count
 }
 
 // Bytes for the sender's `hear`, which describe the recent losses. Send one a few times a second.
 pub fn Receiver.report(self) -> List<u8> {
-  Report { position: @position, longest_burst: @losses.longest_burst(@position) }.encode()
+  // The gap since the last group counts only in this report, as it may be part of the next group.
+  var losses = @losses, gap_end = @position
+  if @groups.first() is some(next) { gap_end = min(gap_end, next.shape.start) }
+  note_gap(@settled, gap_end, edit losses)
+
+  Report { position: @position, longest_burst: losses.longest_burst(@position) }.encode()
 }

@@ -92,3 +92,25 @@ test "packets that come with no sample due are late, and lost" {
   call.receive(1, 4, :late)
   expect call.burst() == 4
 }
+
+test "a burst before a held-up group is remembered from where it ended" {
+  // Periods are 250 frames. In the first case, one ends between the burst and the next arrival.
+  (lost_to, forgotten_at) = each((248, 500), (252, 750))
+  var call = Call(1000 * 160)
+  call.receive(1, lost_to - 4)
+  call.play((lost_to + 3) * 160)
+  call.receive(lost_to + 1, 1000)
+  call.play((forgotten_at - lost_to - 3) * 160 - 1)
+  expect call.burst() == 4
+  call.play(1)
+  expect call.burst() == 0
+}
+
+test "an outage that's too long to report still ends where a held-up group starts" {
+  (first, burst) = each<(Int, u8)>((253, 252), (257, 255))
+  var call = Call(260 * 160)
+  call.play((first + 2) * 160 + 1)
+  expect call.burst() == 255
+  call.receive(first, first + 3)
+  expect call.burst() == burst
+}
