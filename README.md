@@ -44,7 +44,7 @@ fn main() {
 | `receiver.receive(bytes)` | Takes a packet, and says if it was `:stored`, `:repeated` or `:late`. It fails on one that's malformed, overlaps another group or is beyond `max_lead`. |
 | `receiver.play(count)` | Returns exactly `count` samples, and a mask that's true for each estimate. |
 | `receiver.play_into(edit samples, edit estimated)` | Does the same in your buffers. It never allocates, but it frees each group that it finishes. |
-| `receiver.report()` | Returns bytes for `hear`. |
+| `receiver.report()` | Returns bytes for `hear`. A packet that was held up, but still stored, isn't counted as lost. |
 | `is_report(bytes)` | Tells a report from a packet, if they share a socket. |
 
 **In a live call,** a *frame* is one packet's worth of time. Each frame, push the microphone's samples (silence too) and send one packet. Start playing once `delay_limit` and the network's worst usual delay have passed since the first sample was spoken, and then play a frame each frame. Send a report back a few times a second. demo/main.stet does all this.
@@ -77,6 +77,7 @@ bench/main.stet is built the same way, and times an hour of 48 kHz voice at each
 - Writing the sender's samples into packets, and reading a packet's header. Whole calls with losses, repeats and reordering are compared with a slow model, in tests/model.tests.
 - That each estimate uses the right neighbors and weights. It's within 1 of the model's.
 - That sending a packet each frame really gets every sample out within the delay limit.
-- Counting losses, and that reports widen and narrow the spread.
+- Counting losses: that a report never counts a stored packet, or a loss twice. The reports of calls with stalls, losses, repeats and reordering are compared with a slow model, in tests/model.tests.
+- That reports widen and narrow the spread.
 
 It's checked at run time that `play_into`'s buffers are the same size, that counts and `max_lead` aren't negative, and that a stream is no longer than 2^62 samples. Each of those is a panic.
