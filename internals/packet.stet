@@ -41,6 +41,7 @@ pub spec fn Shape.overlaps(self, other: Shape) -> Bool {
 // How many of the group's samples are in a lane. Only a flushed group has lanes that differ.
 pub fn Shape.lane_size(self, lane: Lane) -> Size {
   require lane < @spread
+  claim lane + (result - 1) * @spread < @size <= lane + result * @spread
 
   (@size + @spread - 1 - lane) / @spread
 }
@@ -48,8 +49,53 @@ pub fn Shape.lane_size(self, lane: Lane) -> Size {
 pub data Packet { shape: Shape, lane: Lane, payload: [u8] }
   where lane < shape.spread and lane < shape.size and payload.size == 2 * shape.lane_size(lane)
 
+// What a packet says of itself. Claims use this and the spec functions below to describe bytes on
+// the wire, without the help of `encode` or `decode`.
+pub spec data Header { start: Int, size: Int, spread: Int, lane: Int }
+
+pub spec fn Header.end(self) -> Int { @start + @size }
+
+pub spec fn Header.covers(self, position: Int) -> Bool {
+  @start <= position < @end() and @spread > 0 and (position - @start) % @spread == @lane
+}
+
+// How many positions it covers.
+pub spec fn Header.count(self) -> Int {
+  if @spread > 0 { (@size + @spread - 1 - @lane) / @spread } else { 0 }
+}
+
+pub spec fn Header.is_possible(self) -> Bool {
+  (@spread == 1 or @spread == 2 or @spread == 4 or @spread == 8 or @spread == 16)
+    and 0 <= @lane < @spread
+    and @lane < @size <= 16 * 4095
+    and 0 <= @start <= (1 << 62) - @size
+}
+
+pub spec fn Shape.header(self, lane: Int) -> Header {
+  Header { start: @start, size: @size, spread: @spread, lane }
+}
+
+pub spec fn header_of(bytes: [u8]) -> Header {
+  if bytes.size < 13 { return Header { start: 0, size: 0, spread: 0, lane: 0 } }
+  Header { start: bytes.load_le64(5), size: bytes.load_le16(3), spread: bytes[1], lane: bytes[2] }
+}
+
+pub spec fn is_packet(bytes: [u8]) -> Bool {
+  header = header_of(bytes)
+  header.is_possible() and bytes.size == 13 + 2 * header.count() and bytes[0] == 'V'
+}
+
+// The sample that some bytes carry for a position in the stream, if they have one.
+pub spec fn sample_in(bytes: [u8], position: Int) -> i16? {
+  header = header_of(bytes)
+  if not header.covers(position) { return none }
+  i16.wrap(try bytes.le16(13 + 2 * ((position - header.start) / header.spread)))
+}
+
 pub fn encode(shape: Shape, lane: Lane, samples: [i16]) -> List<u8> {
   claim result.size == 13 + 2 * samples.size and result[1] == shape.spread
+  claim result[0] == 'V' and header_of(result) == shape.header(lane)
+  claim every i, sample in samples { i16.wrap(result.load_le16(13 + 2 * i)) == sample }
 
   var bytes = List<u8>()
   bytes.reserve_exact(header_size + 2 * samples.size)
@@ -62,6 +108,12 @@ pub fn encode(shape: Shape, lane: Lane, samples: [i16]) -> List<u8> {
 
 // Returns none unless the bytes are exactly what a sender could have written.
 pub fn decode(bytes: [u8]) -> Packet? {
+  claim (result is not none) == is_packet(bytes)
+  claim if result is some(packet) {
+    packet.shape.header(packet.lane) == header_of(bytes)
+      and every position: Int { packet.sample_at(position) == sample_in(bytes, position) }
+  }
+
   if bytes.size < header_size or bytes[0] != packet_tag { return none }
   spread = try Spread.of(bytes[1])
   size = try GroupSize.of(bytes.load_le16(3))

@@ -66,5 +66,17 @@ pub fn lane_on_turn(spread: Spread, turn: Int) -> Lane {
   require 0 <= turn < spread
   claim result < spread
 
+  // Every lane is sent on one turn, and on no other.
+  claim every lane in 0..spread { (lane == result) == (turn_of(spread, lane) == turn) }
+
   bit_reversed[turn] * spread / max_spread
+}
+
+// The turn on which a lane is sent, which is the lane's number with its bits reversed.
+pub spec fn turn_of(spread: Int, lane: Int) -> Int {
+  opaque
+
+  claim if 0 <= lane < spread { 0 <= result < spread }
+
+  (lane % 2 * 8 + lane / 2 % 2 * 4 + lane / 4 % 2 * 2 + lane / 8 % 2) * spread / 16
 }
