@@ -30,4 +30,9 @@ pub type BadPacket = receiver.BadPacket
 pub type BadReport = sender.BadReport
 
 // Tells a report from a voice packet, for a call in which both come in on one socket.
-pub fn is_report(bytes: [u8]) -> Bool { report.decode(bytes) is not none }
+pub fn is_report(bytes: [u8]) -> Bool {
+  claim result == (report.report_in(bytes) is not none)
+  claim if packet.is_packet(bytes) { not result }
+
+  report.decode(bytes) is not none
+}

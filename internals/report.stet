@@ -15,13 +15,23 @@ const report_size = 10
 
 pub data Report { position: Position, longest_burst: u8 }
 
+// What some bytes say, if they're a report.
+pub spec fn report_in(bytes: [u8]) -> Report? {
+  if bytes.size != 10 or bytes[0] != 'R' or bytes.load_le64(2) > 1 << 62 { return none }
+  Report { position: Int(bytes.load_le64(2)), longest_burst: bytes[1] }
+}
+
 pub fn Report.encode(self) -> List<u8> {
+  claim report_in(result) == self
+
   var bytes: List<u8> = [report_tag, @longest_burst]
   bytes.put_le64(u64(@position))
   bytes
 }
 
 pub fn decode(bytes: [u8]) -> Report? {
+  claim result == report_in(bytes)
+
   if bytes.size != report_size or bytes[0] != report_tag { return none }
   Report { position: try Position.of(bytes.load_le64(2)), longest_burst: bytes[1] }
 }

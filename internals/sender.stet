@@ -1,7 +1,7 @@
 // Gathers samples into groups, and deals each group into packets.
 
 import ./packet { Position, Shape }
-import ./report
+import ./report { report_in }
 import ./shuffle
 import ./spread { Settings, Spread, lane_on_turn }
 
@@ -19,13 +19,27 @@ pub type Sender {
   claim is_within_limit(@settings, @spread) and is_within_limit(@settings, @next_spread)
   claim every bytes in @outbox.items() { is_packet_within_limit(@settings, bytes) }
 
-  // Once a group has a sample, its spread is fixed.
+  // Each group begins with the spread that the latest report asked for, and then keeps it.
+  claim if @gathered.is_empty() { @spread == @next_spread }
   claim every pub method {
     if old @gathered.size > 0 and @group_start == old @group_start { @spread == old @spread }
   }
 
+  claim every pub method { @settings == old @settings }
+  claim every pub method except [hear] {
+    @next_spread == old @next_spread and @latest_report == old @latest_report
+  }
+
 spec fn is_within_limit(settings: Settings, spread: Int) -> Bool {
   (2 * spread - 1) * settings.samples_per_packet <= settings.delay_limit
+}
+
+// Whether a spread is the narrowest that's at least twice a burst, and at least 2, as far as the
+// limit allows.
+spec fn suits_burst(settings: Settings, spread: Int, burst: Int) -> Bool {
+  wanted = max(2, 2 * burst)
+  is_widest = spread == 16 or not is_within_limit(settings, 2 * spread)
+  (spread >= wanted or is_widest) and spread / 2 < wanted
 }
 
 // The spread in the packet's header fits the limit, and it carries at most a frame of samples.
@@ -41,6 +55,9 @@ pub BadReport is Shown {
 
 // Until it hears a report, a sender assumes the worst, and spreads as widely as it may.
 pub fn Sender.new(settings: Settings) -> Sender {
+  claim result.settings == settings and result.position() == 0 and result.latest_report == 0
+  claim result.spread == 16 or not is_within_limit(settings, 2 * result.spread)
+
   widest = settings.widest_spread()
   Sender { settings, spread: widest, next_spread: widest }
 }
@@ -77,6 +94,8 @@ pub fn Sender.flush(edit self) {
 fn Sender.close_group(edit self, last: [i16]) {
   proved require 1 <= @gathered.size + last.size <= @spread * @settings.samples_per_packet
   claim @group_start == old @group_start + old @gathered.size + last.size and @gathered.is_empty()
+  claim @settings == old @settings
+  claim @next_spread == old @next_spread and @latest_report == old @latest_report
 
   @gathered.extend(last)
   end = packet.advance(@group_start, @gathered.size)
@@ -110,7 +129,15 @@ pub fn Sender.next_packet(edit self) -> List<u8>? {
 // false and does nothing if the report is no newer than one that it has used. It does the same if
 // the report is about samples that were never pushed, since every true one would then look old.
 pub fn Sender.hear(edit self, bytes: [u8]) -> ignorable Bool fails BadReport {
+  claim fails == (report_in(bytes) is none)
   claim if fails or not result { identical(self, old self) }
+  claim if succeeds and report_in(bytes) is some(it) {
+    result == (old @latest_report < it.position <= @position())
+  }
+
+  claim if succeeds and result and report_in(bytes) is some(it) {
+    @latest_report == it.position and suits_burst(@settings, @next_spread, it.longest_burst)
+  }
 
   heard = report.decode(bytes) else fail BadReport {}
   if heard.position <= @latest_report or heard.position > @position() { return false }
