@@ -10,7 +10,7 @@
 // A packet describes its whole group, so it can be placed without any other packet.
 
 import ./shuffle { GroupSize }
-import ./spread { Lane, Spread }
+import ./spread { Lane, Spread, turn_of }
 
 const packet_tag: u8 = 'V'
 const header_size = 13
@@ -62,6 +62,16 @@ pub spec fn Header.covers(self, position: Int) -> Bool {
 // How many positions it covers.
 pub spec fn Header.count(self) -> Int {
   if @spread > 0 { (@size + @spread - 1 - @lane) / @spread } else { 0 }
+}
+
+pub spec fn Header.has_same_group(self, other: Header) -> Bool {
+  @start == other.start and @size == other.size and @spread == other.spread
+}
+
+// The sending order: groups follow the stream without overlapping, and their lanes go by turns.
+pub spec fn Header.comes_before(self, later: Header) -> Bool {
+  @end() <= later.start
+    or (@has_same_group(later) and turn_of(@spread, @lane) < turn_of(@spread, later.lane))
 }
 
 pub spec fn Header.is_possible(self) -> Bool {

@@ -1,9 +1,9 @@
 // Gathers samples into groups, and deals each group into packets.
 
-import ./packet { Position, Shape }
+import ./packet { Position, Shape, header_of, is_packet, sample_in }
 import ./report { report_in }
-import ./shuffle
-import ./spread { Settings, Spread, lane_on_turn }
+import ./shuffle { Stride }
+import ./spread { Settings, Spread, lane_on_turn, turn_of }
 
 pub type Sender {
   settings: Settings,
@@ -14,7 +14,15 @@ pub type Sender {
   gathered: List<i16> = [],
   lanes: List<i16> = [],  // Scratch space, kept so that each group needn't allocate it.
   outbox: Deque<List<u8>> = Deque(),
+
+  // For proofs: every sample that was pushed, and every packet that was made, in order.
+  pub readonly spoken: ProofOnly<List<i16>> = proof_only([]),
+  made: ProofOnly<List<List<u8>>> = proof_only([]),
 }
+  claim @spoken.size == @group_start + @gathered.size and @spoken[@group_start..] == @gathered
+  claim @outbox.size <= @made.size and @outbox.items() == @made[@made.size - @outbox.size..]
+  claim are_dealt_from(@made, 0, @spoken[..@group_start])
+
   claim @gathered.size < @spread * @settings.samples_per_packet
   claim is_within_limit(@settings, @spread) and is_within_limit(@settings, @next_spread)
   claim every bytes in @outbox.items() { is_packet_within_limit(@settings, bytes) }
@@ -25,10 +33,58 @@ pub type Sender {
     if old @gathered.size > 0 and @group_start == old @group_start { @spread == old @spread }
   }
 
+  // The packets say so too.
+  claim every pub method { @has_spreads_set_by(old self) }
+
   claim every pub method { @settings == old @settings }
   claim every pub method except [hear] {
     @next_spread == old @next_spread and @latest_report == old @latest_report
   }
+
+// The packets that have left, in order.
+pub spec fn Sender.sent(self) -> [List<u8>] { @made[..@made.size - @outbox.size] }
+
+// Whether the packets that were made since an earlier time have the spreads that were set then: one
+// for the group that had begun, and one for those after it.
+spec fn Sender.has_spreads_set_by(self, earlier: Sender) -> Bool {
+  earlier.made.is_prefix_of(@made) and every bytes in @made[earlier.made.size..] {
+    header = header_of(bytes)
+    header.start >= earlier.group_start
+      and header.spread
+        == if header.start == earlier.group_start { earlier.spread } else { earlier.next_spread }
+  }
+}
+
+// Whether some packets carry all of a stretch of the stream and nothing else, in sending order.
+// That order gives each position one group, and so one spread.
+pub spec fn are_dealt_from(packets: [List<u8>], start: Int, samples: [i16]) -> Bool {
+  every bytes in packets { is_cut_from(bytes, start, samples) }
+    and are_in_sending_order(packets)
+    and every position in start..start + samples.size { are_covering(packets, position) }
+}
+
+// Whether some bytes are a packet, each of whose samples is the stream's own for that position.
+pub spec fn is_cut_from(bytes: [u8], start: Int, samples: [i16]) -> Bool {
+  header = header_of(bytes)
+  is_packet(bytes)
+    and start <= header.start
+    and header.end() <= start + samples.size
+    and every position in header.start..header.end() {
+      if header.covers(position) { sample_in(bytes, position) == samples[position - start] }
+    }
+}
+
+pub spec fn are_in_sending_order(packets: [List<u8>]) -> Bool {
+  every later in 0..packets.size {
+    every earlier in 0..later {
+      header_of(packets[earlier]).comes_before(header_of(packets[later]))
+    }
+  }
+}
+
+pub spec fn are_covering(packets: [List<u8>], position: Int) -> Bool {
+  any bytes in packets { header_of(bytes).covers(position) }
+}
 
 spec fn is_within_limit(settings: Settings, spread: Int) -> Bool {
   (2 * spread - 1) * settings.samples_per_packet <= settings.delay_limit
@@ -56,6 +112,7 @@ pub BadReport is Shown {
 // Until it hears a report, a sender assumes the worst, and spreads as widely as it may.
 pub fn Sender.new(settings: Settings) -> Sender {
   claim result.settings == settings and result.position() == 0 and result.latest_report == 0
+  claim result.spoken.is_empty() and result.sent().is_empty()
   claim result.spread == 16 or not is_within_limit(settings, 2 * result.spread)
 
   widest = settings.widest_spread()
@@ -68,16 +125,26 @@ pub fn Sender.position(self) -> Int { @group_start + @gathered.size }
 // Adds any number of samples to the stream. Each group that they complete becomes packets.
 pub fn Sender.push(edit self, samples: [i16]) {
   claim @position() == (old self).position() + samples.size
+  claim @spoken == old @spoken + samples and @sent() == (old self).sent()
   claim terminates
 
   var done: Size = 0
   while done < samples.size {
+    invariant @spoken == old @spoken + samples[..done] and @sent() == (old self).sent()
+    invariant @has_spreads_set_by(old self) and @group_start >= old @group_start
+    invariant @spread == if @group_start == old @group_start { old @spread } else { @next_spread }
     decreases samples.size - done
 
     room = @spread * @settings.samples_per_packet - @gathered.size
     count = min(room, samples.size - done)
     more = samples[done..done + count]
-    if count == room { @close_group(more) } else { @gathered.extend(more) }
+    if count == room {
+      @close_group(more)
+    } else {
+      @gathered.extend(more)
+      @spoken = proof_only(@spoken + more)
+    }
+
     done += count
   }
 }
@@ -86,6 +153,7 @@ pub fn Sender.push(edit self, samples: [i16]) {
 // the stream, and then send every packet that's waiting.
 pub fn Sender.flush(edit self) {
   claim @position() == (old self).position() and @gathered.is_empty()
+  claim @spoken == old @spoken and @sent() == (old self).sent()
 
   if not @gathered.is_empty() { @close_group([]) }
 }
@@ -94,6 +162,11 @@ pub fn Sender.flush(edit self) {
 fn Sender.close_group(edit self, last: [i16]) {
   proved require 1 <= @gathered.size + last.size <= @spread * @settings.samples_per_packet
   claim @group_start == old @group_start + old @gathered.size + last.size and @gathered.is_empty()
+  claim @spoken == old @spoken + last and @sent() == (old self).sent()
+  claim (old @made).is_prefix_of(@made) and every bytes in @made[old @made.size..] {
+    header_of(bytes).start == old @group_start and header_of(bytes).spread == old @spread
+  }
+
   claim @settings == old @settings
   claim @next_spread == old @next_spread and @latest_report == old @latest_report
 
@@ -106,21 +179,81 @@ fn Sender.close_group(edit self, last: [i16]) {
   @lanes.grow_to(padded_size, 0)
   shuffle.deal(shape.spread, stride, @gathered, edit @lanes[..padded_size])
 
-  for turn in 0..shape.spread {
-    lane = lane_on_turn(shape.spread, turn)
-    samples = @lanes[lane * stride..lane * stride + shape.lane_size(lane)]
-    if not samples.is_empty() { @outbox.push_back(packet.encode(shape, lane, samples)) }
-  }
+  spec waiting = @outbox.size
+  spec samples = @gathered[..shape.size]
+  pack(shape, stride, @lanes[..padded_size], proof_only(samples), edit @outbox)
+  proof groups_join(@made, @spoken[..@group_start], @outbox.items()[waiting..], samples)
+  @made = proof_only(@made + @outbox.items()[waiting..])
+  @spoken = proof_only(@spoken + last)
+  prove @spoken[..end] == (old @spoken)[..@group_start] + samples
 
   @gathered.clear()
   @group_start = end
   @spread = @next_spread
 }
 
+// Adds a packet for each lane that has a sample. `samples` is the group that the lanes came from.
+fn pack(
+  shape: Shape,
+  stride: Stride,
+  lanes: [i16],
+  samples: ProofOnly<List<i16>>,
+  edit outbox: Deque<List<u8>>,
+) {
+  require lanes.size == shape.spread * stride, shape.size <= lanes.size
+  proved require samples.size == shape.size
+  proved require every i, sample in samples {
+    lanes[i % shape.spread * stride + i / shape.spread] == sample
+  }
+
+  claim (old outbox.items()).is_prefix_of(outbox.items())
+  claim are_dealt_from(outbox.items()[old outbox.size..], shape.start, samples)
+  claim every bytes in outbox.items()[old outbox.size..] {
+    header_of(bytes).has_same_group(shape.header(0))
+  }
+
+  for turn in 0..shape.spread {
+    spec added = outbox.items()[old outbox.size..]
+
+    invariant (old outbox.items()).is_prefix_of(outbox.items())
+    invariant are_in_sending_order(added)
+    invariant every bytes in added {
+      is_cut_from(bytes, shape.start, samples)
+        and header_of(bytes).has_same_group(shape.header(0))
+        and turn_of(shape.spread, header_of(bytes).lane) < turn
+    }
+
+    invariant every offset in 0..shape.size {
+      if turn_of(shape.spread, offset % shape.spread) < turn {
+        are_covering(added, shape.start + offset)
+      }
+    }
+
+    lane = lane_on_turn(shape.spread, turn)
+    row = lanes[lane * stride..lane * stride + shape.lane_size(lane)]
+    if row.is_empty() { continue }
+    bytes = packet.encode(shape, lane, row)
+    prove is_cut_from(bytes, shape.start, samples)
+    spec longer = added + [bytes]
+    outbox.push_back(bytes)
+    prove outbox.items()[old outbox.size..] == longer
+  }
+}
+
+proof fn groups_join(earlier: [List<u8>], before: [i16], group: [List<u8>], samples: [i16]) {
+  require are_dealt_from(earlier, 0, before), are_dealt_from(group, before.size, samples)
+  claim are_dealt_from(earlier + group, 0, before + samples)
+}
+
 // Takes the next packet to send, if one is waiting. Take one for each frame that you push. That
 // spaces a group's packets out, so that a short outage can't catch them all.
 pub fn Sender.next_packet(edit self) -> List<u8>? {
   claim if result is some(bytes) { is_packet_within_limit(@settings, bytes) }
+  claim @spoken == old @spoken
+  claim match result {
+    some(bytes) => @sent() == (old self).sent() + [bytes] and is_cut_from(bytes, 0, @spoken)
+    none => identical(self, old self) and are_dealt_from(@sent(), 0, @spoken[..@group_start])
+  }
 
   @outbox.pop_front()
 }
@@ -129,6 +262,7 @@ pub fn Sender.next_packet(edit self) -> List<u8>? {
 // false and does nothing if the report is no newer than one that it has used. It does the same if
 // the report is about samples that were never pushed, since every true one would then look old.
 pub fn Sender.hear(edit self, bytes: [u8]) -> ignorable Bool fails BadReport {
+  claim @spoken == old @spoken and @sent() == (old self).sent()
   claim fails == (report_in(bytes) is none)
   claim if fails or not result { identical(self, old self) }
   claim if succeeds and report_in(bytes) is some(it) {
