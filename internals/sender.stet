@@ -27,6 +27,11 @@ pub type Sender {
   claim is_within_limit(@settings, @spread) and is_within_limit(@settings, @next_spread)
   claim every bytes in @outbox.items() { is_packet_within_limit(@settings, bytes) }
 
+  // No waiting packet is older than its own group, and a frame for each packet that's behind it.
+  claim every i, bytes in @outbox.items() {
+    @group_start - header_of(bytes).start <= @longest_group() + @frames(@outbox.size - 1 - i)
+  }
+
   // Each group begins with the spread that the latest report asked for, and then keeps it.
   claim if @gathered.is_empty() { @spread == @next_spread }
   claim every pub method {
@@ -43,6 +48,29 @@ pub type Sender {
 
 // The packets that have left, in order.
 pub spec fn Sender.sent(self) -> [List<u8>] { @made[..@made.size - @outbox.size] }
+
+// A number of frames, in samples.
+spec fn Sender.frames(self, count: Int) -> Int { count * @settings.samples_per_packet }
+
+spec fn Sender.longest_group(self) -> Int { @frames(@settings.widest_spread()) }
+
+pub spec fn Sender.has_settings(self, settings: Settings) -> Bool { @settings == settings }
+
+// How much is waiting to be sent, in samples. Each packet takes a frame, even if it isn't full.
+pub spec fn Sender.backlog(self) -> Int { @frames(@outbox.size) + @gathered.size }
+
+// Whether every sample that was spoken at least this long ago has left in a packet.
+pub spec fn Sender.has_sent_all_older_than(self, age: Int) -> Bool {
+  every position in 0..@spoken.size {
+    if @spoken.size - position >= age { are_covering(@sent(), position) }
+  }
+}
+
+// The delay limit is kept as long as less than a group of the widest spread is waiting.
+pub proof fn short_backlog_keeps_limit(sender: Sender) {
+  require sender.backlog() < sender.longest_group()
+  claim sender.has_sent_all_older_than(sender.settings.delay_limit)
+}
 
 // Whether the packets that were made since an earlier time have the spreads that were set then: one
 // for the group that had begun, and one for those after it.
@@ -112,7 +140,7 @@ pub BadReport is Shown {
 // Until it hears a report, a sender assumes the worst, and spreads as widely as it may.
 pub fn Sender.new(settings: Settings) -> Sender {
   claim result.settings == settings and result.position() == 0 and result.latest_report == 0
-  claim result.spoken.is_empty() and result.sent().is_empty()
+  claim result.spoken.is_empty() and result.sent().is_empty() and result.backlog() == 0
   claim result.spread == 16 or not is_within_limit(settings, 2 * result.spread)
 
   widest = settings.widest_spread()
@@ -126,11 +154,13 @@ pub fn Sender.position(self) -> Int { @group_start + @gathered.size }
 pub fn Sender.push(edit self, samples: [i16]) {
   claim @position() == (old self).position() + samples.size
   claim @spoken == old @spoken + samples and @sent() == (old self).sent()
+  claim @backlog() == (old self).backlog() + samples.size
   claim terminates
 
   var done: Size = 0
   while done < samples.size {
     invariant @spoken == old @spoken + samples[..done] and @sent() == (old self).sent()
+    invariant @backlog() == (old self).backlog() + done
     invariant @has_spreads_set_by(old self) and @group_start >= old @group_start
     invariant @spread == if @group_start == old @group_start { old @spread } else { @next_spread }
     decreases samples.size - done
@@ -163,6 +193,7 @@ fn Sender.close_group(edit self, last: [i16]) {
   proved require 1 <= @gathered.size + last.size <= @spread * @settings.samples_per_packet
   claim @group_start == old @group_start + old @gathered.size + last.size and @gathered.is_empty()
   claim @spoken == old @spoken + last and @sent() == (old self).sent()
+  claim @outbox.size == old @outbox.size + min(old @spread, old @gathered.size + last.size)
   claim (old @made).is_prefix_of(@made) and every bytes in @made[old @made.size..] {
     header_of(bytes).start == old @group_start and header_of(bytes).spread == old @spread
   }
@@ -207,6 +238,7 @@ fn pack(
   }
 
   claim (old outbox.items()).is_prefix_of(outbox.items())
+  claim outbox.size == old outbox.size + min(shape.spread, shape.size)
   claim are_dealt_from(outbox.items()[old outbox.size..], shape.start, samples)
   claim every bytes in outbox.items()[old outbox.size..] {
     header_of(bytes).has_same_group(shape.header(0))
@@ -217,6 +249,7 @@ fn pack(
 
     invariant (old outbox.items()).is_prefix_of(outbox.items())
     invariant are_in_sending_order(added)
+    invariant added.size == lanes_before(shape.spread, min(shape.spread, shape.size), turn)
     invariant every bytes in added {
       is_cut_from(bytes, shape.start, samples)
         and header_of(bytes).has_same_group(shape.header(0))
@@ -230,6 +263,7 @@ fn pack(
     }
 
     lane = lane_on_turn(shape.spread, turn)
+    proof one_lane_a_turn(shape.spread, min(shape.spread, shape.size), turn, lane)
     row = lanes[lane * stride..lane * stride + shape.lane_size(lane)]
     if row.is_empty() { continue }
     bytes = packet.encode(shape, lane, row)
@@ -240,16 +274,40 @@ fn pack(
   }
 }
 
+// How many of a group's first `count` lanes are sent before a turn.
+spec fn lanes_before(spread: Int, count: Int, turn: Int) -> Int {
+  claim if 0 <= count <= spread and turn == 0 { result == 0 }
+  claim if 0 <= count <= spread and turn == spread { result == count }
+
+  if count <= 0 { return 0 }
+  lanes_before(spread, count - 1, turn) + if turn_of(spread, count - 1) < turn { 1 } else { 0 }
+}
+
+proof fn one_lane_a_turn(spread: Int, count: Int, turn: Int, lane: Int) {
+  require 0 <= count <= spread, 0 <= lane
+  require every other in 0..spread { (other == lane) == (turn_of(spread, other) == turn) }
+  claim lanes_before(spread, count, turn + 1)
+    == lanes_before(spread, count, turn) + if lane < count { 1 } else { 0 }
+
+  if count > 0 { one_lane_a_turn(spread, count - 1, turn, lane) }
+}
+
 proof fn groups_join(earlier: [List<u8>], before: [i16], group: [List<u8>], samples: [i16]) {
   require are_dealt_from(earlier, 0, before), are_dealt_from(group, before.size, samples)
   claim are_dealt_from(earlier + group, 0, before + samples)
 }
 
-// Takes the next packet to send, if one is waiting. Take one for each frame that you push. That
-// spaces a group's packets out, so that a short outage can't catch them all.
+// Takes the next packet to send, if one is waiting. Take one each time that your pushes complete a
+// frame. That spaces a group's packets out, so that a short outage can't catch them all.
 pub fn Sender.next_packet(edit self) -> List<u8>? {
   claim if result is some(bytes) { is_packet_within_limit(@settings, bytes) }
   claim @spoken == old @spoken
+  claim if result is not none {
+    @backlog() == (old self).backlog() - @frames(1)
+  } else {
+    @backlog() < @longest_group()
+  }
+
   claim match result {
     some(bytes) => @sent() == (old self).sent() + [bytes] and is_cut_from(bytes, 0, @spoken)
     none => identical(self, old self) and are_dealt_from(@sent(), 0, @spoken[..@group_start])
@@ -263,6 +321,7 @@ pub fn Sender.next_packet(edit self) -> List<u8>? {
 // the report is about samples that were never pushed, since every true one would then look old.
 pub fn Sender.hear(edit self, bytes: [u8]) -> ignorable Bool fails BadReport {
   claim @spoken == old @spoken and @sent() == (old self).sent()
+  claim @backlog() == (old self).backlog()
   claim fails == (report_in(bytes) is none)
   claim if fails or not result { identical(self, old self) }
   claim if succeeds and report_in(bytes) is some(it) {

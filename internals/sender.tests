@@ -47,6 +47,19 @@ test "the packets don't depend on how the input is cut up" (cuts: List<u8>, limi
   expect drain(edit pieces) == drain(edit whole)
 }
 
+test "a group's last packet leaves right at the limit, or later for a caller who's out of step" {
+  // This caller takes a packet after each frame, but counts its frames from the end of `extra`.
+  (extra, wait) = each((0, 70), (1, 71), (9, 79), (10, 70))
+  var sender = Sender(Settings(10, 70)), taken = 0
+  sender.push(counting(extra))
+  while taken < 4 {
+    sender.push(counting(10))
+    if sender.next_packet() is not none { taken += 1 }
+  }
+
+  expect sender.position() == wait
+}
+
 fn report_of(position: Position, longest_burst: u8) -> List<u8> {
   report.Report { position, longest_burst }.encode()
 }

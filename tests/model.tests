@@ -139,6 +139,32 @@ test "a listener who waits just the delay limit misses nothing, whatever the rep
   }
 }
 
+test "a listener who waits the delay limit misses nothing, though nothing comes in whole frames" (
+  seed: u64,
+  packet_size: PacketSize,
+  frames: Frames,
+) {
+  var rng = random.new(seed)
+  settings = Settings(packet_size, frames * packet_size + rng.below(packet_size))
+  var sender = Sender(settings), receiver = Receiver(settings)
+  input = noise(edit rng, 100 * packet_size)
+  var turns = 0
+
+  while sender.position() < input.size {
+    pushed = sender.position()
+    sender.push(input[pushed..min(pushed + rng.below(3 * packet_size), input.size)])
+    if rng.below(4) == 0 { sender.hear(forged_report(edit rng, sender)) }
+    while turns < sender.position() / packet_size {
+      if sender.next_packet() is some(bytes) { expect receiver.receive(bytes) == :stored }
+      turns += 1
+    }
+
+    played = receiver.position
+    audio = receiver.play(max(sender.position() - settings.delay_limit + 1 - played, 0))
+    expect audio.samples == input[played..receiver.position] and not audio.estimated.has(true)
+  }
+}
+
 test "the spread widens for a burst, and narrows once the network has been calm" {
   settings = Settings(2, 62)
   var sender = Sender(settings), receiver = Receiver(settings)
