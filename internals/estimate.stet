@@ -22,6 +22,51 @@ pub type Weights { before: i32, after: i32 }
 // A sample that arrived, and its position in the stream.
 pub data Neighbor { position: Position, value: i16 }
 
+// Whether a sample is a right estimate, given its neighbors and how far back and ahead they are.
+pub spec fn is_estimate(sample: Int, back: Int, before: Int, ahead: Int, after: Int) -> Bool {
+  opaque
+
+  // These are a straight line, or a fade on each side. Rounding may leave the sample 1 away.
+  span = min(back + ahead, 16)
+  exact = before * max(span - back, 0) + after * max(span - ahead, 0)
+  is_no_louder(sample, before, after) and exact - span <= sample * span <= exact + span
+}
+
+pub spec fn is_no_louder(sample: Int, before: Int, after: Int) -> Bool {
+  min(0, min(before, after)) <= sample <= max(0, max(before, after))
+}
+
+// The same for a position in the stream. A side that has no neighbor counts as distant silence.
+pub spec fn is_estimate_at(
+  sample: Int,
+  position: Int,
+  before: Neighbor?,
+  after: Neighbor?,
+) -> Bool {
+  back = if before is some(it) { position - it.position } else { 16 }
+  ahead = if after is some(it) { it.position - position } else { 16 }
+  is_estimate(sample, back, before?.value else 0, ahead, after?.value else 0)
+}
+
+pub proof fn blend_is_estimate(back: Distance, before: i16, ahead: Distance, after: i16) {
+  claim is_estimate(weights_for(back, ahead).blend(before, after), back, before, ahead, after)
+
+  weights = weights_for(back, ahead)
+  sample = weights.blend(before, after)
+  span = min(back + ahead, 16)
+  weighted = Int(weights.before) * before + Int(weights.after) * after
+  exact = before * (span - back) + after * (span - ahead)
+  prove weighted - 32_768 < sample * 65_536 <= weighted + 32_768
+
+  // Rounding the weights costs at most a half, and so does rounding the result.
+  error = weights.before * span - 65_536 * (span - back)
+  prove -span <= 2 * error <= span and (span < 16 or error == 0) by { cases span }
+  prove weights.after * span - 65_536 * (span - ahead) == -error by { cases span }
+  prove weighted * span - 65_536 * exact == error * (before - after)
+  prove -32_768 * span <= error * (before - after) <= 32_768 * span by { cases span }
+  prove exact - span <= sample * span <= exact + span by { cases span }
+}
+
 // The weights for a missing sample, given how far back and ahead its neighbors are.
 pub fn weights_for(back: Distance, ahead: Distance) -> Weights {
   span = min(back + ahead, reach)
@@ -37,7 +82,7 @@ fn share(part: Int, whole: Distance) -> Int {
   (part * full_weight + whole / 2) / whole
 }
 
-inline fn Weights.blend(self, before: i16, after: i16) -> i16 {
+pub inline fn Weights.blend(self, before: i16, after: i16) -> i16 {
   // An estimate is never louder than the louder of its sources.
   claim min(0, min(before, after)) <= result <= max(0, max(before, after))
 
@@ -49,6 +94,7 @@ inline fn Weights.blend(self, before: i16, after: i16) -> i16 {
 pub fn fill_hole(before: Neighbor?, after: Neighbor?, start: Position, edit out: [i16]) {
   require if before is some(it) { it.position < start }
   require if after is some(it) { start + out.size <= it.position }
+  claim every i, sample in out { is_estimate_at(sample, start + i, before, after) }
 
   head = min(reach, out.size)
   tail = max(head, out.size - reach)
@@ -61,9 +107,11 @@ fn estimate_at(position: Int, before: Neighbor?, after: Neighbor?) -> i16 {
   require position >= 0
   require if before is some(it) { it.position < position }
   require if after is some(it) { position < it.position }
+  claim is_estimate_at(result, position, before, after)
 
   back = if before is some(it) { min(position - it.position, reach) } else { reach }
   ahead = if after is some(it) { min(it.position - position, reach) } else { reach }
+  proof blend_is_estimate(back, before?.value else 0, ahead, after?.value else 0)
   weights_for(back, ahead).blend(before?.value else 0, after?.value else 0)
 }
 
@@ -80,6 +128,13 @@ pub simd fn fill_lane(
   require to + count <= lanes.size, before + count <= lanes.size, after + count <= lanes.size
   claim every i in 0..lanes.size {
     if i < to or i >= to + count { lanes[i] == (old lanes)[i] }
+  }
+
+  spec is_apart = (to - before).abs() >= count and (to - after).abs() >= count
+  claim if is_apart {
+    every i in 0..count {
+      lanes[to + i] == weights.blend(lanes[before + i], lanes[after + i])
+    }
   }
 
   if count < width {
