@@ -1,6 +1,8 @@
 // A group at the receiver: the lanes that have arrived, and estimates for the rest.
 
-import ./estimate { Neighbor }
+part lemmas/group
+
+import ./estimate { Neighbor, is_estimate, is_estimate_at }
 import ./packet { Packet, Shape }
 import ./shuffle { Stride }
 import ./spread { max_spread }
@@ -22,9 +24,12 @@ pub type Group {
 } where lanes.size == shape.spread * stride and shape.size <= lanes.size
   claim every offset in 0..max_spread { @is_missing[offset] == @is_missing[offset % @shape.spread] }
   claim @first_offset < @shape.size and @last_offset < @shape.size
+  claim not @is_missing[@first_offset % max_spread] and not @is_missing[@last_offset % max_spread]
   claim every offset in 0..@shape.size {
     @is_missing[offset % max_spread] or @first_offset <= offset <= @last_offset
   }
+
+  claim if @is_mended { @is_mended_below(@shape.spread) }
 
 // The sample that has arrived for a position in the stream, if there is one.
 pub spec fn Group.sample_at(self, position: Int) -> i16? {
@@ -33,23 +38,70 @@ pub spec fn Group.sample_at(self, position: Int) -> i16? {
   @lanes.get(offset % @shape.spread * @stride + offset / @shape.spread).map(sample => sample)
 }
 
+// Whether nothing has arrived for the positions from `start` up to `end`.
+pub spec fn Group.is_silent(self, start: Int, end: Int) -> Bool {
+  every position in start..end { @sample_at(position) is none }
+}
+
+// Whether a neighbor is the last arrived sample before a position, or is `outside` if there's none.
+pub spec fn Group.is_last_before(
+  self,
+  neighbor: Neighbor?,
+  position: Int,
+  outside: Neighbor?,
+) -> Bool {
+  if @is_silent(@shape.start, position) { return neighbor == outside }
+  neighbor is some(it)
+    and it.position < position
+    and @sample_at(it.position) == it.value
+    and @is_silent(it.position + 1, position)
+}
+
+pub spec fn Group.is_first_after(
+  self,
+  neighbor: Neighbor?,
+  position: Int,
+  outside: Neighbor?,
+) -> Bool {
+  if @is_silent(position + 1, @shape.end()) { return neighbor == outside }
+  neighbor is some(it)
+    and position < it.position
+    and @sample_at(it.position) == it.value
+    and @is_silent(position + 1, it.position)
+}
+
+// Whether a sample is a right estimate from the nearest ones that have arrived. `before` and
+// `after` stand in for those that the group lacks.
+pub spec fn Group.is_right_estimate(
+  self,
+  sample: Int,
+  position: Int,
+  before: Neighbor?,
+  after: Neighbor?,
+) -> Bool {
+  every left: Neighbor?, right: Neighbor? {
+    if @is_last_before(left, position, before) and @is_first_after(right, position, after) {
+      is_estimate_at(sample, position, left, right)
+    }
+  }
+}
+
 pub fn Group.new(first: Packet) -> Group {
   claim result.shape == first.shape
   claim every position: Int { result.sample_at(position) == first.sample_at(position) }
 
   stride = shuffle.stride_for(first.shape.spread, first.shape.size)
-  var group = Group {
+  var lanes = List.filled(first.shape.spread * stride, i16(0)), is_missing = [true; max_spread]
+  store_lane(first, stride, edit lanes, edit is_missing)
+  Group {
     shape: first.shape,
     stride,
-    lanes: List.filled(first.shape.spread * stride, i16(0)),
-    is_missing: [true; max_spread],
+    lanes,
+    is_missing,
     first_offset: first.lane,
-    last_offset: first.lane,
+    last_offset: first.last_position() - first.shape.start,
     is_mended: false,
   }
-
-  group.add(first)
-  group
 }
 
 // Whether the sample at this offset has arrived. A lane's number is the offset of its first sample.
@@ -62,16 +114,39 @@ pub fn Group.add(edit self, packet: Packet) {
     @sample_at(position) == (packet.sample_at(position) else (old self).sample_at(position))
   }
 
-  from = packet.lane * @stride
-  packet.copy_samples(edit @lanes[from..from + @shape.lane_size(packet.lane)])
-  for offset in packet.lane..max_spread by @shape.spread { @is_missing[offset] = false }
+  store_lane(packet, @stride, edit @lanes, edit @is_missing)
   @first_offset = min(@first_offset, packet.lane)
   @last_offset = max(@last_offset, packet.last_position() - @shape.start)
   @is_mended = false
 }
 
-pub fn Group.first_arrived(self) -> Neighbor { @neighbor_at(@first_offset) }
-pub fn Group.last_arrived(self) -> Neighbor { @neighbor_at(@last_offset) }
+inline fn store_lane(
+  packet: Packet,
+  stride: Stride,
+  edit lanes: [i16],
+  edit is_missing: [Bool; max_spread],
+) {
+  require lanes.size == packet.shape.spread * stride, packet.shape.size <= lanes.size
+
+  from = packet.lane * stride
+  packet.copy_samples(edit lanes[from..from + packet.shape.lane_size(packet.lane)])
+  for offset in packet.lane..max_spread by packet.shape.spread { is_missing[offset] = false }
+}
+
+pub fn Group.first_arrived(self) -> Neighbor {
+  claim @sample_at(result.position) == result.value and @is_silent(@shape.start, result.position)
+
+  proof samples_by_offset(self)
+  @neighbor_at(@first_offset)
+}
+
+pub fn Group.last_arrived(self) -> Neighbor {
+  claim @sample_at(result.position) == result.value
+    and @is_silent(result.position + 1, @shape.end())
+
+  proof samples_by_offset(self)
+  @neighbor_at(@last_offset)
+}
 
 fn Group.neighbor_at(self, offset: Size) -> Neighbor {
   require offset < @shape.size
@@ -104,6 +179,12 @@ pub fn Group.play(
     @sample_at(@shape.start + from + i) == if estimated[i] { none } else { some(samples[i]) }
   }
 
+  claim every i in 0..samples.size {
+    if estimated[i] {
+      (old self).is_right_estimate(samples[i], @shape.start + from + i, before, after)
+    }
+  }
+
   if not @is_mended { @mend() }
   shuffle.weave(@shape.spread, @stride, @lanes, from, edit samples)
   repeat_pattern(@is_missing, from, edit estimated)
@@ -119,40 +200,101 @@ pub fn Group.play(
   if tail < samples.size {
     estimate.fill_hole(@last_arrived(), after, start + tail, edit samples[tail..])
   }
+
+  prove every i in 0..samples.size { @is_filled(samples[i], from + i, before, after) }
+  prove every i in 0..samples.size {
+    if @sample_at(start + i) is none { @is_right_estimate(samples[i], start + i, before, after) }
+  } by {
+    filled_is_estimate(self, samples[i], start + i, before, after)
+  }
 }
 
 // Estimates each missing sample that has an arrived one on both sides within the group. The holes
 // repeat with the spread, so this walks one period of them, and fills a whole lane at each step.
 fn Group.mend(edit self) {
+  proved require not @is_mended
   claim @shape == old @shape
   claim every position: Int { @sample_at(position) == (old self).sample_at(position) }
+  claim @is_mended
 
   var before = @first_offset
   for after in @first_offset + 1..min(@first_offset + @shape.spread + 1, @shape.size) {
     invariant before < after and every offset in before + 1..after { not @has(offset) }
-    invariant has_same_arrivals(self, old self)
+    invariant has_same_arrivals(self, old self) and not @is_mended
+    invariant @first_offset <= before
+      and @has(before)
+      and @is_mended_below(before + 1 - @first_offset)
 
     if not @has(after) { continue }
     for missing in before + 1..after {
-      // The estimates go in a lane that's missing, and don't run over into the next.
-      prove not @has(missing)
-      prove @is_missing[missing % @shape.spread]
-      prove missing / @shape.spread + (@shape.size - after).ceil_div(@shape.spread) <= @stride
+      invariant has_same_arrivals(self, old self) and not @is_mended
+      invariant @is_mended_below(missing - @first_offset)
 
-      estimate.fill_lane(
-        edit @lanes,
-        to: @slot_of(missing),
-        before: @slot_of(before),
-        after: @slot_of(after),
-        count: (@shape.size - after).ceil_div(@shape.spread),
-        weights: estimate.weights_for(missing - before, after - missing),
-      )
+      spec earlier = self
+      @mend_lane(before, missing, after)
+      proof one_more_is_mended(earlier, self, before, missing, after)
     }
 
+    proof arrived_needs_no_mending(self, after)
     before = after
   }
 
+  proof all_is_mended(self, before)
   @is_mended = true
+}
+
+// Estimates one missing sample, and those at the same place in each later period.
+inline fn Group.mend_lane(edit self, before: Size, missing: Size, after: Size) {
+  require before < missing < after < @shape.size, after - before <= @shape.spread
+  proved require @has(before) and not @has(missing) and @has(after) and not @is_mended
+  claim has_same_arrivals(self, old self) and not @is_mended
+  claim @holds_lane(before, missing, after) and @keeps_other_lanes(old self, missing)
+
+  spread = @shape.spread
+  count = (@shape.size - after).ceil_div(spread)
+
+  // The estimates go in a lane that's missing, and don't run over into the next.
+  prove @is_missing[missing % spread]
+  prove not @is_missing[before % spread] and not @is_missing[after % spread]
+  prove before / spread <= missing / spread <= after / spread and after / spread + count <= @stride
+
+  estimate.fill_lane(
+    edit @lanes,
+    to: @slot_of(missing),
+    before: @slot_of(before),
+    after: @slot_of(after),
+    count,
+    weights: estimate.weights_for(missing - before, after - missing),
+  )
+
+  prove every k in 0..count {
+    is_estimate(
+      @lanes[@slot_of(missing) + k],
+      missing - before,
+      @lanes[@slot_of(before) + k],
+      after - missing,
+      @lanes[@slot_of(after) + k],
+    )
+  } by {
+    estimate.blend_is_estimate(
+      missing - before,
+      @lanes[@slot_of(before) + k],
+      after - missing,
+      @lanes[@slot_of(after) + k],
+    )
+  }
+
+  prove every offset in missing..@shape.size - (after - missing) {
+    if offset % spread == missing % spread {
+      @holds_estimate(offset - missing + before, offset, offset - missing + after)
+    }
+  } by {
+    k = (offset - missing) / spread
+    prove offset == missing + k * spread and 0 <= k < count by { cases spread }
+    periods_repeat(self, before, k)
+    periods_repeat(self, missing, k)
+    periods_repeat(self, after, k)
+  }
 }
 
 // Whether two groups differ only in the lanes that are missing.
