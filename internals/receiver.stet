@@ -3,7 +3,9 @@
 // The caller's clock drives the output, and no packet can move it. That's why losses and repeats
 // can't change its length.
 
-import ./estimate { Neighbor }
+part lemmas/receiver
+
+import ./estimate { Neighbor, is_estimate_at }
 import ./group { Group }
 import ./losses { Losses }
 import ./packet { Position }
@@ -55,6 +57,56 @@ spec fn Receiver.is_played_as(self, samples: [i16], estimated: [Bool]) -> Bool {
 spec fn Receiver.keeps_the_rest_of(self, earlier: Receiver) -> Bool {
   every position: Int, sample: i16 {
     if position >= @position { @holds(position, sample) == earlier.holds(position, sample) }
+  }
+}
+
+// Whether no sample is held for the positions from `start` up to `end`.
+spec fn Receiver.is_silent(self, start: Int, end: Int) -> Bool {
+  every position in start..end {
+    every sample: i16 { not @holds(position, sample) }
+  }
+}
+
+// Whether a neighbor is the last arrived sample before a position. If none is held, that's the last
+// one of the groups that are played out.
+spec fn Receiver.is_last_before(self, neighbor: Neighbor?, position: Int) -> Bool {
+  (neighbor == @previous and @is_silent(0, position))
+    or (neighbor is some(it)
+      and it.position < position
+      and @holds(it.position, it.value)
+      and @is_silent(it.position + 1, position))
+}
+
+spec fn Receiver.is_first_after(self, neighbor: Neighbor?, position: Int) -> Bool {
+  match neighbor {
+    some(it) => position < it.position
+      and @holds(it.position, it.value)
+      and @is_silent(position + 1, it.position)
+    none => @is_silent(position + 1, 1 << 62)
+  }
+}
+
+// Whether a sample is a right estimate from the nearest ones that have arrived.
+pub spec fn Receiver.is_right_estimate(self, sample: Int, position: Int) -> Bool {
+  every before: Neighbor?, after: Neighbor? {
+    if @is_last_before(before, position) and @is_first_after(after, position) {
+      is_estimate_at(sample, position, before, after)
+    }
+  }
+}
+
+pub spec fn Receiver.is_estimated_as(self, samples: [i16], estimated: [Bool]) -> Bool {
+  estimated.size == samples.size and every i in 0..samples.size {
+    if estimated[i] { @is_right_estimate(samples[i], @position + i) }
+  }
+}
+
+// Whether each sample that's still to be played has the neighbor before it that it had earlier.
+spec fn Receiver.keeps_the_neighbors_of(self, earlier: Receiver) -> Bool {
+  every position: Int, before: Neighbor? {
+    if position >= @position and earlier.is_last_before(before, position) {
+      @is_last_before(before, position)
+    }
   }
 }
 
@@ -150,6 +202,7 @@ fn Receiver.count_groups_before(self, position: Position) -> Size {
 pub fn Receiver.play(edit self, count: Size) -> Audio {
   claim result.samples.size == count and @position == old @position + count
   claim (old self).is_played_as(result.samples, result.estimated) and @keeps_the_rest_of(old self)
+  claim (old self).is_estimated_as(result.samples, result.estimated)
 
   var audio = Audio { samples: List.filled(count, i16(0)), estimated: List.filled(count, false) }
   @play_into(edit audio.samples, edit audio.estimated)
@@ -161,6 +214,7 @@ pub fn Receiver.play_into(edit self, edit samples: [i16], edit estimated: [Bool]
   require estimated.size == samples.size
   claim @position == old @position + samples.size
   claim (old self).is_played_as(samples, estimated) and @keeps_the_rest_of(old self)
+  claim (old self).is_estimated_as(samples, estimated)
   claim never allocates
   claim terminates
 
@@ -168,12 +222,26 @@ pub fn Receiver.play_into(edit self, edit samples: [i16], edit estimated: [Bool]
   while done < samples.size {
     invariant @position == old @position + done and @keeps_the_rest_of(old self)
     invariant (old self).is_played_as(samples[..done], estimated[..done])
+    invariant (old self).is_estimated_as(samples[..done], estimated[..done])
+    invariant @keeps_the_neighbors_of(old self)
     decreases samples.size - done
 
+    spec earlier = self
+    spec start = done
     done += if @groups.first() is some(next) and next.shape.start <= @position {
       @play_group(edit samples[done..], edit estimated[done..])
     } else {
       @play_gap(edit samples[done..], edit estimated[done..])
+    }
+
+    prove every i in start..done {
+      if estimated[i] { (old self).is_right_estimate(samples[i], old @position + i) }
+    } by {
+      prove earlier.is_right_estimate(
+        samples[start..done][i - start],
+        earlier.position + (i - start),
+      )
+      estimate_was_right(old self, earlier, samples[i], old @position + i)
     }
   }
 }
@@ -184,13 +252,20 @@ fn Receiver.play_group(edit self, edit samples: [i16], edit estimated: [Bool]) -
   proved require @groups.size > 0 and @groups[0].shape.start <= @position
   claim 0 < result <= samples.size and @position == old @position + result
   claim (old self).is_played_as(samples[..result], estimated[..result])
-  claim @keeps_the_rest_of(old self)
+  claim (old self).is_estimated_as(samples[..result], estimated[..result])
+  claim @keeps_the_rest_of(old self) and @keeps_the_neighbors_of(old self)
 
   after = @first_arrived_in(1)
   edit group = @groups[0]
   count = min(samples.size, group.shape.end() - @position)
   from = @position - group.shape.start
   group.play(from, @previous, after, edit samples[..count], edit estimated[..count])
+  prove every i in 0..count {
+    if estimated[i] { (old self).is_right_estimate(samples[i], @position + i) }
+  } by {
+    estimate_in_group(old self, samples[i], @position + i, after)
+  }
+
   @position += count
 
   if @position == group.shape.end() {
@@ -199,6 +274,11 @@ fn Receiver.play_group(edit self, edit samples: [i16], edit estimated: [Bool]) -
     note_losses(group, @position, edit @losses)
     @settled = @position
     @groups.pop_front()
+    proof neighbors_outlast_group(old self, self)
+  } else {
+    prove every position: Int, sample: i16 {
+      @holds(position, sample) == (old self).holds(position, sample)
+    }
   }
 
   count
@@ -232,13 +312,18 @@ fn Receiver.play_gap(edit self, edit samples: [i16], edit estimated: [Bool]) -> 
   proved require @groups.size == 0 or @position < @groups[0].shape.start
   claim 0 < result <= samples.size and @position == old @position + result
   claim (old self).is_played_as(samples[..result], estimated[..result])
-  claim @keeps_the_rest_of(old self)
+  claim (old self).is_estimated_as(samples[..result], estimated[..result])
+  claim @keeps_the_rest_of(old self) and @keeps_the_neighbors_of(old self)
 
   var count = samples.size
   if @groups.first() is some(next) { count = min(count, next.shape.start - @position) }
 
   estimate.fill_hole(@previous, @first_arrived_in(0), @position, edit samples[..count])
   estimated[..count].fill(true)
+  prove every i in 0..count { @is_right_estimate(samples[i], @position + i) } by {
+    estimate_in_gap(self, samples[i], @position + i)
+  }
+
   @position = packet.advance(@position, count)
   count
 }

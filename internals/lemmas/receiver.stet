@@ -1,0 +1,103 @@
+// Why a receiver's estimates come from the right neighbors.
+
+part of receiver
+
+// Nothing is held between one group's last arrival and the next one's first.
+proof fn first_arrival_is_next(receiver: Receiver, index: Size, position: Int) {
+  spec groups = receiver.groups.items()
+  spec next = receiver.first_arrived_in(index)
+
+  require index <= groups.size, if index < groups.size { position < groups[index].shape.start }
+  require every i in 0..index { groups[i].is_silent(position + 1, groups[i].shape.end()) }
+
+  claim every after: Neighbor? {
+    if receiver.is_first_after(after, position) { after == next }
+  }
+
+  if next is some(it) {
+    prove receiver.holds(it.position, it.value)
+    prove receiver.is_silent(position + 1, it.position)
+  } else {
+    prove receiver.is_silent(position + 1, 1 << 62)
+  }
+}
+
+proof fn estimate_in_gap(receiver: Receiver, sample: Int, position: Position) {
+  require receiver.groups.size == 0 or position < receiver.groups[0].shape.start
+  require is_estimate_at(sample, position, receiver.previous, receiver.first_arrived_in(0))
+  claim receiver.is_right_estimate(sample, position)
+
+  first_arrival_is_next(receiver, 0, position)
+  prove receiver.is_silent(0, position)
+}
+
+// Up to the end of the first group, a receiver holds just what that group does.
+proof fn first_group_is_alone(receiver: Receiver) {
+  require receiver.groups.size > 0
+
+  spec group = receiver.groups.items()[0]
+  claim every position: Int, sample: i16 {
+    if position < group.shape.end() {
+      receiver.holds(position, sample) == (group.sample_at(position) == sample)
+    }
+  }
+
+  claim every start: Int, end: Int {
+    if end <= group.shape.end() {
+      receiver.is_silent(start, end) == group.is_silent(start, end)
+    }
+  }
+
+  prove every position: Int {
+    if group.sample_at(position) is some(sample) { receiver.holds(position, sample) }
+  }
+}
+
+proof fn estimate_in_group(receiver: Receiver, sample: Int, position: Int, next: Neighbor?) {
+  require receiver.groups.size > 0, next == receiver.first_arrived_in(1)
+
+  spec group = receiver.groups.items()[0]
+
+  require group.shape.start <= position < group.shape.end()
+  require group.is_right_estimate(sample, position, receiver.previous, next)
+
+  claim receiver.is_right_estimate(sample, position)
+
+  first_group_is_alone(receiver)
+  prove every before: Neighbor? {
+    if receiver.is_last_before(before, position) {
+      group.is_last_before(before, position, receiver.previous)
+    }
+  }
+
+  if group.is_silent(position + 1, group.shape.end()) {
+    first_arrival_is_next(receiver, 1, position)
+  }
+
+  prove every after: Neighbor? {
+    if receiver.is_first_after(after, position) { group.is_first_after(after, position, next) }
+  }
+}
+
+proof fn neighbors_outlast_group(earlier: Receiver, receiver: Receiver) {
+  require earlier.groups.size > 0, identical(receiver.groups.items(), earlier.groups.items()[1..])
+
+  spec group = earlier.groups.items()[0]
+
+  require receiver.position == group.shape.end(),
+    receiver.previous is some(last)
+      and group.sample_at(last.position) == last.value
+      and group.is_silent(last.position + 1, group.shape.end())
+
+  claim receiver.keeps_the_neighbors_of(earlier)
+
+  first_group_is_alone(earlier)
+  prove receiver.keeps_the_rest_of(earlier) and receiver.is_silent(0, receiver.position)
+  if receiver.previous is some(previous) { prove earlier.holds(previous.position, previous.value) }
+}
+
+proof fn estimate_was_right(earlier: Receiver, receiver: Receiver, sample: Int, position: Int) {
+  require receiver.keeps_the_rest_of(earlier), receiver.keeps_the_neighbors_of(earlier)
+  require position >= receiver.position, receiver.is_right_estimate(sample, position)
+  claim earlier.is_right_estimate(sample, position)
+}
