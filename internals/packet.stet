@@ -68,6 +68,10 @@ pub spec fn Header.has_same_group(self, other: Header) -> Bool {
   @start == other.start and @size == other.size and @spread == other.spread
 }
 
+pub spec fn Header.is_compatible(self, other: Header) -> Bool {
+  @has_same_group(other) or @end() <= other.start or other.end() <= @start
+}
+
 // The sending order: groups follow the stream without overlapping, and their lanes go by turns.
 pub spec fn Header.comes_before(self, later: Header) -> Bool {
   @end() <= later.start
@@ -100,6 +104,28 @@ pub spec fn sample_in(bytes: [u8], position: Int) -> i16? {
   header = header_of(bytes)
   if not header.covers(position) { return none }
   i16.wrap(try bytes.le16(13 + 2 * ((position - header.start) / header.spread)))
+}
+
+pub proof fn covered_is_carried(bytes: [u8]) {
+  require is_packet(bytes)
+  claim every position: Int {
+    header_of(bytes).covers(position) == (sample_in(bytes, position) is not none)
+  }
+}
+
+pub spec fn are_covering(packets: [List<u8>], position: Int) -> Bool {
+  any bytes in packets { header_of(bytes).covers(position) }
+}
+
+pub spec fn are_carrying(packets: [List<u8>], position: Int, sample: Int) -> Bool {
+  any bytes in packets { sample_in(bytes, position) is some(it) and it == sample }
+}
+
+// Whether no two packets are of different groups that overlap. That's true of any one sender's.
+pub spec fn are_compatible(packets: [List<u8>]) -> Bool {
+  every bytes in packets {
+    every other in packets { header_of(bytes).is_compatible(header_of(other)) }
+  }
 }
 
 pub fn encode(shape: Shape, lane: Lane, samples: [i16]) -> List<u8> {

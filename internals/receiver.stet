@@ -6,9 +6,11 @@
 part lemmas/receiver
 
 import ./estimate { Neighbor, is_estimate_at }
-import ./group { Group }
+import ./group { Group, lane_has_samples }
 import ./losses { Losses }
-import ./packet { Position }
+import ./packet {
+  Position, are_carrying, are_compatible, are_covering, header_of, is_packet, sample_in,
+}
 import ./report { Report }
 import ./spread { Settings, lane_on_turn }
 
@@ -26,10 +28,45 @@ pub type Receiver {
 
   // The last sample that arrived in the groups that are played out.
   previous: Neighbor? = none,
+
+  // For proofs: every packet that was stored, in the order that they came.
+  pub readonly stored: ProofOnly<List<List<u8>>> = proof_only([]),
 }
   claim every group in @groups.items() { @position < group.shape.end() }
   claim are_in_order(@groups.items())
-  claim if @previous is some(it) { it.position < @position }
+  claim if @previous is some(it) { it.position < @settled }
+  claim @settled <= @position
+
+  // What's held is what was stored, less the groups that are played out.
+  claim every bytes in @stored { is_packet(bytes) }
+  claim every position: Int, sample: i16 {
+    if @holds(position, sample) {
+      are_carrying(@stored, position, sample)
+    } else {
+      position < @settled or not are_carrying(@stored, position, sample)
+    }
+  }
+
+  claim every group in @groups.items() {
+    any bytes in @stored { header_of(bytes).has_same_group(group.shape.header(0)) }
+  }
+
+  claim @settled == 0 or any bytes in @stored { header_of(bytes).end() == @settled }
+  claim if @previous is some(it) { are_carrying(@stored, it.position, it.value) }
+
+  // Unless a group was forged, none reaches back into those that are played out.
+  claim if are_compatible(@stored) {
+    every group in @groups.items() { @settled <= group.shape.start }
+  }
+
+  claim if are_compatible(@stored) {
+    every position in 0..@settled {
+      if are_covering(@stored, position) { @previous is some(it) and position <= it.position }
+    }
+  }
+
+  claim every pub method { @max_lead == old @max_lead }
+  claim every pub method except [receive] { @stored == old @stored }
 
 spec fn are_in_order(groups: [Group]) -> Bool {
   every later in 0..groups.size {
@@ -42,6 +79,8 @@ spec fn are_in_order(groups: [Group]) -> Bool {
 pub spec fn Receiver.holds(self, position: Int, sample: i16) -> Bool {
   any group in @groups.items() { group.sample_at(position) == sample }
 }
+
+pub spec fn Receiver.lead_limit(self) -> Int { @max_lead }
 
 // Whether the output is what a receiver held: each arrived sample in its place, and the rest
 // marked.
@@ -132,6 +171,7 @@ pub data Audio { samples: List<i16>, estimated: List<Bool> }
 // max_lead: how many samples ahead of the playing position a group may start.
 pub fn Receiver.new(settings: Settings, max_lead: Int = Int.max_value()) -> Receiver {
   require max_lead >= 0
+  claim result.position == 0 and result.stored.is_empty() and result.lead_limit() == max_lead
 
   Receiver { max_lead, losses: Losses(settings.samples_per_packet) }
 }
@@ -145,6 +185,22 @@ pub fn Receiver.receive(edit self, bytes: [u8]) -> ignorable Arrival fails BadPa
       @holds(position, sample)
         == ((old self).holds(position, sample) or stored.sample_at(position) == sample)
     }
+  }
+
+  claim if succeeds and result == :stored { @stored == old @stored + [bytes] }
+  claim if succeeds {
+    is_packet(bytes) and every position: Int {
+      if position >= @position and header_of(bytes).covers(position) {
+        are_covering(@stored, position)
+      }
+    }
+  }
+
+  claim if succeeds and result == :stored { header_of(bytes).start - @position <= @max_lead }
+  claim if fails {
+    not is_packet(bytes)
+      or header_of(bytes).start - @position > @max_lead
+      or any other in @stored { not header_of(bytes).is_compatible(header_of(other)) }
   }
 
   // A packet that's on time is turned away only for a reason.
@@ -167,13 +223,19 @@ pub fn Receiver.receive(edit self, bytes: [u8]) -> ignorable Arrival fails BadPa
   at = @count_groups_before(shape.start)
   if at == @groups.size or shape.end() <= @groups[at].shape.start {
     @groups.insert(at, Group(arriving))
+    @stored = proof_only(@stored + [bytes])
     return :stored
   }
 
   edit group = @groups[at]
   if group.shape != shape { fail :conflicting }
-  if group.has(arriving.lane) { return :repeated }
+  if group.has(arriving.lane) {
+    proof lane_was_stored(old self, at, arriving.lane)
+    return :repeated
+  }
+
   group.add(arriving)
+  @stored = proof_only(@stored + [bytes])
   :stored
 }
 
@@ -254,6 +316,7 @@ fn Receiver.play_group(edit self, edit samples: [i16], edit estimated: [Bool]) -
   claim (old self).is_played_as(samples[..result], estimated[..result])
   claim (old self).is_estimated_as(samples[..result], estimated[..result])
   claim @keeps_the_rest_of(old self) and @keeps_the_neighbors_of(old self)
+  claim @stored == old @stored and @max_lead == old @max_lead
 
   after = @first_arrived_in(1)
   edit group = @groups[0]
@@ -266,22 +329,38 @@ fn Receiver.play_group(edit self, edit samples: [i16], edit estimated: [Bool]) -
     estimate_in_group(old self, samples[i], @position + i, after)
   }
 
-  @position += count
+  prove every position: Int, sample: i16 {
+    @holds(position, sample) == (old self).holds(position, sample)
+  }
 
-  if @position == group.shape.end() {
-    @previous = group.last_arrived()
-    note_gap(@settled, group.shape.start, edit @losses)
-    note_losses(group, @position, edit @losses)
-    @settled = @position
-    @groups.pop_front()
-    proof neighbors_outlast_group(old self, self)
-  } else {
-    prove every position: Int, sample: i16 {
-      @holds(position, sample) == (old self).holds(position, sample)
+  if @position + count == group.shape.end() { @finish_group() } else { @position += count }
+  count
+}
+
+// Moves to the end of the first group, counts its losses for good, and drops it.
+fn Receiver.finish_group(edit self) {
+  require @groups.size > 0
+  claim @position == (old @groups)[0].shape.end()
+  claim @keeps_the_rest_of(old self) and @keeps_the_neighbors_of(old self)
+  claim @stored == old @stored and @max_lead == old @max_lead
+
+  proof first_group_is_alone(self)
+  proof covering_is_carrying(@stored)
+  group = @groups.pop_front() else never
+  @position = group.shape.end()
+  last = group.last_arrived()
+  @previous = last
+  note_gap(@settled, group.shape.start, edit @losses)
+  note_losses(group, @position, edit @losses)
+  prove (old self).holds(last.position, last.value)
+  prove every position in @settled..@position {
+    if are_covering(@stored, position) {
+      group.sample_at(position) is not none and position <= last.position
     }
   }
 
-  count
+  @settled = @position
+  proof neighbors_outlast_group(old self, self)
 }
 
 fn Receiver.first_arrived_in(self, index: Size) -> Neighbor? {
@@ -314,6 +393,7 @@ fn Receiver.play_gap(edit self, edit samples: [i16], edit estimated: [Bool]) -> 
   claim (old self).is_played_as(samples[..result], estimated[..result])
   claim (old self).is_estimated_as(samples[..result], estimated[..result])
   claim @keeps_the_rest_of(old self) and @keeps_the_neighbors_of(old self)
+  claim @stored == old @stored and @max_lead == old @max_lead
 
   var count = samples.size
   if @groups.first() is some(next) { count = min(count, next.shape.start - @position) }

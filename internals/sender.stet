@@ -1,6 +1,6 @@
 // Gathers samples into groups, and deals each group into packets.
 
-import ./packet { Position, Shape, header_of, is_packet, sample_in }
+import ./packet { Position, Shape, are_covering, header_of, is_packet, sample_in }
 import ./report { report_in }
 import ./shuffle { Stride }
 import ./spread { Settings, Spread, lane_on_turn, turn_of }
@@ -108,10 +108,6 @@ pub spec fn are_in_sending_order(packets: [List<u8>]) -> Bool {
       header_of(packets[earlier]).comes_before(header_of(packets[later]))
     }
   }
-}
-
-pub spec fn are_covering(packets: [List<u8>], position: Int) -> Bool {
-  any bytes in packets { header_of(bytes).covers(position) }
 }
 
 spec fn is_within_limit(settings: Settings, spread: Int) -> Bool {

@@ -239,3 +239,15 @@ proof fn filled_is_estimate(
     }
   }
 }
+
+// A group has all of a lane's samples, or none of them.
+pub proof fn lane_has_samples(group: Group, lane: Size) {
+  require lane < group.shape.spread
+  claim every position: Int {
+    if group.shape.header(lane).covers(position) {
+      (group.sample_at(position) is not none) == group.has(lane)
+    }
+  }
+
+  samples_by_offset(group)
+}

@@ -101,3 +101,40 @@ proof fn estimate_was_right(earlier: Receiver, receiver: Receiver, sample: Int, 
   require position >= receiver.position, receiver.is_right_estimate(sample, position)
   claim earlier.is_right_estimate(sample, position)
 }
+
+// A stored packet carries a sample for each position that it covers.
+proof fn covering_is_carrying(packets: [List<u8>]) {
+  require every bytes in packets { is_packet(bytes) }
+  claim every position: Int {
+    are_covering(packets, position) == any sample: i16 { are_carrying(packets, position, sample) }
+  }
+
+  prove every bytes in packets {
+    every position: Int {
+      if header_of(bytes).covers(position) {
+        sample_in(bytes, position) is some(sample) and are_carrying(packets, position, sample)
+      }
+    }
+  } by {
+    packet.covered_is_carried(bytes)
+  }
+}
+
+proof fn lane_was_stored(receiver: Receiver, index: Size, lane: Size) {
+  require index < receiver.groups.size
+
+  spec group = receiver.groups.items()[index]
+
+  require lane < group.shape.spread, group.has(lane)
+
+  claim every position: Int {
+    if group.shape.header(lane).covers(position) { are_covering(receiver.stored, position) }
+  }
+
+  lane_has_samples(group, lane)
+  prove every position: Int {
+    if group.sample_at(position) is some(sample) {
+      receiver.holds(position, sample) and are_carrying(receiver.stored, position, sample)
+    }
+  }
+}
