@@ -1,7 +1,85 @@
 // Rules about whole calls, proved of the real sender and receiver. Users can't import this file.
 
-import ./internals/sender { Sender, short_backlog_keeps_limit }
+import ./internals/packet { are_compatible, are_covering, header_of }
+import ./internals/receiver { Audio, Receiver, is_estimate_from, played_from_stored }
+import ./internals/sender { Sender, is_cut_from, sent_is_spoken, short_backlog_keeps_limit }
 import ./internals/spread { Settings }
+
+// Both ends of a call, and every packet that has left the sender. The methods may be called in any
+// order, so the network may lose, repeat, reorder or hold up any packet, and forge any report.
+pub type Call { sender: Sender, receiver: Receiver, network: List<List<u8>> }
+  claim @network == @sender.sent() and @receiver.lead_limit() == Int.max_value()
+  claim every bytes in @receiver.stored { @network.has(bytes) }
+
+pub fn Call.new(settings: Settings) -> Call {
+  Call { sender: Sender(settings), receiver: Receiver(settings), network: [] }
+}
+
+pub fn Call.speak(edit self, samples: [i16]) {
+  claim @sender.spoken == old @sender.spoken + samples
+
+  @sender.push(samples)
+}
+
+pub fn Call.hear(edit self, bytes: [u8]) {
+  _ = @sender.hear(bytes) catch _ { return }
+}
+
+pub fn Call.send(edit self) {
+  // Two packets that have left are of one group, with one spread, or else don't overlap.
+  claim are_compatible(@network)
+
+  if @sender.next_packet() is some(bytes) { @network.push(bytes) }
+  proof sent_is_spoken(@sender)
+}
+
+pub fn Call.finish(edit self) {
+  // After a flush, every sample that was spoken leaves in a packet.
+  claim every position in 0..@sender.spoken.size { are_covering(@network, position) }
+
+  @sender.flush()
+  while @sender.next_packet() is some(bytes) {
+    invariant @sender.is_flushed() and @network == @sender.sent()
+    invariant every stored in @receiver.stored { @network.has(stored) }
+
+    @network.push(bytes)
+  }
+}
+
+pub fn Call.deliver(edit self, number: Size) {
+  require number < @network.size
+
+  // A sender's packet is never refused, and each of its samples that's still due has then arrived.
+  claim never fails
+  claim every position: Int {
+    is_due = position >= @receiver.position and header_of(@network[number]).covers(position)
+    if is_due or are_covering(old @receiver.stored, position) {
+      are_covering(@receiver.stored, position)
+    }
+  }
+
+  proof sent_is_spoken(@sender)
+  @receiver.receive(@network[number])
+}
+
+pub fn Call.play(edit self, count: Size) -> Audio {
+  // A sample that has arrived is the one that was spoken at its position. Any other is marked, and
+  // is estimated from the nearest that have arrived.
+  claim result.samples.size == count and result.estimated.size == count
+  claim every i, sample in result.samples {
+    position = old @receiver.position + i
+    if are_covering(@receiver.stored, position) {
+      not result.estimated[i] and @sender.spoken.get(position) == sample
+    } else {
+      result.estimated[i] and is_estimate_from(@receiver.stored, sample, position)
+    }
+  }
+
+  proof sent_is_spoken(@sender)
+  audio = @receiver.play(count)
+  proof played_from_stored(old @receiver, audio.samples, audio.estimated)
+  audio
+}
 
 // What can happen at the sender in a live call.
 pub type Event = speak(List<i16>) | hear(List<u8>) | pause

@@ -61,7 +61,12 @@ pub type Receiver {
 
   claim if are_compatible(@stored) {
     every position in 0..@settled {
-      if are_covering(@stored, position) { @previous is some(it) and position <= it.position }
+      every sample: i16 {
+        if are_carrying(@stored, position, sample) {
+          @previous is some(it)
+            and (position < it.position or (position == it.position and sample == it.value))
+        }
+      }
     }
   }
 
@@ -84,7 +89,7 @@ pub spec fn Receiver.lead_limit(self) -> Int { @max_lead }
 
 // Whether the output is what a receiver held: each arrived sample in its place, and the rest
 // marked.
-spec fn Receiver.is_played_as(self, samples: [i16], estimated: [Bool]) -> Bool {
+pub spec fn Receiver.is_played_as(self, samples: [i16], estimated: [Bool]) -> Bool {
   estimated.size == samples.size and every i in 0..samples.size {
     every sample: i16 {
       @holds(@position + i, sample) == (not estimated[i] and samples[i] == sample)
@@ -126,7 +131,7 @@ spec fn Receiver.is_first_after(self, neighbor: Neighbor?, position: Int) -> Boo
 }
 
 // Whether a sample is a right estimate from the nearest ones that have arrived.
-pub spec fn Receiver.is_right_estimate(self, sample: Int, position: Int) -> Bool {
+spec fn Receiver.is_right_estimate(self, sample: Int, position: Int) -> Bool {
   every before: Neighbor?, after: Neighbor? {
     if @is_last_before(before, position) and @is_first_after(after, position) {
       is_estimate_at(sample, position, before, after)
@@ -147,6 +152,24 @@ spec fn Receiver.keeps_the_neighbors_of(self, earlier: Receiver) -> Bool {
       @is_last_before(before, position)
     }
   }
+}
+
+// Whether a sample is a right estimate from the nearest one on each side that any packet carries.
+pub spec fn is_estimate_from(packets: [List<u8>], sample: Int, position: Int) -> Bool {
+  every before: Neighbor?, after: Neighbor? {
+    start = if before is some(it) { it.position + 1 } else { 0 }
+    end = if after is some(it) { it.position } else { 1 << 62 }
+    if start <= position < end
+        and are_carrying_neighbor(packets, before)
+        and are_carrying_neighbor(packets, after)
+        and every between in start..end { not are_covering(packets, between) } {
+      is_estimate_at(sample, position, before, after)
+    }
+  }
+}
+
+spec fn are_carrying_neighbor(packets: [List<u8>], neighbor: Neighbor?) -> Bool {
+  if neighbor is some(it) { are_carrying(packets, it.position, it.value) }
 }
 
 // What became of a packet. It's late only if every one of its samples has been played already.

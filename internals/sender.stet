@@ -49,6 +49,13 @@ pub type Sender {
 // The packets that have left, in order.
 pub spec fn Sender.sent(self) -> [List<u8>] { @made[..@made.size - @outbox.size] }
 
+pub proof fn sent_is_spoken(sender: Sender) {
+  claim every bytes in sender.sent() { is_cut_from(bytes, 0, sender.spoken) }
+  claim are_in_sending_order(sender.sent()) and packet.are_compatible(sender.sent())
+}
+
+pub spec fn Sender.is_flushed(self) -> Bool { @gathered.is_empty() }
+
 // A number of frames, in samples.
 spec fn Sender.frames(self, count: Int) -> Int { count * @settings.samples_per_packet }
 

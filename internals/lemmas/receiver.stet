@@ -138,3 +138,53 @@ proof fn lane_was_stored(receiver: Receiver, index: Size, lane: Size) {
     }
   }
 }
+
+// What `play` claims, in terms of all the packets that were ever stored.
+pub proof fn played_from_stored(receiver: Receiver, samples: [i16], estimated: [Bool]) {
+  spec stored = receiver.stored
+
+  require are_compatible(stored)
+  require receiver.is_played_as(samples, estimated), receiver.is_estimated_as(samples, estimated)
+
+  claim every i, sample in samples {
+    position = receiver.position + i
+    if estimated[i] {
+      not are_covering(stored, position) and is_estimate_from(stored, sample, position)
+    } else {
+      are_carrying(stored, position, sample)
+    }
+  }
+
+  covering_is_carrying(stored)
+  prove every i, sample in samples {
+    if estimated[i] { is_estimate_from(stored, sample, receiver.position + i) }
+  } by {
+    neighbors_were_stored(receiver, sample, receiver.position + i)
+  }
+}
+
+proof fn neighbors_were_stored(receiver: Receiver, sample: Int, position: Int) {
+  require are_compatible(receiver.stored), position >= receiver.position
+  require receiver.is_right_estimate(sample, position)
+  claim is_estimate_from(receiver.stored, sample, position)
+
+  covering_is_carrying(receiver.stored)
+  prove receiver.is_silent(0, receiver.settled)
+  prove every before: Neighbor? {
+    start = if before is some(it) { it.position + 1 } else { 0 }
+    if start <= position
+        and are_carrying_neighbor(receiver.stored, before)
+        and every between in start..position { not are_covering(receiver.stored, between) } {
+      receiver.is_last_before(before, position)
+    }
+  }
+
+  prove every after: Neighbor? {
+    end = if after is some(it) { it.position } else { 1 << 62 }
+    if position < end
+        and are_carrying_neighbor(receiver.stored, after)
+        and every between in position..end { not are_covering(receiver.stored, between) } {
+      receiver.is_first_after(after, position)
+    }
+  }
+}
