@@ -3,7 +3,7 @@
 // The stream is cut into periods, and "recently" means this period or the one before it. So a wide
 // spread outlasts a short lull, and forgetting needs no list of past losses.
 
-import ./packet { Position }
+import ./packet { Header, Position }
 import ./spread { SamplesPerPacket }
 
 // Five seconds, if a packet is 20 ms.
@@ -14,19 +14,80 @@ const longest_reported = 255
 
 // Bursts are counted in samples, since a gap doesn't say how many packets it had.
 pub type Losses {
-  samples_per_packet: SamplesPerPacket,
+  pub readonly samples_per_packet: SamplesPerPacket,
   burst: Size = 0,       // The burst that's still going on, if any.
   period: Position = 0,  // The period of the latest loss.
   longest_in_period: Size = 0,
   longest_in_period_before: Size = 0,
+
+  // For proofs: all that was noted, in order.
+  pub readonly entries: ProofOnly<List<Entry>> = proof_only([]),
+}
+  claim @burst == @capped(last_burst(@entries))
+  claim @longest_in_period == @longest_since(@period)
+  claim max(@longest_in_period, @longest_in_period_before) == @longest_since(@period - 1)
+  claim every period: Int {
+    if period > @period { @longest_since(period) == 0 }
+  }
+
+// A packet, or a stretch that has none, which is described as a group of one lane.
+pub spec data Entry { header: Header, is_lost: Bool }
+
+// How many samples were lost in a row, at the end of some entries.
+pub spec fn last_burst(entries: [Entry]) -> Int {
+  claim result >= 0
+
+  last = entries.last() else return 0
+  if last.is_lost {
+    last_burst(entries[..entries.size - 1]) + max(last.header.count(), 0)
+  } else {
+    0
+  }
+}
+
+// The most samples that were lost in a row, in a burst that reached a given period or a later one.
+pub spec fn longest_burst_since(entries: [Entry], period: Int, period_size: Int) -> Int {
+  claim result >= 0
+
+  last = entries.last() else return 0
+  earlier = longest_burst_since(entries[..entries.size - 1], period, period_size)
+  is_recent = period_size > 0 and last.header.end() / period_size >= period
+  if is_recent { max(earlier, last_burst(entries)) } else { earlier }
+}
+
+// The burst to report at a position: the longest of this period and the one before, in packets.
+pub spec fn burst_to_report(entries: [Entry], now: Int, frame: SamplesPerPacket) -> Int {
+  samples = longest_burst_since(entries, now / (250 * frame) - 1, 250 * frame)
+  min((samples + frame - 1) / frame, 255)
+}
+
+spec fn Losses.capped(self, samples: Int) -> Int { min(samples, 255 * @samples_per_packet) }
+
+spec fn Losses.longest_since(self, period: Int) -> Int {
+  @capped(longest_burst_since(@entries, period, 250 * @samples_per_packet))
+}
+
+// Whether no loss was noted in a later period than a position's.
+pub spec fn Losses.is_noted_by(self, now: Int) -> Bool {
+  @period <= now / (250 * @samples_per_packet)
 }
 
 pub fn Losses.new(samples_per_packet: SamplesPerPacket) -> Losses { Losses { samples_per_packet } }
 
-pub fn Losses.note_arrival(edit self) { @burst = 0 }
+pub fn Losses.note_arrival(edit self, header: ProofOnly<Header>) {
+  claim @entries == old @entries + [Entry { header, is_lost: false }]
+  claim @samples_per_packet == old @samples_per_packet and @period == old @period
+
+  @burst = 0
+  @entries = proof_only(@entries + [Entry { header, is_lost: false }])
+}
 
 // Notes that the next packets in sending order, which held this many samples, never came.
-pub fn Losses.note_loss(edit self, samples: Position, now: Position) {
+pub fn Losses.note_loss(edit self, samples: Position, now: Position, header: ProofOnly<Header>) {
+  proved require samples == header.count() and now == header.end() and @is_noted_by(now)
+  claim @entries == old @entries + [Entry { header, is_lost: true }]
+  claim @samples_per_packet == old @samples_per_packet and @is_noted_by(now)
+
   period = @period_at(now)
   if period != @period {
     @longest_in_period_before = if period == @period + 1 { @longest_in_period } else { 0 }
@@ -36,10 +97,14 @@ pub fn Losses.note_loss(edit self, samples: Position, now: Position) {
 
   @burst = min(@burst + samples, longest_reported * @samples_per_packet)
   @longest_in_period = max(@longest_in_period, @burst)
+  @entries = proof_only(@entries + [Entry { header, is_lost: true }])
 }
 
 // The longest recent burst in packets, where 255 means 255 or more.
 pub fn Losses.longest_burst(self, now: Position) -> u8 {
+  proved require @is_noted_by(now)
+  claim result == burst_to_report(@entries, now, @samples_per_packet)
+
   samples = match @period_at(now) - @period {
     0 => max(@longest_in_period, @longest_in_period_before)
     1 => @longest_in_period

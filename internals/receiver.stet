@@ -7,12 +7,12 @@ part lemmas/receiver
 
 import ./estimate { Neighbor, is_estimate_at }
 import ./group { Group, lane_has_samples }
-import ./losses { Losses }
+import ./losses { Entry, Losses, burst_to_report }
 import ./packet {
-  Position, are_carrying, are_compatible, are_covering, header_of, is_packet, sample_in,
+  Header, Position, are_carrying, are_compatible, are_covering, header_of, is_packet, sample_in,
 }
-import ./report { Report }
-import ./spread { Settings, lane_on_turn }
+import ./report { Report, report_in }
+import ./spread { SamplesPerPacket, Settings, lane_on_turn }
 
 pub type Receiver {
   max_lead: Int,
@@ -35,7 +35,7 @@ pub type Receiver {
   claim every group in @groups.items() { @position < group.shape.end() }
   claim are_in_order(@groups.items())
   claim if @previous is some(it) { it.position < @settled }
-  claim @settled <= @position
+  claim @settled <= @position and @losses.is_noted_by(@settled)
 
   // What's held is what was stored, less the groups that are played out.
   claim every bytes in @stored { is_packet(bytes) }
@@ -70,7 +70,9 @@ pub type Receiver {
     }
   }
 
-  claim every pub method { @max_lead == old @max_lead }
+  claim every pub method {
+    @max_lead == old @max_lead and @frame() == (old self).frame()
+  }
   claim every pub method except [receive] { @stored == old @stored }
 
 spec fn are_in_order(groups: [Group]) -> Bool {
@@ -195,6 +197,7 @@ pub data Audio { samples: List<i16>, estimated: List<Bool> }
 pub fn Receiver.new(settings: Settings, max_lead: Int = Int.max_value()) -> Receiver {
   require max_lead >= 0
   claim result.position == 0 and result.stored.is_empty() and result.lead_limit() == max_lead
+  claim result.frame() == settings.samples_per_packet
 
   Receiver { max_lead, losses: Losses(settings.samples_per_packet) }
 }
@@ -339,7 +342,7 @@ fn Receiver.play_group(edit self, edit samples: [i16], edit estimated: [Bool]) -
   claim (old self).is_played_as(samples[..result], estimated[..result])
   claim (old self).is_estimated_as(samples[..result], estimated[..result])
   claim @keeps_the_rest_of(old self) and @keeps_the_neighbors_of(old self)
-  claim @stored == old @stored and @max_lead == old @max_lead
+  claim @stored == old @stored and @max_lead == old @max_lead and @frame() == (old self).frame()
 
   after = @first_arrived_in(1)
   edit group = @groups[0]
@@ -365,7 +368,7 @@ fn Receiver.finish_group(edit self) {
   require @groups.size > 0
   claim @position == (old @groups)[0].shape.end()
   claim @keeps_the_rest_of(old self) and @keeps_the_neighbors_of(old self)
-  claim @stored == old @stored and @max_lead == old @max_lead
+  claim @stored == old @stored and @max_lead == old @max_lead and @frame() == (old self).frame()
 
   proof first_group_is_alone(self)
   proof covering_is_carrying(@stored)
@@ -390,20 +393,40 @@ fn Receiver.first_arrived_in(self, index: Size) -> Neighbor? {
   if index < @groups.size { @groups[index].first_arrived() } else { none }
 }
 
+spec fn gap_header(start: Int, end: Int) -> Header {
+  Header { start, size: end - start, spread: 1, lane: 0 }
+}
+
+spec fn gap_entries(start: Int, end: Int) -> [Entry] {
+  if start < end { [Entry { header: gap_header(start, end), is_lost: true }] } else { [] }
+}
+
 // Counts a stretch that has no packet as lost. It's empty if its groups touch or overlap.
 fn note_gap(start: Position, end: Position, edit losses: Losses) {
-  if start < end { losses.note_loss(end - start, end) }
+  proved require losses.is_noted_by(start)
+  claim losses.entries == old losses.entries + gap_entries(start, end)
+  claim losses.is_noted_by(max(start, end))
+    and losses.samples_per_packet == old losses.samples_per_packet
+
+  if start < end {
+    losses.note_loss(end - start, end, proof_only(gap_header(start, end)))
+  }
 }
 
 // This waits for the group's end, so that a packet that was only partly late isn't counted as lost.
 // A wider spread would just make such packets later.
 fn note_losses(group: Group, now: Position, edit losses: Losses) {
+  proved require now == group.shape.end() and losses.is_noted_by(now)
+  claim losses.is_noted_by(now) and losses.samples_per_packet == old losses.samples_per_packet
+
   for turn in 0..group.shape.spread {
+    invariant losses.is_noted_by(now) and losses.samples_per_packet == old losses.samples_per_packet
+
     lane = lane_on_turn(group.shape.spread, turn)
     if group.has(lane) {
-      losses.note_arrival()
+      losses.note_arrival(proof_only(group.shape.header(lane)))
     } else {
-      losses.note_loss(group.shape.lane_size(lane), now)
+      losses.note_loss(group.shape.lane_size(lane), now, proof_only(group.shape.header(lane)))
     }
   }
 }
@@ -416,7 +439,7 @@ fn Receiver.play_gap(edit self, edit samples: [i16], edit estimated: [Bool]) -> 
   claim (old self).is_played_as(samples[..result], estimated[..result])
   claim (old self).is_estimated_as(samples[..result], estimated[..result])
   claim @keeps_the_rest_of(old self) and @keeps_the_neighbors_of(old self)
-  claim @stored == old @stored and @max_lead == old @max_lead
+  claim @stored == old @stored and @max_lead == old @max_lead and @frame() == (old self).frame()
 
   var count = samples.size
   if @groups.first() is some(next) { count = min(count, next.shape.start - @position) }
@@ -431,8 +454,22 @@ fn Receiver.play_gap(edit self, edit samples: [i16], edit estimated: [Bool]) -> 
   count
 }
 
+pub spec fn Receiver.frame(self) -> SamplesPerPacket { @losses.samples_per_packet }
+
+// How far a report counts: all that was played, but for a stored group that's still playing.
+spec fn Receiver.counted_to(self) -> Int {
+  if @groups.size > 0 { min(@position, @groups.items()[0].shape.start) } else { @position }
+}
+
+// What a report is worked out from.
+spec fn Receiver.account(self) -> [Entry] { @losses.entries + gap_entries(@settled, @counted_to()) }
+
 // Bytes for the sender's `hear`, which describe the recent losses. Send one a few times a second.
 pub fn Receiver.report(self) -> List<u8> {
+  claim report_in(result) is some(it)
+    and it.position == @position
+    and it.longest_burst == burst_to_report(@account(), @position, @frame())
+
   // The gap since the last group counts only in this report, as it may be part of the next group.
   var losses = @losses, gap_end = @position
   if @groups.first() is some(next) { gap_end = min(gap_end, next.shape.start) }
