@@ -3,7 +3,7 @@
 // The stream is cut into periods, and "recently" means this period or the one before it. So a wide
 // spread outlasts a short lull, and forgetting needs no list of past losses.
 
-import ./packet { Header, Position }
+import ./packet { Header, Position, are_covering, header_of }
 import ./spread { SamplesPerPacket }
 
 // Five seconds, if a packet is 20 ms.
@@ -32,6 +32,31 @@ pub type Losses {
 
 // A packet, or a stretch that has none, which is described as a group of one lane.
 pub spec data Entry { header: Header, is_lost: Bool }
+
+// Whether some entries count each position before `end` just once, in sending order, and as lost
+// just if no stored packet covers it.
+pub spec fn is_true_account(entries: [Entry], stored: [List<u8>], end: Int) -> Bool {
+  every entry in entries { entry.is_true(stored) and entry.header.end() <= end }
+    and every later in 0..entries.size {
+      every earlier in 0..later { entries[earlier].header.comes_before(entries[later].header) }
+    }
+    and every position in 0..end { are_counting(entries, position) }
+}
+
+pub spec fn are_counting(entries: [Entry], position: Int) -> Bool {
+  any entry in entries { entry.header.covers(position) }
+}
+
+pub spec fn Entry.is_true(self, stored: [List<u8>]) -> Bool {
+  is_gap = @is_lost and @header.spread == 1
+  @header.start >= 0
+    and @header.size > 0
+    and 0 <= @header.lane < @header.spread
+    and (is_gap or any bytes in stored { header_of(bytes).has_same_group(@header) })
+    and every position in @header.start..@header.end() {
+      if @header.covers(position) { @is_lost == not are_covering(stored, position) }
+    }
+}
 
 // How many samples were lost in a row, at the end of some entries.
 pub spec fn last_burst(entries: [Entry]) -> Int {

@@ -7,12 +7,12 @@ part lemmas/receiver
 
 import ./estimate { Neighbor, is_estimate_at }
 import ./group { Group, lane_has_samples }
-import ./losses { Entry, Losses, burst_to_report }
+import ./losses { Entry, Losses, are_counting, burst_to_report, is_true_account }
 import ./packet {
   Header, Position, are_carrying, are_compatible, are_covering, header_of, is_packet, sample_in,
 }
 import ./report { Report, report_in }
-import ./spread { SamplesPerPacket, Settings, lane_on_turn }
+import ./spread { SamplesPerPacket, Settings, lane_on_turn, turn_of }
 
 pub type Receiver {
   max_lead: Int,
@@ -69,6 +69,8 @@ pub type Receiver {
       }
     }
   }
+
+  claim if are_compatible(@stored) { is_true_account(@losses.entries, @stored, @settled) }
 
   claim every pub method {
     @max_lead == old @max_lead and @frame() == (old self).frame()
@@ -249,6 +251,7 @@ pub fn Receiver.receive(edit self, bytes: [u8]) -> ignorable Arrival fails BadPa
   at = @count_groups_before(shape.start)
   if at == @groups.size or shape.end() <= @groups[at].shape.start {
     @groups.insert(at, Group(arriving))
+    proof account_outlasts_store(old self, bytes)
     @stored = proof_only(@stored + [bytes])
     return :stored
   }
@@ -261,6 +264,7 @@ pub fn Receiver.receive(edit self, bytes: [u8]) -> ignorable Arrival fails BadPa
   }
 
   group.add(arriving)
+  proof account_outlasts_store(old self, bytes)
   @stored = proof_only(@stored + [bytes])
   :stored
 }
@@ -377,7 +381,14 @@ fn Receiver.finish_group(edit self) {
   last = group.last_arrived()
   @previous = last
   note_gap(@settled, group.shape.start, edit @losses)
+  spec noted = @losses.entries
   note_losses(group, @position, edit @losses)
+  prove if are_compatible(@stored) { is_true_account(@losses.entries, @stored, @position) } by {
+    gap_extends_account(old self, group.shape.start)
+    group_extends_account(old self, noted, @losses.entries[noted.size..])
+    prove @losses.entries == noted + @losses.entries[noted.size..]
+  }
+
   prove (old self).holds(last.position, last.value)
   prove every position in @settled..@position {
     if are_covering(@stored, position) {
@@ -418,9 +429,14 @@ fn note_gap(start: Position, end: Position, edit losses: Losses) {
 fn note_losses(group: Group, now: Position, edit losses: Losses) {
   proved require now == group.shape.end() and losses.is_noted_by(now)
   claim losses.is_noted_by(now) and losses.samples_per_packet == old losses.samples_per_packet
+  claim (old losses.entries).is_prefix_of(losses.entries)
+  claim are_turns_of(group, losses.entries[old losses.entries.size..], group.shape.spread)
 
   for turn in 0..group.shape.spread {
     invariant losses.is_noted_by(now) and losses.samples_per_packet == old losses.samples_per_packet
+
+    invariant (old losses.entries).is_prefix_of(losses.entries)
+    invariant are_turns_of(group, losses.entries[old losses.entries.size..], turn)
 
     lane = lane_on_turn(group.shape.spread, turn)
     if group.has(lane) {
@@ -469,6 +485,10 @@ pub fn Receiver.report(self) -> List<u8> {
   claim report_in(result) is some(it)
     and it.position == @position
     and it.longest_burst == burst_to_report(@account(), @position, @frame())
+
+  claim if are_compatible(@stored) { is_true_account(@account(), @stored, @counted_to()) } by {
+    gap_extends_account(self, @counted_to())
+  }
 
   // The gap since the last group counts only in this report, as it may be part of the next group.
   var losses = @losses, gap_end = @position

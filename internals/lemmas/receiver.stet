@@ -188,3 +188,103 @@ proof fn neighbors_were_stored(receiver: Receiver, sample: Int, position: Int) {
     }
   }
 }
+
+// A packet that's in time, and isn't forged, has no position that has been counted for good.
+proof fn account_outlasts_store(receiver: Receiver, bytes: List<u8>) {
+  spec stored = receiver.stored + [bytes]
+  spec entries = receiver.losses.entries
+
+  require header_of(bytes).end() > receiver.position
+
+  claim if are_compatible(stored) {
+    are_compatible(receiver.stored)
+      and header_of(bytes).start >= receiver.settled
+      and is_true_account(entries, stored, receiver.settled)
+  }
+
+  if are_compatible(stored) {
+    prove every i in 0..receiver.stored.size { stored[i] == receiver.stored[i] }
+    prove stored[receiver.stored.size] == bytes
+    prove are_compatible(receiver.stored)
+    prove header_of(bytes).start >= receiver.settled
+    prove every position in 0..receiver.settled {
+      are_covering(stored, position) == are_covering(receiver.stored, position)
+    }
+
+    prove every entry in entries { entry.is_true(stored) }
+  }
+}
+
+proof fn gap_extends_account(receiver: Receiver, end: Int) {
+  spec start = receiver.settled
+
+  require are_compatible(receiver.stored), start <= end
+  require receiver.groups.size == 0 or end <= receiver.groups.items()[0].shape.start
+
+  claim is_true_account(receiver.losses.entries + gap_entries(start, end), receiver.stored, end)
+
+  covering_is_carrying(receiver.stored)
+  prove every position in start..end { not are_covering(receiver.stored, position) }
+  prove every position in start..end { are_counting(gap_entries(start, end), position) }
+  accounts_join(receiver.losses.entries, gap_entries(start, end), receiver.stored, start, end)
+}
+
+// Whether some entries are a group's first `count` lanes in sending order.
+spec fn are_turns_of(group: Group, entries: [Entry], count: Int) -> Bool {
+  entries.size == count and every turn, entry in entries {
+    lane = entry.header.lane
+    0 <= lane < group.shape.spread
+      and entry.header == group.shape.header(lane)
+      and entry.is_lost == not group.has(lane)
+      and every other in 0..group.shape.spread {
+        (other == lane) == (turn_of(group.shape.spread, other) == turn)
+      }
+  }
+}
+
+proof fn group_extends_account(receiver: Receiver, entries: [Entry], turns: [Entry]) {
+  require receiver.groups.size > 0
+
+  spec group = receiver.groups.items()[0]
+  spec shape = group.shape
+
+  require receiver.settled <= shape.start, is_true_account(entries, receiver.stored, shape.start)
+  require are_turns_of(group, turns, shape.spread)
+
+  claim is_true_account(entries + turns, receiver.stored, shape.end())
+
+  covering_is_carrying(receiver.stored)
+  first_group_is_alone(receiver)
+  prove every position in shape.start..shape.end() {
+    are_covering(receiver.stored, position) == (group.sample_at(position) is not none)
+  } by {
+    if group.sample_at(position) is some(sample) {
+      prove receiver.holds(position, sample) and are_carrying(receiver.stored, position, sample)
+    }
+  }
+
+  prove every entry in turns { entry.is_true(receiver.stored) } by {
+    lane_has_samples(group, entry.header.lane)
+  }
+
+  prove every position in shape.start..shape.end() { are_counting(turns, position) } by {
+    lane = (position - shape.start) % shape.spread
+    prove turns[turn_of(shape.spread, lane)].header.covers(position)
+  }
+
+  accounts_join(entries, turns, receiver.stored, shape.start, shape.end())
+}
+
+proof fn accounts_join(entries: [Entry], more: [Entry], stored: [List<u8>], start: Int, end: Int) {
+  require start <= end, is_true_account(entries, stored, start)
+  require every entry in more {
+    entry.is_true(stored) and start <= entry.header.start and entry.header.end() <= end
+  }
+
+  require every later in 0..more.size {
+    every earlier in 0..later { more[earlier].header.comes_before(more[later].header) }
+  }
+
+  require every position in start..end { are_counting(more, position) }
+  claim is_true_account(entries + more, stored, end)
+}
