@@ -1,7 +1,9 @@
 // Rules about whole calls, proved of the real sender and receiver. Users can't import this file.
 
+import ./internals/losses { missing_before }
 import ./internals/packet { are_compatible, are_covering, header_of }
 import ./internals/receiver { Audio, Receiver, is_estimate_from, played_from_stored }
+import ./internals/report { report_in }
 import ./internals/sender { Sender, is_cut_from, sent_is_spoken, short_backlog_keeps_limit }
 import ./internals/spread { Settings }
 
@@ -79,6 +81,17 @@ pub fn Call.play(edit self, count: Size) -> Audio {
   audio = @receiver.play(count)
   proof played_from_stored(old @receiver, audio.samples, audio.estimated)
   audio
+}
+
+pub fn Call.report(self) -> List<u8> {
+  // No packet of a call is forged, so all that `Receiver.report` claims applies.
+  claim are_compatible(@receiver.stored)
+    and report_in(result) is some(it)
+    and (it.longest_burst - 1) * @receiver.frame()
+      < missing_before(@receiver.stored, @receiver.position)
+
+  proof sent_is_spoken(@sender)
+  @receiver.report()
 }
 
 // What can happen at the sender in a live call.

@@ -3,6 +3,8 @@
 // The stream is cut into periods, and "recently" means this period or the one before it. So a wide
 // spread outlasts a short lull, and forgetting needs no list of past losses.
 
+part lemmas/losses
+
 import ./packet { Header, Position, are_covering, header_of }
 import ./spread { SamplesPerPacket }
 
@@ -84,6 +86,14 @@ pub spec fn longest_burst_since(entries: [Entry], period: Int, period_size: Int)
 pub spec fn burst_to_report(entries: [Entry], now: Int, frame: SamplesPerPacket) -> Int {
   samples = longest_burst_since(entries, now / (250 * frame) - 1, 250 * frame)
   min((samples + frame - 1) / frame, 255)
+}
+
+// How many of the positions before `end` no stored packet covers.
+pub spec fn missing_before(stored: [List<u8>], end: Int) -> Int {
+  decreases max(end, 0)
+
+  if end <= 0 { return 0 }
+  missing_before(stored, end - 1) + if are_covering(stored, end - 1) { 0 } else { 1 }
 }
 
 spec fn Losses.capped(self, samples: Int) -> Int { min(samples, 255 * @samples_per_packet) }

@@ -7,7 +7,9 @@ part lemmas/receiver
 
 import ./estimate { Neighbor, is_estimate_at }
 import ./group { Group, lane_has_samples }
-import ./losses { Entry, Losses, are_counting, burst_to_report, is_true_account }
+import ./losses {
+  Entry, Losses, are_counting, burst_is_missing, burst_to_report, is_true_account, missing_before,
+}
 import ./packet {
   Header, Position, are_carrying, are_compatible, are_covering, header_of, is_packet, sample_in,
 }
@@ -485,9 +487,20 @@ pub fn Receiver.report(self) -> List<u8> {
   claim report_in(result) is some(it)
     and it.position == @position
     and it.longest_burst == burst_to_report(@account(), @position, @frame())
+    and if are_compatible(@stored) { is_true_account(@account(), @stored, @counted_to()) }
 
-  claim if are_compatible(@stored) { is_true_account(@account(), @stored, @counted_to()) } by {
+  // Whatever the rule, the samples that were played and never arrived would fill that many packets.
+  claim if are_compatible(@stored) and report_in(result) is some(it) {
+    (it.longest_burst - 1) * @frame() < missing_before(@stored, @position)
+  }
+
+  prove if are_compatible(@stored) {
+    is_true_account(@account(), @stored, @counted_to())
+      and (burst_to_report(@account(), @position, @frame()) - 1) * @frame()
+        < missing_before(@stored, @position)
+  } by {
     gap_extends_account(self, @counted_to())
+    burst_is_missing(@account(), @stored, @counted_to(), @position, @frame())
   }
 
   // The gap since the last group counts only in this report, as it may be part of the next group.
