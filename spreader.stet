@@ -31,6 +31,7 @@ pub type BadReport = sender.BadReport
 
 // Tells a report from a voice packet, for a call in which both come in on one socket.
 pub fn is_report(bytes: [u8]) -> Bool {
+  claim never panics
   claim result == (report.report_in(bytes) is not none)
   claim if packet.is_packet(bytes) { not result }
 

@@ -208,6 +208,7 @@ pub fn Receiver.new(settings: Settings, max_lead: Int = Int.max_value()) -> Rece
 
 // Takes a packet, in any order. If a lane arrives twice, the first copy is kept.
 pub fn Receiver.receive(edit self, bytes: [u8]) -> ignorable Arrival fails BadPacket {
+  claim never panics
   claim @position == old @position
   claim if fails or result != :stored { identical(self, old self) }
   claim if succeeds and result == :stored {
@@ -297,6 +298,7 @@ pub fn Receiver.play(edit self, count: Size) -> Audio {
   claim result.samples.size == count and @position == old @position + count
   claim (old self).is_played_as(result.samples, result.estimated) and @keeps_the_rest_of(old self)
   claim (old self).is_estimated_as(result.samples, result.estimated)
+  claim never panics except [packet.advance]
 
   var audio = Audio { samples: List.filled(count, i16(0)), estimated: List.filled(count, false) }
   @play_into(edit audio.samples, edit audio.estimated)
@@ -309,6 +311,7 @@ pub fn Receiver.play_into(edit self, edit samples: [i16], edit estimated: [Bool]
   claim @position == old @position + samples.size
   claim (old self).is_played_as(samples, estimated) and @keeps_the_rest_of(old self)
   claim (old self).is_estimated_as(samples, estimated)
+  claim never panics except [packet.advance]
   claim never allocates
   claim terminates
 
@@ -484,6 +487,7 @@ spec fn Receiver.account(self) -> [Entry] { @losses.entries + gap_entries(@settl
 
 // Bytes for the sender's `hear`, which describe the recent losses. Send one a few times a second.
 pub fn Receiver.report(self) -> List<u8> {
+  claim never panics
   claim report_in(result) is some(it)
     and it.position == @position
     and it.longest_burst == burst_to_report(@account(), @position, @frame())

@@ -158,6 +158,7 @@ pub fn Sender.push(edit self, samples: [i16]) {
   claim @position() == (old self).position() + samples.size
   claim @spoken == old @spoken + samples and @sent() == (old self).sent()
   claim @backlog() == (old self).backlog() + samples.size
+  claim never panics except [packet.advance]
   claim terminates
 
   var done: Size = 0
@@ -187,6 +188,7 @@ pub fn Sender.push(edit self, samples: [i16]) {
 pub fn Sender.flush(edit self) {
   claim @position() == (old self).position() and @gathered.is_empty()
   claim @spoken == old @spoken and @sent() == (old self).sent()
+  claim never panics except [packet.advance]
 
   if not @gathered.is_empty() { @close_group([]) }
 }
@@ -303,6 +305,7 @@ proof fn groups_join(earlier: [List<u8>], before: [i16], group: [List<u8>], samp
 // Takes the next packet to send, if one is waiting. Take one each time that your pushes complete a
 // frame. That spaces a group's packets out, so that a short outage can't catch them all.
 pub fn Sender.next_packet(edit self) -> List<u8>? {
+  claim never panics
   claim if result is some(bytes) { is_packet_within_limit(@settings, bytes) }
   claim @spoken == old @spoken
   claim if result is not none {
@@ -325,6 +328,7 @@ pub fn Sender.next_packet(edit self) -> List<u8>? {
 pub fn Sender.hear(edit self, bytes: [u8]) -> ignorable Bool fails BadReport {
   claim @spoken == old @spoken and @sent() == (old self).sent()
   claim @backlog() == (old self).backlog()
+  claim never panics
   claim fails == (report_in(bytes) is none)
   claim if fails or not result { identical(self, old self) }
   claim if succeeds and report_in(bytes) is some(it) {
