@@ -1,5 +1,7 @@
 // Gathers samples into groups, and deals each group into packets.
 
+part lemmas/sender
+
 import ./packet { Position, Shape, are_covering, header_of, is_packet, sample_in }
 import ./report { report_in }
 import ./shuffle { Stride }
@@ -49,11 +51,6 @@ pub type Sender {
 // The packets that have left, in order.
 pub spec fn Sender.sent(self) -> [List<u8>] { @made[..@made.size - @outbox.size] }
 
-pub proof fn sent_is_spoken(sender: Sender) {
-  claim every bytes in sender.sent() { is_cut_from(bytes, 0, sender.spoken) }
-  claim are_in_sending_order(sender.sent()) and packet.are_compatible(sender.sent())
-}
-
 pub spec fn Sender.is_flushed(self) -> Bool { @gathered.is_empty() }
 
 // A number of frames, in samples.
@@ -71,12 +68,6 @@ pub spec fn Sender.has_sent_all_older_than(self, age: Int) -> Bool {
   every position in 0..@spoken.size {
     if @spoken.size - position >= age { are_covering(@sent(), position) }
   }
-}
-
-// The delay limit is kept as long as less than a group of the widest spread is waiting.
-pub proof fn short_backlog_keeps_limit(sender: Sender) {
-  require sender.backlog() < sender.longest_group()
-  claim sender.has_sent_all_older_than(sender.settings.delay_limit)
 }
 
 // Whether the packets that were made since an earlier time have the spreads that were set then: one
@@ -277,29 +268,6 @@ fn pack(
     outbox.push_back(bytes)
     prove outbox.items()[old outbox.size..] == longer
   }
-}
-
-// How many of a group's first `count` lanes are sent before a turn.
-spec fn lanes_before(spread: Int, count: Int, turn: Int) -> Int {
-  claim if 0 <= count <= spread and turn == 0 { result == 0 }
-  claim if 0 <= count <= spread and turn == spread { result == count }
-
-  if count <= 0 { return 0 }
-  lanes_before(spread, count - 1, turn) + if turn_of(spread, count - 1) < turn { 1 } else { 0 }
-}
-
-proof fn one_lane_a_turn(spread: Int, count: Int, turn: Int, lane: Int) {
-  require 0 <= count <= spread, 0 <= lane
-  require every other in 0..spread { (other == lane) == (turn_of(spread, other) == turn) }
-  claim lanes_before(spread, count, turn + 1)
-    == lanes_before(spread, count, turn) + if lane < count { 1 } else { 0 }
-
-  if count > 0 { one_lane_a_turn(spread, count - 1, turn, lane) }
-}
-
-proof fn groups_join(earlier: [List<u8>], before: [i16], group: [List<u8>], samples: [i16]) {
-  require are_dealt_from(earlier, 0, before), are_dealt_from(group, before.size, samples)
-  claim are_dealt_from(earlier + group, 0, before + samples)
 }
 
 // Takes the next packet to send, if one is waiting. Take one each time that your pushes complete a

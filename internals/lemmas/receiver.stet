@@ -1,4 +1,4 @@
-// Why a receiver's estimates come from the right neighbors.
+// Why a receiver's estimates come from the right neighbors, and its reports from real losses.
 
 part of receiver
 

@@ -1,0 +1,37 @@
+// Why a sender's packets carry the stream, and leave in time.
+
+part of sender
+
+pub proof fn sent_is_spoken(sender: Sender) {
+  claim every bytes in sender.sent() { is_cut_from(bytes, 0, sender.spoken) }
+  claim are_in_sending_order(sender.sent()) and packet.are_compatible(sender.sent())
+}
+
+// The delay limit is kept as long as less than a group of the widest spread is waiting.
+pub proof fn short_backlog_keeps_limit(sender: Sender) {
+  require sender.backlog() < sender.longest_group()
+  claim sender.has_sent_all_older_than(sender.settings.delay_limit)
+}
+
+// How many of a group's first `count` lanes are sent before a turn.
+spec fn lanes_before(spread: Int, count: Int, turn: Int) -> Int {
+  claim if 0 <= count <= spread and turn == 0 { result == 0 }
+  claim if 0 <= count <= spread and turn == spread { result == count }
+
+  if count <= 0 { return 0 }
+  lanes_before(spread, count - 1, turn) + if turn_of(spread, count - 1) < turn { 1 } else { 0 }
+}
+
+proof fn one_lane_a_turn(spread: Int, count: Int, turn: Int, lane: Int) {
+  require 0 <= count <= spread, 0 <= lane
+  require every other in 0..spread { (other == lane) == (turn_of(spread, other) == turn) }
+  claim lanes_before(spread, count, turn + 1)
+    == lanes_before(spread, count, turn) + if lane < count { 1 } else { 0 }
+
+  if count > 0 { one_lane_a_turn(spread, count - 1, turn, lane) }
+}
+
+proof fn groups_join(earlier: [List<u8>], before: [i16], group: [List<u8>], samples: [i16]) {
+  require are_dealt_from(earlier, 0, before), are_dealt_from(group, before.size, samples)
+  claim are_dealt_from(earlier + group, 0, before + samples)
+}
