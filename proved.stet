@@ -40,12 +40,7 @@ pub fn Call.finish(edit self) {
   claim every position in 0..@sender.spoken.size { are_covering(@network, position) }
 
   @sender.flush()
-  while @sender.next_packet() is some(bytes) {
-    invariant @sender.is_flushed() and @network == @sender.sent()
-    invariant every stored in @receiver.stored { @network.has(stored) }
-
-    @network.push(bytes)
-  }
+  while @sender.next_packet() is some(bytes) { @network.push(bytes) }
 }
 
 pub fn Call.deliver(edit self, number: Size) {
@@ -77,7 +72,6 @@ pub fn Call.play(edit self, count: Size) -> Audio {
     }
   }
 
-  proof sent_is_spoken(@sender)
   audio = @receiver.play(count)
   proof played_from_stored(old @receiver, audio.samples, audio.estimated)
   audio

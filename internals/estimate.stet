@@ -60,11 +60,10 @@ pub proof fn blend_is_estimate(back: Distance, before: i16, ahead: Distance, aft
 
   // Rounding the weights costs at most a half, and so does rounding the result.
   error = weights.before * span - 65_536 * (span - back)
-  prove -span <= 2 * error <= span and (span < 16 or error == 0) by { cases span }
-  prove weights.after * span - 65_536 * (span - ahead) == -error by { cases span }
+  prove -span <= 2 * error <= span and (span < 16 or error == 0)
+  prove weights.after * span - 65_536 * (span - ahead) == -error
   prove weighted * span - 65_536 * exact == error * (before - after)
-  prove -32_768 * span <= error * (before - after) <= 32_768 * span by { cases span }
-  prove exact - span <= sample * span <= exact + span by { cases span }
+  prove -32_768 * span <= error * (before - after) <= 32_768 * span
 }
 
 // The weights for a missing sample, given how far back and ahead its neighbors are.

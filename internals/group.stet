@@ -201,7 +201,6 @@ pub fn Group.play(
     estimate.fill_hole(@last_arrived(), after, start + tail, edit samples[tail..])
   }
 
-  prove every i in 0..samples.size { @is_filled(samples[i], from + i, before, after) }
   prove every i in 0..samples.size {
     if @sample_at(start + i) is none { @is_right_estimate(samples[i], start + i, before, after) }
   } by {
@@ -227,7 +226,6 @@ fn Group.mend(edit self) {
 
     if not @has(after) { continue }
     for missing in before + 1..after {
-      invariant has_same_arrivals(self, old self) and not @is_mended
       invariant @is_mended_below(missing - @first_offset)
 
       spec earlier = self
@@ -290,7 +288,7 @@ inline fn Group.mend_lane(edit self, before: Size, missing: Size, after: Size) {
     }
   } by {
     k = (offset - missing) / spread
-    prove offset == missing + k * spread and 0 <= k < count by { cases spread }
+    prove offset == missing + k * spread and 0 <= k < count
     periods_repeat(self, before, k)
     periods_repeat(self, missing, k)
     periods_repeat(self, after, k)

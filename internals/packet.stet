@@ -106,13 +106,7 @@ pub spec fn sample_in(bytes: [u8], position: Int) -> i16? {
   i16.wrap(try bytes.le16(13 + 2 * ((position - header.start) / header.spread)))
 }
 
-pub proof fn covered_is_carried(bytes: [u8]) {
-  require is_packet(bytes)
-  claim every position: Int {
-    header_of(bytes).covers(position) == (sample_in(bytes, position) is not none)
-  }
-}
-
+// Whether any of some packets is for a position.
 pub spec fn are_covering(packets: [List<u8>], position: Int) -> Bool {
   any bytes in packets { header_of(bytes).covers(position) }
 }

@@ -6,7 +6,7 @@
 part lemmas/receiver
 
 import ./estimate { Neighbor, is_estimate_at }
-import ./group { Group, lane_has_samples }
+import ./group { Group }
 import ./losses {
   Entry, Losses, are_counting, burst_is_missing, burst_to_report, is_true_account, missing_before,
 }
@@ -254,7 +254,6 @@ pub fn Receiver.receive(edit self, bytes: [u8]) -> ignorable Arrival fails BadPa
   at = @count_groups_before(shape.start)
   if at == @groups.size or shape.end() <= @groups[at].shape.start {
     @groups.insert(at, Group(arriving))
-    proof account_outlasts_store(old self, bytes)
     @stored = proof_only(@stored + [bytes])
     return :stored
   }
@@ -319,8 +318,10 @@ pub fn Receiver.play_into(edit self, edit samples: [i16], edit estimated: [Bool]
   while done < samples.size {
     invariant @position == old @position + done and @keeps_the_rest_of(old self)
     invariant (old self).is_played_as(samples[..done], estimated[..done])
+
+    // Dropping a group that's played out doesn't change which neighbors the estimates are owed.
     invariant (old self).is_estimated_as(samples[..done], estimated[..done])
-    invariant @keeps_the_neighbors_of(old self)
+      and @keeps_the_neighbors_of(old self)
     decreases samples.size - done
 
     spec earlier = self
@@ -334,10 +335,6 @@ pub fn Receiver.play_into(edit self, edit samples: [i16], edit estimated: [Bool]
     prove every i in start..done {
       if estimated[i] { (old self).is_right_estimate(samples[i], old @position + i) }
     } by {
-      prove earlier.is_right_estimate(
-        samples[start..done][i - start],
-        earlier.position + (i - start),
-      )
       estimate_was_right(old self, earlier, samples[i], old @position + i)
     }
   }
@@ -391,7 +388,6 @@ fn Receiver.finish_group(edit self) {
   prove if are_compatible(@stored) { is_true_account(@losses.entries, @stored, @position) } by {
     gap_extends_account(old self, group.shape.start)
     group_extends_account(old self, noted, @losses.entries[noted.size..])
-    prove @losses.entries == noted + @losses.entries[noted.size..]
   }
 
   prove (old self).holds(last.position, last.value)
@@ -438,11 +434,6 @@ fn note_losses(group: Group, now: Position, edit losses: Losses) {
   claim are_turns_of(group, losses.entries[old losses.entries.size..], group.shape.spread)
 
   for turn in 0..group.shape.spread {
-    invariant losses.is_noted_by(now) and losses.samples_per_packet == old losses.samples_per_packet
-
-    invariant (old losses.entries).is_prefix_of(losses.entries)
-    invariant are_turns_of(group, losses.entries[old losses.entries.size..], turn)
-
     lane = lane_on_turn(group.shape.spread, turn)
     if group.has(lane) {
       losses.note_arrival(proof_only(group.shape.header(lane)))

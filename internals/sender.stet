@@ -51,8 +51,6 @@ pub type Sender {
 // The packets that have left, in order.
 pub spec fn Sender.sent(self) -> [List<u8>] { @made[..@made.size - @outbox.size] }
 
-pub spec fn Sender.is_flushed(self) -> Bool { @gathered.is_empty() }
-
 // A number of frames, in samples.
 spec fn Sender.frames(self, count: Int) -> Int { count * @settings.samples_per_packet }
 
@@ -156,7 +154,6 @@ pub fn Sender.push(edit self, samples: [i16]) {
   while done < samples.size {
     invariant @spoken == old @spoken + samples[..done] and @sent() == (old self).sent()
     invariant @backlog() == (old self).backlog() + done
-    invariant @has_spreads_set_by(old self) and @group_start >= old @group_start
     invariant @spread == if @group_start == old @group_start { old @spread } else { @next_spread }
     decreases samples.size - done
 
@@ -209,7 +206,6 @@ fn Sender.close_group(edit self, last: [i16]) {
   spec waiting = @outbox.size
   spec samples = @gathered[..shape.size]
   pack(shape, stride, @lanes[..padded_size], proof_only(samples), edit @outbox)
-  proof groups_join(@made, @spoken[..@group_start], @outbox.items()[waiting..], samples)
   @made = proof_only(@made + @outbox.items()[waiting..])
   @spoken = proof_only(@spoken + last)
   prove @spoken[..end] == (old @spoken)[..@group_start] + samples
@@ -243,7 +239,6 @@ fn pack(
   for turn in 0..shape.spread {
     spec added = outbox.items()[old outbox.size..]
 
-    invariant (old outbox.items()).is_prefix_of(outbox.items())
     invariant are_in_sending_order(added)
     invariant added.size == lanes_before(shape.spread, min(shape.spread, shape.size), turn)
     invariant every bytes in added {
@@ -263,10 +258,7 @@ fn pack(
     row = lanes[lane * stride..lane * stride + shape.lane_size(lane)]
     if row.is_empty() { continue }
     bytes = packet.encode(shape, lane, row)
-    prove is_cut_from(bytes, shape.start, samples)
-    spec longer = added + [bytes]
     outbox.push_back(bytes)
-    prove outbox.items()[old outbox.size..] == longer
   }
 }
 

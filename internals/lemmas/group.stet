@@ -65,8 +65,6 @@ proof fn samples_by_offset(group: Group) {
       some(sample) => not group.is_missing[offset % max_spread] and sample == group.value_at(offset)
       none => group.is_missing[offset % max_spread]
     }
-  } by {
-    cases group.shape.spread
   }
 }
 
@@ -76,11 +74,9 @@ proof fn periods_repeat(group: Group, offset: Int, periods: Int) {
 
   spec spread = group.shape.spread
   spec later = offset + periods * spread
-  claim later % spread == offset % spread by { cases spread }
-  claim later / spread == offset / spread + periods by { cases spread }
-  claim group.is_missing[later % max_spread] == group.is_missing[offset % max_spread] by {
-    cases spread
-  }
+  claim later % spread == offset % spread
+  claim later / spread == offset / spread + periods
+  claim group.is_missing[later % max_spread] == group.is_missing[offset % max_spread]
 }
 
 proof fn one_more_is_mended(earlier: Group, group: Group, before: Int, missing: Int, after: Int) {
@@ -102,17 +98,10 @@ proof fn one_more_is_mended(earlier: Group, group: Group, before: Int, missing: 
     prove group.first_offset <= left and group.first_offset <= before
     if (offset - group.first_offset) % spread == missing - group.first_offset {
       periods = (offset - group.first_offset) / spread
-      prove offset == missing + periods * spread and periods >= 0 by { cases spread }
       periods_repeat(group, missing, periods)
       holes_repeat(group, before, missing, after, left, right, periods)
-      prove missing <= offset < group.shape.size - (after - missing)
-        and offset % spread == missing % spread
-      prove group.holds_estimate(offset - missing + before, offset, offset - missing + after)
-      prove group.holds_estimate(left, offset, right)
     } else {
-      prove earlier.has_hole(left, right)
-      prove earlier.holds_estimate(left, offset, right)
-      prove offset % spread != missing % spread by { cases spread }
+      prove offset % spread != missing % spread
       other_lanes_stay_mended(earlier, group, missing, left, offset, right)
     }
   }
@@ -238,16 +227,4 @@ proof fn filled_is_estimate(
       prove group.holds_estimate(back.position - start, position - start, ahead.position - start)
     }
   }
-}
-
-// A group has all of a lane's samples, or none of them.
-pub proof fn lane_has_samples(group: Group, lane: Size) {
-  require lane < group.shape.spread
-  claim every position: Int {
-    if group.shape.header(lane).covers(position) {
-      (group.sample_at(position) is not none) == group.has(lane)
-    }
-  }
-
-  samples_by_offset(group)
 }

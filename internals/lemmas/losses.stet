@@ -77,9 +77,6 @@ proof fn lost_once(entries: [Entry], position: Int) {
   if entries.last() is some(last) {
     rest = entries[..entries.size - 1]
     lost_once(rest, position)
-    prove if last.header.covers(position) { not are_losing(rest, position) }
-    prove are_losing(entries, position)
-      == (are_losing(rest, position) or (last.is_lost and last.header.covers(position)))
   }
 }
 

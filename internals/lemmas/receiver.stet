@@ -14,12 +14,7 @@ proof fn first_arrival_is_next(receiver: Receiver, index: Size, position: Int) {
     if receiver.is_first_after(after, position) { after == next }
   }
 
-  if next is some(it) {
-    prove receiver.holds(it.position, it.value)
-    prove receiver.is_silent(position + 1, it.position)
-  } else {
-    prove receiver.is_silent(position + 1, 1 << 62)
-  }
+  if next is some(it) { prove receiver.holds(it.position, it.value) }
 }
 
 proof fn estimate_in_gap(receiver: Receiver, sample: Int, position: Position) {
@@ -28,7 +23,6 @@ proof fn estimate_in_gap(receiver: Receiver, sample: Int, position: Position) {
   claim receiver.is_right_estimate(sample, position)
 
   first_arrival_is_next(receiver, 0, position)
-  prove receiver.is_silent(0, position)
 }
 
 // Up to the end of the first group, a receiver holds just what that group does.
@@ -64,18 +58,9 @@ proof fn estimate_in_group(receiver: Receiver, sample: Int, position: Int, next:
   claim receiver.is_right_estimate(sample, position)
 
   first_group_is_alone(receiver)
-  prove every before: Neighbor? {
-    if receiver.is_last_before(before, position) {
-      group.is_last_before(before, position, receiver.previous)
-    }
-  }
 
   if group.is_silent(position + 1, group.shape.end()) {
     first_arrival_is_next(receiver, 1, position)
-  }
-
-  prove every after: Neighbor? {
-    if receiver.is_first_after(after, position) { group.is_first_after(after, position, next) }
   }
 }
 
@@ -91,7 +76,6 @@ proof fn neighbors_outlast_group(earlier: Receiver, receiver: Receiver) {
 
   claim receiver.keeps_the_neighbors_of(earlier)
 
-  first_group_is_alone(earlier)
   prove receiver.keeps_the_rest_of(earlier) and receiver.is_silent(0, receiver.position)
   if receiver.previous is some(previous) { prove earlier.holds(previous.position, previous.value) }
 }
@@ -115,8 +99,6 @@ proof fn covering_is_carrying(packets: [List<u8>]) {
         sample_in(bytes, position) is some(sample) and are_carrying(packets, position, sample)
       }
     }
-  } by {
-    packet.covered_is_carried(bytes)
   }
 }
 
@@ -131,7 +113,6 @@ proof fn lane_was_stored(receiver: Receiver, index: Size, lane: Size) {
     if group.shape.header(lane).covers(position) { are_covering(receiver.stored, position) }
   }
 
-  lane_has_samples(group, lane)
   prove every position: Int {
     if group.sample_at(position) is some(sample) {
       receiver.holds(position, sample) and are_carrying(receiver.stored, position, sample)
@@ -202,17 +183,7 @@ proof fn account_outlasts_store(receiver: Receiver, bytes: List<u8>) {
       and is_true_account(entries, stored, receiver.settled)
   }
 
-  if are_compatible(stored) {
-    prove every i in 0..receiver.stored.size { stored[i] == receiver.stored[i] }
-    prove stored[receiver.stored.size] == bytes
-    prove are_compatible(receiver.stored)
-    prove header_of(bytes).start >= receiver.settled
-    prove every position in 0..receiver.settled {
-      are_covering(stored, position) == are_covering(receiver.stored, position)
-    }
-
-    prove every entry in entries { entry.is_true(stored) }
-  }
+  if are_compatible(stored) { prove are_compatible(receiver.stored) }
 }
 
 proof fn gap_extends_account(receiver: Receiver, end: Int) {
@@ -225,8 +196,6 @@ proof fn gap_extends_account(receiver: Receiver, end: Int) {
 
   covering_is_carrying(receiver.stored)
   prove every position in start..end { not are_covering(receiver.stored, position) }
-  prove every position in start..end { are_counting(gap_entries(start, end), position) }
-  accounts_join(receiver.losses.entries, gap_entries(start, end), receiver.stored, start, end)
 }
 
 // Whether some entries are a group's first `count` lanes in sending order.
@@ -263,28 +232,10 @@ proof fn group_extends_account(receiver: Receiver, entries: [Entry], turns: [Ent
     }
   }
 
-  prove every entry in turns { entry.is_true(receiver.stored) } by {
-    lane_has_samples(group, entry.header.lane)
-  }
+  prove every entry in turns { entry.is_true(receiver.stored) }
 
   prove every position in shape.start..shape.end() { are_counting(turns, position) } by {
     lane = (position - shape.start) % shape.spread
     prove turns[turn_of(shape.spread, lane)].header.covers(position)
   }
-
-  accounts_join(entries, turns, receiver.stored, shape.start, shape.end())
-}
-
-proof fn accounts_join(entries: [Entry], more: [Entry], stored: [List<u8>], start: Int, end: Int) {
-  require start <= end, is_true_account(entries, stored, start)
-  require every entry in more {
-    entry.is_true(stored) and start <= entry.header.start and entry.header.end() <= end
-  }
-
-  require every later in 0..more.size {
-    every earlier in 0..later { more[earlier].header.comes_before(more[later].header) }
-  }
-
-  require every position in start..end { are_counting(more, position) }
-  claim is_true_account(entries + more, stored, end)
 }

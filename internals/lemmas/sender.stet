@@ -30,8 +30,3 @@ proof fn one_lane_a_turn(spread: Int, count: Int, turn: Int, lane: Int) {
 
   if count > 0 { one_lane_a_turn(spread, count - 1, turn, lane) }
 }
-
-proof fn groups_join(earlier: [List<u8>], before: [i16], group: [List<u8>], samples: [i16]) {
-  require are_dealt_from(earlier, 0, before), are_dealt_from(group, before.size, samples)
-  claim are_dealt_from(earlier + group, 0, before + samples)
-}
