@@ -234,6 +234,14 @@ pub fn Receiver.receive(edit self, bytes: [u8]) -> ignorable Arrival fails BadPa
       or any other in @stored { not header_of(bytes).is_compatible(header_of(other)) }
   }
 
+  claim if is_packet(bytes) {
+    has_none_due = every position: Int {
+      if position >= @position { not header_of(bytes).covers(position) }
+    }
+
+    (succeeds and result == :late) == has_none_due
+  }
+
   // A packet that's on time is turned away only for a reason.
   claim if packet.decode(bytes) is some(offered) and offered.last_position() >= @position {
     if fails {
