@@ -1,7 +1,7 @@
 # Notes
 
 ## Open questions
-None.
+- Should the delay limit also cover a caller who takes packets out of step with its pushes, or speaks on after a flush without sending what's waiting? Today it doesn't, and README.md says how to keep in step. The first can add up to a frame, and the second a delay that lasts. Covering them would take a narrower spread for the same limit, or a sender that says when packets are due.
 
 ## Rules that must always hold
 1. Every sample that arrives in time is played unchanged, in its original position.

@@ -39,7 +39,7 @@ fn main() {
 |-|-|
 | `sender.push(samples)` | Adds any number of samples. |
 | `sender.next_packet()` | Returns the next packet's bytes, if one is waiting. |
-| `sender.flush()` | Turns an unfinished group into packets, at the end of the stream. |
+| `sender.flush()` | Turns an unfinished group into packets, at the end of the stream. Then send every packet that's waiting. |
 | `sender.hear(bytes)` | Takes a report, and ignores one that's old or repeated. |
 | `receiver.receive(bytes)` | Takes a packet, and says if it was `:stored`, `:repeated` or `:late`. It fails on one that's malformed, overlaps another group or is beyond `max_lead`. |
 | `receiver.play(count)` | Returns exactly `count` samples, and a mask that's true for each estimate. |
@@ -50,6 +50,8 @@ fn main() {
 **In a live call,** a *frame* is one packet's worth of time. Each frame, push the microphone's samples (silence too) and send one packet. Start playing once `delay_limit` and the network's worst usual delay have passed since the first sample was spoken, and then play a frame each frame. Send a report back a few times a second. demo/main.stet does all this.
 
 **The delay limit** sets the widest spread. A spread of N needs 2N - 1 frames: N to gather its group, and N - 1 more to send it. So spreads of 2, 4, 8 and 16 need limits of 3, 7, 15 and 31 frames.
+
+To keep the limit, take a packet each time that your pushes complete a frame, counting from the first sample or the last flush. The pushes may be any size. A timer that's out of step with them adds up to a frame. If you speak again after a flush, send all its packets first, or they'll delay the rest of the call.
 
 **Your transport** has to keep out damaged and forged packets, and those of other calls, since packets have no checksum or signature. The package doesn't correct drift between the two ends' clocks. The formats are at the tops of internals/packet.stet and internals/report.stet.
 
@@ -65,19 +67,38 @@ Build the demo with `stet build demo/main.stet -o tmp/demo`, and run `tmp/demo`.
 bench/main.stet is built the same way, and times an hour of 48 kHz voice at each spread. On one core with AVX2, sending takes 0.2 to 0.3 ns a sample, and receiving 0.2 to 0.5 ns, with up to a fifth of the packets lost.
 
 ## What's proved
-- Once a packet is stored, each of its samples that's still due is played unchanged and in its position, whatever else arrives. The mask marks exactly the other samples.
-- A well-formed packet that's in time is stored, unless it's a repeat, overlaps a different group or is beyond `max_lead`. A packet that isn't stored changes nothing.
+The rules about whole calls are in proved.stet. There the network may lose, repeat, reorder and hold up packets, and forge reports, but it doesn't forge or damage packets.
+
+**Samples**
+- Every sample that arrives in time is played as it was pushed, in its position. The mask marks exactly the other samples.
+- Each pushed sample leaves in just one packet, once its group is full or flushed. A receiver with no `max_lead` never refuses such a packet.
+- Whatever bytes arrive, a well-formed packet that's in time is stored, unless it's a repeat, overlaps a different group or is beyond `max_lead`. Its samples that are still due are then played unchanged. A packet that isn't stored changes nothing.
 - Playing gives exactly as many samples as were asked for, and no packet moves the playing position.
-- No packet leaves with a spread whose 2N - 1 frames exceed the delay limit, and a group that has begun keeps its spread, whatever the reports say.
-- The vector shuffles put every sample in the right place, in both directions.
-- The blend that makes each estimate is never louder than the louder of its two inputs.
+
+**Estimates**
+- Each estimate that's played is within 1 of the straight line between the nearest samples that have arrived, or of the fade in a long hole. It's never louder than the louder of those two. If a forged group overlaps one that has been played, the sample before it may not be the nearest.
+
+**Delay and spread**
+- If packets are taken as described under the delay limit, each sample has left by the time that `delay_limit` samples have been pushed, counting itself. That holds for any limit, pushes and reports, and is measured after each push and the packets that follow it. It counts samples and not seconds, so it leaves out a microphone's buffer and the network.
+- However packets are taken, none has a spread whose 2N - 1 frames exceed the limit.
+- Two packets that leave are of the same group, with the same spread, or their groups don't overlap. A group's packets have the spread that was set when its first sample was pushed, and leave in bit-reversed order.
+- A sender takes a report just if it's newer than the last, and about samples that were pushed. Groups that haven't begun then get the narrowest spread that's at least twice its burst, and at least 2, as far as the limit allows.
+
+**Reports**
+- Unless a packet was forged, a report counts each played sample once, and as lost just if its packet wasn't stored. A stored group is left out until it has finished playing.
+- The report gives the longest recent run of those losses in sending order, in packets, up to 255. That's never more packets than the missing samples would fill.
+
+**Crashes**
 - No packet or report can cause a panic, short of running out of memory.
 
+The proofs rely on Stet's compiler and its standard library. They speak of what was pushed, sent, stored and counted through `ProofOnly` fields, which aren't in the built program.
+
 ## What's only tested
-- Writing the sender's samples into packets, and reading a packet's header. Whole calls with losses, repeats and reordering are compared with a slow model, in tests/model.tests.
-- That each estimate uses the right neighbors and weights. It's within 1 of the model's.
-- That sending a packet each frame really gets every sample out within the delay limit.
-- Counting losses: that a report never counts a stored packet, or a loss twice. The reports of calls with stalls, losses, repeats and reordering are compared with a slow model, in tests/model.tests.
-- That reports widen and narrow the spread.
+- That losing up to half a group's packets in a row never takes three neighbors.
+- That spreading makes losses less audible, and that the spread narrows again over a whole call once the network is calm.
+- How losses are counted when a forged group overlaps one that has been played.
+- Which of its three reasons `receive` gives for refusing a packet.
+
+Whole calls are also compared with slow models of the output and the reports, in tests/model.tests. The speeds above were measured by hand, and nothing checks them.
 
 It's checked at run time that `play_into`'s buffers are the same size, that counts and `max_lead` aren't negative, and that a stream is no longer than 2^62 samples. Each of those is a panic.
