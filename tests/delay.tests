@@ -1,0 +1,53 @@
+// How long samples wait at the sender, up to the moment that their packet leaves.
+
+import spreader { Sender, Settings }
+
+// A live call's sender, used as README.md says. It pushes up to `buffer` samples at a time.
+type Speaker {
+  settings: Settings,
+  buffer: Size,
+  sender: Sender,
+  since_turn: Int = 0,
+  longest_wait: Int = 0,
+}
+
+fn Speaker.new(settings: Settings, buffer: Size) -> Speaker {
+  Speaker { settings, buffer, sender: Sender(settings) }
+}
+
+// Pushes some samples, and returns the packets that leave then.
+fn Speaker.speak(edit self, count: Size) -> ignorable List<List<u8>> {
+  require count <= @buffer
+
+  @sender.push(List.filled(count, i16(1)))
+  var packets = List<List<u8>>()
+  @since_turn += count
+  while @since_turn >= @settings.samples_per_packet {
+    @since_turn -= @settings.samples_per_packet
+    if @sender.next_packet() is some(bytes) { packets.push(bytes) }
+  }
+
+  for bytes in packets {
+    first_sample = Int(bytes.load_le64(5)) + bytes[2]
+    @longest_wait = max(@longest_wait, @sender.position() - first_sample)
+  }
+
+  packets
+}
+
+test "the limit holds for a microphone whose buffer isn't a frame" {
+  buffer = each(256, 100, 128, 441, 1024)
+  var speaker = Speaker(Settings(160, 1120), buffer)
+  for _ in 0..50 { speaker.speak(buffer) }
+  expect 0 < speaker.longest_wait <= 1120
+}
+
+test "the limit holds for a speaker who goes on after each flush" {
+  var speaker = Speaker(Settings(160, 1120), 160)
+  for frame in 1..=100 {
+    speaker.speak(160)
+    if frame % 9 == 0 { speaker.sender.flush() }
+  }
+
+  expect 0 < speaker.longest_wait <= 1120
+}
