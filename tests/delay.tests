@@ -1,5 +1,6 @@
 // How long samples wait at the sender, up to the moment that their packet leaves.
 
+import random
 import spreader { Sender, Settings }
 
 // A live call's sender, used as README.md says. It pushes up to `buffer` samples at a time.
@@ -50,4 +51,30 @@ test "the limit holds for a speaker who goes on after each flush" {
   }
 
   expect 0 < speaker.longest_wait <= 1120
+}
+
+type PacketSize = Int where 1 <= it <= 40
+type Frames = Int where 1 <= it <= 40
+
+fn Speaker.hear_of_burst(edit self, burst: Int) {
+  var bytes: List<u8> = ['R', u8(burst)]
+  bytes.put_le64(u64(@sender.position()))
+  @sender.hear(bytes)
+}
+
+test "no sample waits past the limit, whatever the pushes, flushes and reports" (
+  seed: u64,
+  packet_size: PacketSize,
+  frames: Frames,
+) {
+  var rng = random.new(seed)
+  limit = frames * packet_size + rng.below(packet_size)
+  var speaker = Speaker(Settings(packet_size, limit), 1 + rng.below(1 + rng.below(limit)))
+  while speaker.sender.position() < 5 * limit {
+    speaker.speak(if rng.below(2) == 0 { speaker.buffer } else { rng.below(speaker.buffer) })
+    if rng.below(20) == 0 { speaker.sender.flush() }
+    if rng.below(4) == 0 { speaker.hear_of_burst(rng.below(7)) }
+  }
+
+  expect 0 < speaker.longest_wait <= limit
 }
