@@ -1,7 +1,7 @@
 # Notes
 
 ## Open questions
-- Should the delay limit also cover a caller who takes packets out of step with its pushes, or speaks on after a flush without sending what's waiting? Today it doesn't, and README.md says how to keep in step. The first can add up to a frame, and the second a delay that lasts. Covering them would take a narrower spread for the same limit, or a sender that says when packets are due.
+None.
 
 ## Rules that must always hold
 1. Every sample that arrives in time is played unchanged, in its original position.
@@ -14,7 +14,7 @@
 8. A report never counts a packet that was stored, and never counts a loss twice.
 
 ## Other rules
-- The delay limit covers gathering a group and sending its packets one to a frame. It doesn't cover the network.
+- The delay limit covers gathering a group and sending its packets one to a frame. It doesn't cover the network. Where the limit and that pace conflict, `due_packet` keeps the limit.
 - A sample is in time if its packet is received before that sample is played, even if the packet's earlier samples were missed.
 - If a packet comes twice with different samples, or two groups overlap, the first to arrive is kept.
 - A packet has 1 to 4,095 samples. The delay limit has to be at least one packet.

@@ -38,8 +38,9 @@ fn main() {
 | Call | What it does |
 |-|-|
 | `sender.push(samples)` | Adds any number of samples. |
-| `sender.next_packet()` | Returns the next packet's bytes, if one is waiting. |
-| `sender.flush()` | Turns an unfinished group into packets, at the end of the stream. Then send every packet that's waiting. |
+| `sender.due_packet(next_push)` | Returns the next packet's bytes, if it's time to send it. `next_push` is the most samples that you'll push before you ask again. |
+| `sender.next_packet()` | Returns the next packet's bytes, if one is waiting, whether or not it's due. |
+| `sender.flush()` | Turns an unfinished group into packets. If the stream has ended, then send every packet that's waiting. |
 | `sender.hear(bytes)` | Takes a report, and ignores one that's old or repeated. |
 | `receiver.receive(bytes)` | Takes a packet, and says if it was `:stored`, `:repeated` or `:late`. It fails on one that's malformed, overlaps another group or is beyond `max_lead`. |
 | `receiver.play(count)` | Returns exactly `count` samples, and a mask that's true for each estimate. |
@@ -47,11 +48,16 @@ fn main() {
 | `receiver.report()` | Returns bytes for `hear`. A packet that was held up, but still stored, isn't counted as lost. |
 | `is_report(bytes)` | Tells a report from a packet, if they share a socket. |
 
-**In a live call,** a *frame* is one packet's worth of time. Each frame, push the microphone's samples (silence too) and send one packet. Start playing once `delay_limit` and the network's worst usual delay have passed since the first sample was spoken, and then play a frame each frame. Send a report back a few times a second. demo/main.stet does all this.
+**In a live call,** push the microphone's samples as they come (silence too), and after each push send all that's due:
+
+    sender.push(buffer)
+    while sender.due_packet(buffer.size) is some(packet) { send(packet) }
+
+A *frame* is one packet's worth of time. Start playing once `delay_limit` and the network's worst usual delay have passed since the first sample was spoken, and then play a frame each frame. Send a report back a few times a second. demo/main.stet does all this.
 
 **The delay limit** sets the widest spread. A spread of N needs 2N - 1 frames: N to gather its group, and N - 1 more to send it. So spreads of 2, 4, 8 and 16 need limits of 3, 7, 15 and 31 frames.
 
-To keep the limit, take a packet each time that your pushes complete a frame, counting from the first sample or the last flush. The pushes may be any size. A timer that's out of step with them adds up to a frame. If you speak again after a flush, send all its packets first, or they'll delay the rest of the call.
+`due_packet` gives a packet a frame, and hurries them where the limit needs it, as after a flush or when pushes don't line up with frames. If a group can't wait for the next push, it ends the group early. A push can't be longer than the limit. Pacing `next_packet` yourself, one to a frame, can be late by up to a push, and falls behind for good after a flush unless you send all that's waiting.
 
 **Your transport** has to keep out damaged and forged packets, and those of other calls, since packets have no checksum or signature. The package doesn't correct drift between the two ends' clocks. The formats are at the tops of internals/packet.stet and internals/report.stet.
 
@@ -79,7 +85,8 @@ The rules about whole calls are in proved.stet. There the network may lose, repe
 - Each estimate that's played is within 1 of the straight line between the nearest samples that have arrived, or of the fade in a long hole. It's never louder than the louder of those two. If a forged group overlaps one that has been played, the sample before it may not be the nearest.
 
 **Delay and spread**
-- If packets are taken as described under the delay limit, each sample has left by the time that `delay_limit` samples have been pushed, counting itself. That holds for any limit, pushes and reports, and is measured after each push and the packets that follow it. It counts samples and not seconds, so it leaves out a microphone's buffer and the network.
+- If all that's due is taken after each push, no sample waits longer than `delay_limit`, counting its time in the microphone's buffer. That holds for any limit, flushes and reports, as long as each push is at most the `next_push` given before it, and that's at most the limit. Time is counted in samples pushed, so it leaves out the network.
+- If instead `next_packet` is called each time that the pushes complete a frame, and emptied after each flush, a sample leaves no later than the end of the push in which it reaches the limit.
 - However packets are taken, none has a spread whose 2N - 1 frames exceed the limit.
 - Two packets that leave are of the same group, with the same spread, or their groups don't overlap. A group's packets have the spread that was set when its first sample was pushed, and leave in bit-reversed order.
 - A sender takes a report just if it's newer than the last, and about samples that were pushed. Groups that haven't begun then get the narrowest spread that's at least twice its burst, and at least 2, as far as the limit allows.
@@ -94,6 +101,7 @@ The rules about whole calls are in proved.stet. There the network may lose, repe
 The proofs rely on Stet's compiler and its standard library. They speak of what was pushed, sent, stored and counted through `ProofOnly` fields, which aren't in the built program.
 
 ## What's only tested
+- That with pushes of a frame and no flush, packets come due one to a frame.
 - That losing up to half a group's packets in a row never takes three neighbors.
 - That spreading makes losses less audible, and that the spread narrows again over a whole call once the network is calm.
 - How losses are counted when a forged group overlaps one that has been played.

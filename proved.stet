@@ -4,7 +4,7 @@ import ./internals/losses { missing_before }
 import ./internals/packet { are_compatible, are_covering, header_of }
 import ./internals/receiver { Audio, Receiver, is_estimate_from, played_from_stored }
 import ./internals/report { report_in }
-import ./internals/sender { Sender, is_cut_from, sent_is_spoken, short_backlog_keeps_limit }
+import ./internals/sender { Sender, is_cut_from, sent_is_spoken, short_backlog_can_wait }
 import ./internals/spread { Settings }
 
 // Both ends of a call, and every packet that has left the sender. The methods may be called in any
@@ -33,6 +33,10 @@ pub fn Call.send(edit self) {
 
   if @sender.next_packet() is some(bytes) { @network.push(bytes) }
   proof sent_is_spoken(@sender)
+}
+
+pub fn Call.send_due(edit self, next_push: Size) {
+  if @sender.due_packet(next_push) is some(bytes) { @network.push(bytes) }
 }
 
 pub fn Call.finish(edit self) {
@@ -88,16 +92,26 @@ pub fn Call.report(self) -> List<u8> {
   @receiver.report()
 }
 
+// One turn of a live call, as README.md describes it, whatever the sender has been through.
+pub fn send_and_speak(edit sender: Sender, next_push: Size, samples: [i16]) {
+  // This is measured before any more packets leave, so the push's own time counts.
+  claim if samples.size <= next_push <= sender.delay_limit() {
+    sender.has_sent_all_older_than(sender.delay_limit() + 1)
+  }
+
+  while sender.due_packet(next_push) is not none {}
+  sender.push(samples)
+}
+
 // What can happen at the sender in a live call.
 pub type Event = speak(List<i16>) | hear(List<u8>) | pause
 
-// A live call's sender, used as README.md says: it takes a packet each time that the samples it has
+// A caller that paces itself with `next_packet`: it takes one each time that the samples it has
 // pushed complete a frame, and at a pause it flushes and takes them all. It returns the sender.
 //
-// However the samples are cut into pushes, and whatever the reports say, each one has left by the
-// time that delay_limit samples have been spoken since it began. Any event may be the last, so that
-// holds after each of them.
-pub fn send_live(settings: Settings, events: [Event]) -> Sender {
+// Whatever the reports say, each sample leaves straight after the push in which it reaches the
+// limit, if not before. So it can be late by the rest of that push.
+pub fn send_by_frames(settings: Settings, events: [Event]) -> Sender {
   claim result.has_sent_all_older_than(settings.delay_limit)
 
   frame = settings.samples_per_packet
@@ -134,6 +148,6 @@ pub fn send_live(settings: Settings, events: [Event]) -> Sender {
     }
   }
 
-  proof short_backlog_keeps_limit(sender)
+  proof short_backlog_can_wait(sender, 1)
   sender
 }

@@ -37,7 +37,7 @@ fn call(settings: Settings, voice: [i16]) -> Audio {
 
   for tick in 1..=voice.size / frame {
     sender.push(voice[(tick - 1) * frame..tick * frame])
-    if sender.next_packet() is some(packet) { network.carry(packet, edit receiver) }
+    while sender.due_packet(frame) is some(packet) { network.carry(packet, edit receiver) }
 
     // The listener starts once the delay limit has passed, and then keeps up with the speaker.
     if tick * frame >= settings.delay_limit { append(edit heard, receiver.play(frame)) }

@@ -58,6 +58,8 @@ spec fn Sender.longest_group(self) -> Int { @frames(@settings.widest_spread()) }
 
 pub spec fn Sender.has_settings(self, settings: Settings) -> Bool { @settings == settings }
 
+pub spec fn Sender.delay_limit(self) -> Int { @settings.delay_limit }
+
 // How much is waiting to be sent, in samples. Each packet takes a frame, even if it isn't full.
 pub spec fn Sender.backlog(self) -> Int { @frames(@outbox.size) + @gathered.size }
 
@@ -171,8 +173,8 @@ pub fn Sender.push(edit self, samples: [i16]) {
   }
 }
 
-// Ends the current group early, so that all that was pushed is in packets. Call it at the end of
-// the stream, and then send every packet that's waiting.
+// Ends the current group early, so that all that was pushed is in packets. At the end of the
+// stream, call it and then send every packet that's waiting.
 pub fn Sender.flush(edit self) {
   claim @position() == (old self).position() and @gathered.is_empty()
   claim @spoken == old @spoken and @sent() == (old self).sent()
@@ -262,8 +264,41 @@ fn pack(
   }
 }
 
-// Takes the next packet to send, if one is waiting. Take one each time that your pushes complete a
-// frame. That spaces a group's packets out, so that a short outage can't catch them all.
+// Takes the next packet, if it's time to send it. In a live call, take all that are due after each
+// push. `next_push` is the most samples that you'll push before you ask again.
+//
+// Packets come due one to a frame, so that a short outage can't catch a whole group. Where that
+// would break the delay limit, they come due sooner, and a group that can't wait ends early.
+pub fn Sender.due_packet(edit self, next_push: Size) -> List<u8>? {
+  claim never panics except [packet.advance]
+  claim @spoken == old @spoken
+  claim match result {
+    some(bytes) => @sent() == (old self).sent() + [bytes]
+    none => @sent() == (old self).sent()
+  }
+
+  // What's kept back will still be within the limit after the next push.
+  claim if result is none {
+    @has_sent_all_older_than(@settings.delay_limit - next_push + 1)
+  }
+
+  // A group that can wait is left open, and a short queue isn't hurried.
+  claim if old @gathered.size + next_push <= @settings.delay_limit {
+    @gathered == old @gathered
+      and (result is none)
+        == (old @outbox.size == 0 or (old self).backlog() + next_push <= @longest_group())
+  }
+
+  if @gathered.size + next_push > @settings.delay_limit { @flush() }
+
+  // The limit leaves time for a backlog of one group of the widest spread.
+  frames_to_come = (@gathered.size + next_push).ceil_div(@settings.samples_per_packet)
+  if @outbox.size + frames_to_come > @settings.widest_spread() { return @next_packet() }
+  proof short_backlog_can_wait(self, next_push)
+  none
+}
+
+// Takes the next packet, if one is waiting, whether or not it's due.
 pub fn Sender.next_packet(edit self) -> List<u8>? {
   claim never panics
   claim if result is some(bytes) { is_packet_within_limit(@settings, bytes) }

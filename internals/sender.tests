@@ -47,8 +47,8 @@ test "the packets don't depend on how the input is cut up" (cuts: List<u8>, limi
   expect drain(edit pieces) == drain(edit whole)
 }
 
-test "a group's last packet leaves right at the limit, or later for a caller who's out of step" {
-  // This caller takes a packet after each frame, but counts its frames from the end of `extra`.
+test "taking just a packet a frame keeps the limit only if a push ends where each frame does" {
+  // This caller doesn't use `due_packet`, and `extra` puts its pushes out of line with the frames.
   (extra, wait) = each((0, 70), (1, 71), (9, 79), (10, 70))
   var sender = Sender(Settings(10, 70)), taken = 0
   sender.push(counting(extra))

@@ -4,16 +4,10 @@ import random
 import spreader { Sender, Settings }
 
 // A live call's sender, used as README.md says. It pushes up to `buffer` samples at a time.
-type Speaker {
-  settings: Settings,
-  buffer: Size,
-  sender: Sender,
-  since_turn: Int = 0,
-  longest_wait: Int = 0,
-}
+type Speaker { buffer: Size, sender: Sender, longest_wait: Int = 0 }
 
 fn Speaker.new(settings: Settings, buffer: Size) -> Speaker {
-  Speaker { settings, buffer, sender: Sender(settings) }
+  Speaker { buffer, sender: Sender(settings) }
 }
 
 // Pushes some samples, and returns the packets that leave then.
@@ -22,15 +16,10 @@ fn Speaker.speak(edit self, count: Size) -> ignorable List<List<u8>> {
 
   @sender.push(List.filled(count, i16(1)))
   var packets = List<List<u8>>()
-  @since_turn += count
-  while @since_turn >= @settings.samples_per_packet {
-    @since_turn -= @settings.samples_per_packet
-    if @sender.next_packet() is some(bytes) { packets.push(bytes) }
-  }
-
-  for bytes in packets {
+  while @sender.due_packet(@buffer) is some(bytes) {
     first_sample = Int(bytes.load_le64(5)) + bytes[2]
     @longest_wait = max(@longest_wait, @sender.position() - first_sample)
+    packets.push(bytes)
   }
 
   packets
@@ -77,4 +66,27 @@ test "no sample waits past the limit, whatever the pushes, flushes and reports" 
   }
 
   expect 0 < speaker.longest_wait <= limit
+}
+
+test "with pushes of a frame, packets come due one to a frame, as soon as they're made" (
+  seed: u64,
+  packet_size: PacketSize,
+  frames: Frames,
+) {
+  var rng = random.new(seed)
+  var speaker = Speaker(Settings(packet_size, frames * packet_size), packet_size)
+  for _ in 0..100 {
+    var paced = copy speaker.sender
+    paced.push(List.filled(packet_size, i16(1)))
+    expected = paced.next_packet()
+    due = speaker.speak(packet_size)
+    expect if expected is some(bytes) { due == [bytes] } else { due.is_empty() }
+    if rng.below(4) == 0 { speaker.hear_of_burst(rng.below(7)) }
+  }
+}
+
+test "a group ends early only if it can't wait for the next push" {
+  (buffer, packets) = each((40, 0), (41, 4))
+  var speaker = Speaker(Settings(10, 70), buffer)
+  expect speaker.speak(30).size == packets
 }

@@ -7,10 +7,10 @@ pub proof fn sent_is_spoken(sender: Sender) {
   claim are_in_sending_order(sender.sent()) and packet.are_compatible(sender.sent())
 }
 
-// The delay limit is kept as long as less than a group of the widest spread is waiting.
-pub proof fn short_backlog_keeps_limit(sender: Sender) {
-  require sender.backlog() < sender.longest_group()
-  claim sender.has_sent_all_older_than(sender.settings.delay_limit)
+// A backlog can wait for as long as it's short of a group of the widest spread.
+pub proof fn short_backlog_can_wait(sender: Sender, wait: Int) {
+  require sender.backlog() + wait <= sender.longest_group()
+  claim sender.has_sent_all_older_than(sender.settings.delay_limit - wait + 1)
 }
 
 // How many of a group's first `count` lanes are sent before a turn.
