@@ -9,6 +9,7 @@ fn Call.new(pushed: Size, delay_limit: Int = 1120) -> Call {
   settings = Settings(160, delay_limit)
   var sender = Sender(settings), packets = List<List<u8>>()
   sender.push(List.filled(pushed, i16(1)))
+  sender.flush()
   while sender.next_packet() is some(bytes) { packets.push(bytes) }
   Call { sender, receiver: Receiver(settings), packets }
 }
@@ -113,4 +114,13 @@ test "an outage that's too long to report still ends where a held-up group start
   expect call.burst() == 255
   call.receive(first, first + 3)
   expect call.burst() == burst
+}
+
+test "each missing packet of a flushed group counts, however short it is" {
+  // A spread of 16 makes 16 packets, or one for each sample if there are fewer.
+  (size, burst, spread) = each<(Size, u8, Int)>((160, 15, 16), (4, 3, 8), (1, 0, 2))
+  var call = Call(size, delay_limit: 4960)
+  call.receive(1, 1)
+  call.play(size)
+  expect call.burst() == burst and call.spread_after_report() == spread
 }
