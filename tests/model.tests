@@ -229,11 +229,33 @@ fn burst_to_report(sent: [Sent], played: Int, packet_size: Int) -> Int {
   min(longest.ceil_div(packet_size), 255)
 }
 
+// The most packets missing in a row that the receiver has to know of, since it has played their
+// groups to the end and stored a packet of each.
+fn longest_known_burst(sent: [Sent], played: Int) -> Int {
+  var run = 0, longest = 0
+  for group in sent.chunks_by(packet => packet.group_start) {
+    if group[0].group_end > played { break }
+    is_known = group.any(packet => packet.is_stored)
+    for packet in group {
+      run = if is_known and not packet.is_stored { run + 1 } else { 0 }
+      longest = max(longest, run)
+    }
+  }
+
+  longest
+}
+
 fn check_report(receiver: Receiver, sent: [Sent], packet_size: Int) {
   burst = Int(receiver.report()[1])
 
   // Whatever the rule, that many packets in a row have to be really missing.
   expect burst == 0 or sent.split_where(packet => packet.is_stored).any(run => run.size >= burst)
+
+  // Nor may it play down a burst, before any can have been forgotten.
+  if receiver.position < 250 * packet_size {
+    expect burst >= longest_known_burst(sent, receiver.position)
+  }
+
   expect burst == burst_to_report(sent, receiver.position, packet_size)
 }
 
