@@ -23,7 +23,7 @@ None.
 - A group's packets are sent in bit-reversed order, so losing up to half a group's worth in a row never takes three neighboring samples from full groups of the same spread.
 - A sender starts at the widest spread allowed. After a report it uses the narrowest that's at least twice the longest recent burst, and at least 2, as far as the limit allows.
 - A packet that still has a sample due when it comes isn't lost, however much of its group was played. One with no sample due is late, and lost.
-- A stretch that was played counts as lost while nothing has come for it. Once a packet of a group is stored, no part of that group counts until it has finished playing, so a report can give a shorter burst than the one before. Then its missing packets count, in sending order, and a burst runs on from one group into the next.
+- A stretch that was played counts as lost while nothing has come for it. Once a packet of a group is stored, no part of that group counts until it has finished playing, so a report can give a shorter burst than the one before. Then its missing packets count as one each, however short, in sending order, and a burst runs on from one group into the next.
 - What was counted up to the end of a group that has finished playing is final. A group that reaches back into that, which no sender makes, is counted as a group of its own.
 - A burst stays in the reports for 250 to 500 frames, from the end of the group or the empty stretch that it ended in.
 - A report about more samples than were pushed is ignored. So is one made with nothing more played since the last that was heard, even if its burst is shorter.

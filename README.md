@@ -93,7 +93,7 @@ The rules about whole calls are in proved.stet. There the network may lose, repe
 
 **Reports**
 - Unless a packet was forged, a report counts each played sample once, and as lost just if its packet wasn't stored. A stored group is left out until it has finished playing.
-- The report gives the longest recent run of those losses in sending order, in packets, up to 255. That's never more packets than the missing samples would fill.
+- The report gives the longest recent run of those losses in sending order, in packets, up to 255. A stretch for which nothing came counts as the fewest packets that could carry it. The run is never longer than the missing samples would fill, at a frame each if every stored group was full, and otherwise at one each.
 
 **Crashes**
 - No packet or report can cause a panic, short of running out of memory.

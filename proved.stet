@@ -1,6 +1,6 @@
 // Rules about whole calls, proved of the real sender and receiver. Users can't import this file.
 
-import ./internals/losses { missing_before }
+import ./internals/losses { could_be_missing }
 import ./internals/packet { are_compatible, are_covering, header_of }
 import ./internals/receiver { Audio, Receiver, is_estimate_from, played_from_stored }
 import ./internals/report { report_in }
@@ -85,8 +85,7 @@ pub fn Call.report(self) -> List<u8> {
   // No packet of a call is forged, so all that `Receiver.report` claims applies.
   claim are_compatible(@receiver.stored)
     and report_in(result) is some(it)
-    and (it.longest_burst - 1) * @receiver.frame()
-      < missing_before(@receiver.stored, @receiver.position)
+    and could_be_missing(it.longest_burst, @receiver.stored, @receiver.position, @receiver.frame())
 
   proof sent_is_spoken(@sender)
   @receiver.report()

@@ -14,7 +14,8 @@ const frames_per_period = 250
 // A report has one byte for a burst, so counting stops here.
 const longest_reported = 255
 
-// Bursts are counted in samples, since a gap doesn't say how many packets it had.
+// Bursts are counted in samples, since a gap doesn't say how many packets it had. A packet that's
+// known to be missing counts as a whole frame, however short it was.
 pub type Losses {
   pub readonly samples_per_packet: SamplesPerPacket,
   burst: Size = 0,       // The burst that's still going on, if any.
@@ -25,7 +26,7 @@ pub type Losses {
   // For proofs: all that was noted, in order.
   pub readonly entries: ProofOnly<List<Entry>> = proof_only([]),
 }
-  claim @burst == @capped(last_burst(@entries))
+  claim @burst == @capped(last_burst(@entries, @samples_per_packet))
   claim @longest_in_period == @longest_since(@period)
   claim max(@longest_in_period, @longest_in_period_before) == @longest_since(@period - 1)
   claim every period: Int {
@@ -60,32 +61,49 @@ pub spec fn Entry.is_true(self, stored: [List<u8>]) -> Bool {
     }
 }
 
-// How many samples were lost in a row, at the end of some entries.
-pub spec fn last_burst(entries: [Entry]) -> Int {
+// What an entry adds to a burst if it's lost: a gap's samples, or a frame for a packet. A lane with
+// no samples was never a packet.
+pub spec fn weight_of(header: Header, frame: Int) -> Int {
+  if header.spread == 1 { header.size } else if header.lane < header.size { frame } else { 0 }
+}
+
+// How much was lost in a row, at the end of some entries.
+pub spec fn last_burst(entries: [Entry], frame: Int) -> Int {
   claim result >= 0
 
   last = entries.last() else return 0
   if last.is_lost {
-    last_burst(entries[..entries.size - 1]) + max(last.header.count(), 0)
+    last_burst(entries[..entries.size - 1], frame) + max(weight_of(last.header, frame), 0)
   } else {
     0
   }
 }
 
-// The most samples that were lost in a row, in a burst that reached a given period or a later one.
-pub spec fn longest_burst_since(entries: [Entry], period: Int, period_size: Int) -> Int {
+// The most that was lost in a row, in a burst that reached a given period or a later one.
+pub spec fn longest_burst_since(entries: [Entry], period: Int, frame: Int) -> Int {
   claim result >= 0
 
   last = entries.last() else return 0
-  earlier = longest_burst_since(entries[..entries.size - 1], period, period_size)
-  is_recent = period_size > 0 and last.header.end() / period_size >= period
-  if is_recent { max(earlier, last_burst(entries)) } else { earlier }
+  earlier = longest_burst_since(entries[..entries.size - 1], period, frame)
+  is_recent = frame > 0 and last.header.end() / (250 * frame) >= period
+  if is_recent { max(earlier, last_burst(entries, frame)) } else { earlier }
 }
 
 // The burst to report at a position: the longest of this period and the one before, in packets.
 pub spec fn burst_to_report(entries: [Entry], now: Int, frame: SamplesPerPacket) -> Int {
-  samples = longest_burst_since(entries, now / (250 * frame) - 1, 250 * frame)
+  samples = longest_burst_since(entries, now / (250 * frame) - 1, frame)
   min((samples + frame - 1) / frame, 255)
+}
+
+// Whether enough samples are missing to fill that many packets: one each, or a frame each if every
+// stored group is full.
+pub spec fn could_be_missing(packets: Int, stored: [List<u8>], now: Int, frame: Int) -> Bool {
+  (packets - 1) * fewest_in_a_packet(stored, frame) < missing_before(stored, now)
+}
+
+spec fn fewest_in_a_packet(stored: [List<u8>], frame: Int) -> Int {
+  are_full = every bytes in stored { header_of(bytes).size >= header_of(bytes).spread * frame }
+  if are_full { frame } else { 1 }
 }
 
 // How many of the positions before `end` no stored packet covers.
@@ -99,7 +117,7 @@ pub spec fn missing_before(stored: [List<u8>], end: Int) -> Int {
 spec fn Losses.capped(self, samples: Int) -> Int { min(samples, 255 * @samples_per_packet) }
 
 spec fn Losses.longest_since(self, period: Int) -> Int {
-  @capped(longest_burst_since(@entries, period, 250 * @samples_per_packet))
+  @capped(longest_burst_since(@entries, period, @samples_per_packet))
 }
 
 // Whether no loss was noted in a later period than a position's.
@@ -117,9 +135,10 @@ pub fn Losses.note_arrival(edit self, header: ProofOnly<Header>) {
   @entries = proof_only(@entries + [Entry { header, is_lost: false }])
 }
 
-// Notes that the next packets in sending order, which held this many samples, never came.
+// Notes that the next packets in sending order, which count as this many samples, never came.
 pub fn Losses.note_loss(edit self, samples: Position, now: Position, header: ProofOnly<Header>) {
-  proved require samples == header.count() and now == header.end() and @is_noted_by(now)
+  proved require samples == weight_of(header, @samples_per_packet)
+  proved require now == header.end() and @is_noted_by(now)
   claim @entries == old @entries + [Entry { header, is_lost: true }]
   claim @samples_per_packet == old @samples_per_packet and @is_noted_by(now)
 

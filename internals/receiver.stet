@@ -8,7 +8,7 @@ part lemmas/receiver
 import ./estimate { Neighbor, is_estimate_at }
 import ./group { Group }
 import ./losses {
-  Entry, Losses, are_counting, burst_is_missing, burst_to_report, is_true_account, missing_before,
+  Entry, Losses, are_counting, burst_is_missing, burst_to_report, could_be_missing, is_true_account,
 }
 import ./packet {
   Header, Position, are_carrying, are_compatible, are_covering, header_of, is_packet, sample_in,
@@ -446,7 +446,8 @@ fn note_losses(group: Group, now: Position, edit losses: Losses) {
     if group.has(lane) {
       losses.note_arrival(proof_only(group.shape.header(lane)))
     } else {
-      losses.note_loss(group.shape.lane_size(lane), now, proof_only(group.shape.header(lane)))
+      weight = if lane < group.shape.size { losses.samples_per_packet } else { 0 }
+      losses.note_loss(weight, now, proof_only(group.shape.header(lane)))
     }
   }
 }
@@ -494,13 +495,13 @@ pub fn Receiver.report(self) -> List<u8> {
 
   // Whatever the rule, the samples that were played and never arrived would fill that many packets.
   claim if are_compatible(@stored) and report_in(result) is some(it) {
-    (it.longest_burst - 1) * @frame() < missing_before(@stored, @position)
+    could_be_missing(it.longest_burst, @stored, @position, @frame())
   }
 
+  spec burst = burst_to_report(@account(), @position, @frame())
   prove if are_compatible(@stored) {
     is_true_account(@account(), @stored, @counted_to())
-      and (burst_to_report(@account(), @position, @frame()) - 1) * @frame()
-        < missing_before(@stored, @position)
+      and could_be_missing(burst, @stored, @position, @frame())
   } by {
     gap_extends_account(self, @counted_to())
     burst_is_missing(@account(), @stored, @counted_to(), @position, @frame())

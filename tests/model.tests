@@ -187,7 +187,7 @@ test "the spread widens for a burst, and narrows once the network has been calm"
 }
 
 // A packet as the sender made it, and whether the receiver has stored it.
-data Sent { bytes: List<u8>, group_start: Int, group_end: Int, size: Int, is_stored: Bool = false }
+data Sent { bytes: List<u8>, group_start: Int, group_end: Int, is_stored: Bool = false }
 
 // All the packets of a call in sending order, with changes of spread and some short groups.
 fn send_call(edit rng: random.Rng, settings: Settings, frames: Int) -> List<Sent> {
@@ -199,7 +199,7 @@ fn send_call(edit rng: random.Rng, settings: Settings, frames: Int) -> List<Sent
     while sender.next_packet() is some(bytes) {
       group_start = Int(bytes.load_le64(5))
       group_end = group_start + Int(bytes.load_le16(3))
-      sent.push(Sent { bytes, group_start, group_end, size: positions_in(bytes).size })
+      sent.push(Sent { bytes, group_start, group_end })
     }
   }
 
@@ -220,7 +220,7 @@ fn burst_to_report(sent: [Sent], played: Int, packet_size: Int) -> Int {
       if is_recent { longest = max(longest, run) }
     } else if group[0].group_end <= played {
       for packet in group {
-        run = if packet.is_stored { 0 } else { run + packet.size }
+        run = if packet.is_stored { 0 } else { run + packet_size }
         if is_recent { longest = max(longest, run) }
       }
     }

@@ -10,9 +10,9 @@ pub proof fn burst_is_missing(
   frame: SamplesPerPacket,
 ) {
   require is_true_account(entries, stored, end), 0 <= end <= now
-  claim (burst_to_report(entries, now, frame) - 1) * frame < missing_before(stored, now)
+  claim could_be_missing(burst_to_report(entries, now, frame), stored, now, frame)
 
-  bursts_were_lost(entries, stored, now, now / (250 * frame) - 1, 250 * frame)
+  bursts_were_lost(entries, stored, now, now / (250 * frame) - 1, frame)
   lost_are_missing(entries, stored, end, now)
 }
 
@@ -49,15 +49,18 @@ proof fn bursts_were_lost(
   stored: [List<u8>],
   end: Int,
   period: Int,
-  period_size: Int,
+  frame: SamplesPerPacket,
 ) {
   require every entry in entries { entry.is_true(stored) and entry.header.end() <= end }
-  claim last_burst(entries) <= lost_before(entries, end)
-  claim longest_burst_since(entries, period, period_size) <= lost_before(entries, end)
+
+  spec fewest = fewest_in_a_packet(stored, frame)
+  claim last_burst(entries, frame) * fewest <= lost_before(entries, end) * frame
+  claim longest_burst_since(entries, period, frame) * fewest <= lost_before(entries, end) * frame
 
   if entries.last() is some(last) {
-    bursts_were_lost(entries[..entries.size - 1], stored, end, period, period_size)
+    bursts_were_lost(entries[..entries.size - 1], stored, end, period, frame)
     count_is_covered(last.header, end)
+    prove weight_of(last.header, frame) * fewest <= last.header.count() * frame
   }
 }
 
