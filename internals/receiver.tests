@@ -121,3 +121,15 @@ test "a group that reaches back into one that's played out takes back only the g
   expect receiver.play(1).samples == [7]
   expect report.decode(receiver.report())?.longest_burst == 2
 }
+
+test "a packet that overlaps a group is refused, before and after that group is played out" {
+  var receiver = receiver_with([0, 1])
+  played = each(3, 4, 5)
+  _ = receiver.play(played)
+  stray = packet.encode(Shape { start: 0, size: 8, spread: 8 }, 7, [-1])
+  expect receiver.receive(stray) fails :conflicting
+
+  for number in [2, 3] { expect receiver.receive(packets[number]) == :stored }
+  expect receiver.play(8 - played).samples.last_items(3) == [60, 70, 80]
+  expect report.decode(receiver.report())?.longest_burst == 0
+}
