@@ -39,6 +39,9 @@ pub type Receiver {
   claim if @previous is some(it) { it.position < @settled }
   claim @settled <= @position and @losses.is_noted_by(@settled)
 
+  // No position is ever stored in two groups, whatever bytes arrive.
+  claim are_compatible(@stored)
+
   // What's held is what was stored, less the groups that are played out.
   claim every bytes in @stored { is_packet(bytes) }
   claim every position: Int, sample: i16 {
