@@ -16,7 +16,7 @@ None.
 ## Other rules
 - The delay limit covers gathering a group and sending its packets one to a frame. It doesn't cover the network. Where the limit and that pace conflict, `due_packet` keeps the limit.
 - A sample is in time if its packet is received before that sample is played, even if the packet's earlier samples were missed.
-- If a packet comes twice with different samples, or two groups overlap, the first to arrive is kept.
+- If a packet comes twice with different samples, or two groups overlap, the first to arrive is kept. A group that overlaps is refused even after the first has been played.
 - A packet has 1 to 4,095 samples. The delay limit has to be at least one packet.
 - With no `max_lead`, a receiver keeps a packet however early it is.
 - A hole of up to 15 samples gets a straight line between its neighbors. In a longer one, the sound fades to silence over 16 samples, and back in over the last 16.
@@ -24,6 +24,6 @@ None.
 - A sender starts at the widest spread allowed. After a report it uses the narrowest that's at least twice the longest recent burst, and at least 2, as far as the limit allows.
 - A packet that still has a sample due when it comes isn't lost, however much of its group was played. One with no sample due is late, and lost.
 - A stretch that was played counts as lost while nothing has come for it. Once a packet of a group is stored, no part of that group counts until it has finished playing, so a report can give a shorter burst than the one before. Then its missing packets count as one each, however short, in sending order, and a burst runs on from one group into the next.
-- What was counted up to the end of a group that has finished playing is final. A group that reaches back into that, which no sender makes, is counted as a group of its own.
+- What was counted up to the end of a group that has finished playing is final.
 - A burst stays in the reports for 250 to 500 frames, from the end of the group or the empty stretch that it ended in.
 - A report about more samples than were pushed is ignored. So is one made with nothing more played since the last that was heard, even if its burst is shorter.

@@ -78,11 +78,11 @@ The rules about whole calls are in proved.stet. There the network may lose, repe
 **Samples**
 - Every sample that arrives in time is played as it was pushed, in its position. The mask marks exactly the other samples.
 - Each pushed sample leaves in just one packet, once its group is full or flushed. A receiver with no `max_lead` never refuses such a packet.
-- Whatever bytes arrive, a well-formed packet that's in time is stored, unless it's a repeat, overlaps a different group or is beyond `max_lead`. Its samples that are still due are then played unchanged. A packet that isn't stored changes nothing.
+- Whatever bytes arrive, a well-formed packet that's in time is stored, unless it's a repeat, overlaps a different group or is beyond `max_lead`. Its samples that are still due are then played unchanged. No two groups that overlap are ever stored, and a packet that isn't stored changes nothing.
 - Playing gives exactly as many samples as were asked for, and no packet moves the playing position.
 
 **Estimates**
-- Each estimate that's played is within 1 of the straight line between the nearest samples that have arrived, or of the fade in a long hole. It's never louder than the louder of those two. If a forged group overlaps one that has been played, the sample before it may not be the nearest.
+- Each estimate that's played is within 1 of the straight line between the nearest samples that have arrived, or of the fade in a long hole. It's never louder than the louder of those two.
 
 **Delay and spread**
 - If all that's due is taken after each push, no sample waits longer than `delay_limit`, counting its time in the microphone's buffer. That holds for any limit, flushes and reports, as long as each push is at most the `next_push` given before it, and that's at most the limit. Time is counted in samples pushed, so it leaves out the network.
@@ -92,7 +92,7 @@ The rules about whole calls are in proved.stet. There the network may lose, repe
 - A sender takes a report just if it's newer than the last, and about samples that were pushed. Groups that haven't begun then get the narrowest spread that's at least twice its burst, and at least 2, as far as the limit allows.
 
 **Reports**
-- Unless a packet was forged, a report counts each played sample once, and as lost just if its packet wasn't stored. A stored group is left out until it has finished playing.
+- A report counts each played sample once, and as lost just if its packet wasn't stored. A stored group is left out until it has finished playing.
 - The report gives the longest recent run of those losses in sending order, in packets, up to 255. A stretch for which nothing came counts as the fewest packets that could carry it. The run is never longer than the missing samples would fill, at a frame each if every stored group was full, and otherwise at one each.
 
 **Crashes**
@@ -104,7 +104,6 @@ The proofs rely on Stet's compiler and its standard library. They speak of what 
 - That with pushes of a frame and no flush, packets come due one to a frame.
 - That losing up to half a group's packets in a row never takes three neighbors.
 - That spreading makes losses less audible, and that the spread narrows again over a whole call once the network is calm.
-- How losses are counted when a forged group overlaps one that has been played.
 - Which of its three reasons `receive` gives for refusing a packet.
 
 Whole calls are also compared with slow models of the output and the reports, in tests/model.tests. The speeds above were measured by hand, and nothing checks them.

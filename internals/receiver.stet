@@ -56,26 +56,26 @@ pub type Receiver {
     any bytes in @stored { header_of(bytes).has_same_group(group.shape.header(0)) }
   }
 
+  claim every bytes in @stored {
+    header_of(bytes).end() <= @settled
+      or any group in @groups.items() { header_of(bytes).has_same_group(group.shape.header(0)) }
+  }
+
   claim @settled == 0 or any bytes in @stored { header_of(bytes).end() == @settled }
   claim if @previous is some(it) { are_carrying(@stored, it.position, it.value) }
 
-  // Unless a group was forged, none reaches back into those that are played out.
-  claim if are_compatible(@stored) {
-    every group in @groups.items() { @settled <= group.shape.start }
-  }
-
-  claim if are_compatible(@stored) {
-    every position in 0..@settled {
-      every sample: i16 {
-        if are_carrying(@stored, position, sample) {
-          @previous is some(it)
-            and (position < it.position or (position == it.position and sample == it.value))
-        }
+  // The groups that are played out leave behind their last sample, and their losses.
+  claim every group in @groups.items() { @settled <= group.shape.start }
+  claim every position in 0..@settled {
+    every sample: i16 {
+      if are_carrying(@stored, position, sample) {
+        @previous is some(it)
+          and (position < it.position or (position == it.position and sample == it.value))
       }
     }
   }
 
-  claim if are_compatible(@stored) { is_true_account(@losses.entries, @stored, @settled) }
+  claim is_true_account(@losses.entries, @stored, @settled)
 
   claim every pub method {
     @max_lead == old @max_lead and @frame() == (old self).frame()
@@ -248,9 +248,11 @@ pub fn Receiver.receive(edit self, bytes: [u8]) -> ignorable Arrival fails BadPa
   // A packet that's on time is turned away only for a reason.
   claim if packet.decode(bytes) is some(offered) and offered.last_position() >= @position {
     if fails {
-      offered.shape.start - @position > @max_lead or any group in @groups.items() {
-        group.shape != offered.shape and group.shape.overlaps(offered.shape)
-      }
+      offered.shape.start - @position > @max_lead
+        or offered.shape.start < @settled
+        or any group in @groups.items() {
+          group.shape != offered.shape and group.shape.overlaps(offered.shape)
+        }
     } else {
       result == :stored
         or any group in @groups.items() { group.shape == offered.shape and group.has(offered.lane) }
@@ -261,6 +263,9 @@ pub fn Receiver.receive(edit self, bytes: [u8]) -> ignorable Arrival fails BadPa
   shape = arriving.shape
   if arriving.last_position() < @position { return :late }
   if shape.start - @position > @max_lead { fail :too_early }
+
+  // A group that's played out ended at `settled`, and this one goes on past there.
+  if shape.start < @settled { fail :conflicting }
 
   at = @count_groups_before(shape.start)
   if at == @groups.size or shape.end() <= @groups[at].shape.start {
@@ -396,7 +401,7 @@ fn Receiver.finish_group(edit self) {
   note_gap(@settled, group.shape.start, edit @losses)
   spec noted = @losses.entries
   note_losses(group, @position, edit @losses)
-  prove if are_compatible(@stored) { is_true_account(@losses.entries, @stored, @position) } by {
+  prove is_true_account(@losses.entries, @stored, @position) by {
     gap_extends_account(old self, group.shape.start)
     group_extends_account(old self, noted, @losses.entries[noted.size..])
   }
@@ -424,7 +429,7 @@ spec fn gap_entries(start: Int, end: Int) -> [Entry] {
   if start < end { [Entry { header: gap_header(start, end), is_lost: true }] } else { [] }
 }
 
-// Counts a stretch that has no packet as lost. It's empty if its groups touch or overlap.
+// Counts a stretch that has no packet as lost. It's empty if its groups touch.
 fn note_gap(start: Position, end: Position, edit losses: Losses) {
   proved require losses.is_noted_by(start)
   claim losses.entries == old losses.entries + gap_entries(start, end)
@@ -494,18 +499,16 @@ pub fn Receiver.report(self) -> List<u8> {
   claim report_in(result) is some(it)
     and it.position == @position
     and it.longest_burst == burst_to_report(@account(), @position, @frame())
-    and if are_compatible(@stored) { is_true_account(@account(), @stored, @counted_to()) }
+    and is_true_account(@account(), @stored, @counted_to())
 
   // Whatever the rule, the samples that were played and never arrived would fill that many packets.
-  claim if are_compatible(@stored) and report_in(result) is some(it) {
+  claim if report_in(result) is some(it) {
     could_be_missing(it.longest_burst, @stored, @position, @frame())
   }
 
   spec burst = burst_to_report(@account(), @position, @frame())
-  prove if are_compatible(@stored) {
-    is_true_account(@account(), @stored, @counted_to())
-      and could_be_missing(burst, @stored, @position, @frame())
-  } by {
+  prove is_true_account(@account(), @stored, @counted_to())
+      and could_be_missing(burst, @stored, @position, @frame()) by {
     gap_extends_account(self, @counted_to())
     burst_is_missing(@account(), @stored, @counted_to(), @position, @frame())
   }

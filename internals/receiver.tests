@@ -110,15 +110,15 @@ test "a burst is counted in sending order, and not in the order of lanes" {
   expect report.decode(receiver.report())?.longest_burst == 2
 }
 
-test "a group that reaches back into one that's played out takes back only the gap" {
+test "a group that reaches back into one that's played out changes no report" {
   var receiver = receiver_with([0])
   _ = receiver.play(5)
   expect report.decode(receiver.report())?.longest_burst == 2
 
   shape = Shape { start: 2, size: 4, spread: 2 }
-  expect receiver.receive(packet.encode(shape, 1, [0, 7])) == :stored
-  expect report.decode(receiver.report())?.longest_burst == 1
-  expect receiver.play(1).samples == [7]
+  expect receiver.receive(packet.encode(shape, 1, [0, 7])) fails :conflicting
+  expect report.decode(receiver.report())?.longest_burst == 2
+  expect receiver.play(1).estimated == [true]
   expect report.decode(receiver.report())?.longest_burst == 2
 }
 

@@ -124,7 +124,6 @@ proof fn lane_was_stored(receiver: Receiver, index: Size, lane: Size) {
 pub proof fn played_from_stored(receiver: Receiver, samples: [i16], estimated: [Bool]) {
   spec stored = receiver.stored
 
-  require are_compatible(stored)
   require receiver.is_played_as(samples, estimated), receiver.is_estimated_as(samples, estimated)
 
   claim every i, sample in samples {
@@ -145,7 +144,7 @@ pub proof fn played_from_stored(receiver: Receiver, samples: [i16], estimated: [
 }
 
 proof fn neighbors_were_stored(receiver: Receiver, sample: Int, position: Int) {
-  require are_compatible(receiver.stored), position >= receiver.position
+  require position >= receiver.position
   require receiver.is_right_estimate(sample, position)
   claim is_estimate_from(receiver.stored, sample, position)
 
@@ -170,26 +169,16 @@ proof fn neighbors_were_stored(receiver: Receiver, sample: Int, position: Int) {
   }
 }
 
-// A packet that's in time, and isn't forged, has no position that has been counted for good.
+// A packet that's stored has no position that has been counted for good.
 proof fn account_outlasts_store(receiver: Receiver, bytes: List<u8>) {
-  spec stored = receiver.stored + [bytes]
-  spec entries = receiver.losses.entries
-
-  require header_of(bytes).end() > receiver.position
-
-  claim if are_compatible(stored) {
-    are_compatible(receiver.stored)
-      and header_of(bytes).start >= receiver.settled
-      and is_true_account(entries, stored, receiver.settled)
-  }
-
-  if are_compatible(stored) { prove are_compatible(receiver.stored) }
+  require header_of(bytes).start >= receiver.settled
+  claim is_true_account(receiver.losses.entries, receiver.stored + [bytes], receiver.settled)
 }
 
 proof fn gap_extends_account(receiver: Receiver, end: Int) {
   spec start = receiver.settled
 
-  require are_compatible(receiver.stored), start <= end
+  require start <= end
   require receiver.groups.size == 0 or end <= receiver.groups.items()[0].shape.start
 
   claim is_true_account(receiver.losses.entries + gap_entries(start, end), receiver.stored, end)
