@@ -78,7 +78,7 @@ The rules about whole calls are in proved.stet. There the network may lose, repe
 **Samples**
 - Every sample that arrives in time is played as it was pushed, in its position. The mask marks exactly the other samples.
 - Each pushed sample leaves in just one packet, once its group is full or flushed. A receiver with no `max_lead` never refuses such a packet.
-- Whatever bytes arrive, a well-formed packet that's in time is stored, unless it's a repeat, overlaps a different group or is beyond `max_lead`. Its samples that are still due are then played unchanged. No two groups that overlap are ever stored, and a packet that isn't stored changes nothing.
+- Whatever bytes arrive, a well-formed packet that's in time is stored, unless it's a repeat, overlaps a different group or is beyond `max_lead`. Its samples that are still due are then played unchanged. No two groups that overlap are ever stored, and a packet that isn't stored changes nothing. The reason given for a refusal is true.
 - Playing gives exactly as many samples as were asked for, and no packet moves the playing position.
 
 **Estimates**
@@ -104,7 +104,6 @@ The proofs rely on Stet's compiler and its standard library. They speak of what 
 - That with pushes of a frame and no flush, packets come due one to a frame.
 - That losing up to half a group's packets in a row never takes three neighbors.
 - That spreading makes losses less audible, and that the spread narrows again over a whole call once the network is calm.
-- Which of its three reasons `receive` gives for refusing a packet.
 
 Whole calls are also compared with slow models of the output and the reports, in tests/model.tests. The speeds above were measured by hand, and nothing checks them.
 

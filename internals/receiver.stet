@@ -231,10 +231,12 @@ pub fn Receiver.receive(edit self, bytes: [u8]) -> ignorable Arrival fails BadPa
   }
 
   claim if succeeds and result == :stored { header_of(bytes).start - @position <= @max_lead }
-  claim if fails {
-    not is_packet(bytes)
-      or header_of(bytes).start - @position > @max_lead
-      or any other in @stored { not header_of(bytes).is_compatible(header_of(other)) }
+
+  // The reason that it gives is a true one.
+  claim (fails :malformed) == not is_packet(bytes)
+  claim if fails :too_early { header_of(bytes).start - @position > @max_lead }
+  claim if fails :conflicting {
+    any other in @stored { not header_of(bytes).is_compatible(header_of(other)) }
   }
 
   claim if is_packet(bytes) {

@@ -142,7 +142,11 @@ pub fn Sender.new(settings: Settings) -> Sender {
 }
 
 // How many samples have been pushed.
-pub fn Sender.position(self) -> Int { @group_start + @gathered.size }
+pub fn Sender.position(self) -> Int {
+  claim result == @spoken.size
+
+  @group_start + @gathered.size
+}
 
 // Adds any number of samples to the stream. Each group that they complete becomes packets.
 pub fn Sender.push(edit self, samples: [i16]) {

@@ -137,6 +137,10 @@ pub proof fn played_from_stored(receiver: Receiver, samples: [i16], estimated: [
 
   covering_is_carrying(stored)
   prove every i, sample in samples {
+    if not estimated[i] { receiver.holds(receiver.position + i, sample) }
+  }
+
+  prove every i, sample in samples {
     if estimated[i] { is_estimate_from(stored, sample, receiver.position + i) }
   } by {
     neighbors_were_stored(receiver, sample, receiver.position + i)
