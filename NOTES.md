@@ -1,7 +1,8 @@
 # Notes
 
 ## Open questions
-None.
+- Should the delay limit also cover the listener's buffer? Today it ends when a packet leaves, so a listener whose plays don't line up with the groups has to wait one buffer more, as README.md says. Covering it would take a narrower spread for the same limit.
+- Should a receiver limit how many groups it holds? Today only `max_lead` does. Storing a group out of order takes time in proportion to those held, so 160,000 in random order take about 20 s. A limit would refuse a long recording that's all received before it's played, and a tree of groups would be more work for each ordinary packet.
 
 ## Rules that must always hold
 1. Every sample that arrives in time is played unchanged, in its original position.

@@ -55,9 +55,13 @@ fn main() {
 
 A *frame* is one packet's worth of time. Start playing once `delay_limit` and the network's worst usual delay have passed since the first sample was spoken, and then play a frame each frame. Send a report back a few times a second. demo/main.stet does all this.
 
+`play` needs all its samples at once, and the limit doesn't cover that. So if you play in other sizes than a frame, or a group may end partway through a frame (by a flush, or a push of nearly half the limit or more), start later by the length of one `play`.
+
 **The delay limit** sets the widest spread. A spread of N needs 2N - 1 frames: N to gather its group, and N - 1 more to send it. So spreads of 2, 4, 8 and 16 need limits of 3, 7, 15 and 31 frames.
 
 `due_packet` gives a packet a frame, and hurries them where the limit needs it, as after a flush or when pushes don't line up with frames. If a group can't wait for the next push, it ends the group early. A push can't be longer than the limit. Pacing `next_packet` yourself, one to a frame, can be late by up to a push, and falls behind for good after a flush unless you send all that's waiting.
+
+**`max_lead`** has to be longer than the listener's wait, or good packets are refused. It also limits what forged packets can cost. At 160,000, a flood of one-sample groups in random order took about 100 MB, and 0.14 ms a packet.
 
 **Your transport** has to keep out damaged and forged packets, and those of other calls, since packets have no checksum or signature. The package doesn't correct drift between the two ends' clocks. The formats are at the tops of internals/packet.stet and internals/report.stet.
 
@@ -102,7 +106,7 @@ The proofs rely on Stet's compiler and its standard library. They speak of what 
 
 ## What's only tested
 - That with pushes of a frame and no flush, packets come due one to a frame.
-- That losing up to half a group's packets in a row never takes three neighbors.
+- That losing up to half a group's packets in a row never takes three neighbors, among full groups of one spread.
 - That spreading makes losses less audible, and that the spread narrows again over a whole call once the network is calm.
 
 Whole calls are also compared with slow models of the output and the reports, in tests/model.tests. The speeds above were measured by hand, and nothing checks them.

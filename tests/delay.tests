@@ -1,7 +1,7 @@
 // How long samples wait at the sender, up to the moment that their packet leaves.
 
 import random
-import spreader { Sender, Settings }
+import spreader { Receiver, Sender, Settings }
 
 // A live call's sender, used as README.md says. It pushes up to `buffer` samples at a time.
 type Speaker { buffer: Size, sender: Sender, longest_wait: Int = 0 }
@@ -89,4 +89,32 @@ test "a group ends early only if it can't wait for the next push" {
   (buffer, packets) = each((40, 0), (41, 4))
   var speaker = Speaker(Settings(10, 70), buffer)
   expect speaker.speak(30).size == packets
+}
+
+// Runs a call over a perfect network, on a clock that ticks once a sample. The listener starts at
+// `start`, and plays `play_size` samples at a time. It returns how many were estimated.
+fn estimates_in_call(take speaker: Speaker, start: Int, play_size: Size, flush_at: Int = 0) -> Int {
+  var receiver = Receiver(Settings(10, 70)), estimates = 0
+  for now in 1..=500 {
+    if now % speaker.buffer == 0 {
+      for bytes in speaker.speak(speaker.buffer) { receiver.receive(bytes) }
+    }
+
+    if now == flush_at { speaker.sender.flush() }
+    if now >= start and (now - start) % play_size == 0 {
+      estimates += receiver.play(play_size).estimated.count(is_estimate => is_estimate)
+    }
+  }
+
+  estimates
+}
+
+test "a listener who waits the limit misses nothing, if it plays frames and all groups are full" {
+  expect estimates_in_call(Speaker(Settings(10, 70), each(1..=31)), start: 70, play_size: 10) == 0
+}
+
+test "any other listener misses nothing if it waits for one more of its own buffers" {
+  speaker = Speaker(Settings(10, 70), each(1, 7, 10, 16, 45, 70))
+  play_size = each(1, 7, 10, 16)
+  expect estimates_in_call(speaker, 70 + play_size, play_size, flush_at: each(0, 95, 123)) == 0
 }
