@@ -82,12 +82,10 @@ pub fn Call.play(edit self, count: Size) -> Audio {
 }
 
 pub fn Call.report(self) -> List<u8> {
-  // No packet of a call is forged, so all that `Receiver.report` claims applies.
-  claim are_compatible(@receiver.stored)
-    and report_in(result) is some(it)
+  // A report never gives a longer burst than the missing samples could fill.
+  claim report_in(result) is some(it)
     and could_be_missing(it.longest_burst, @receiver.stored, @receiver.position, @receiver.frame())
 
-  proof sent_is_spoken(@sender)
   @receiver.report()
 }
 

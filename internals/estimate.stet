@@ -61,7 +61,6 @@ pub proof fn blend_is_estimate(back: Distance, before: i16, ahead: Distance, aft
   // Rounding the weights costs at most a half, and so does rounding the result.
   error = weights.before * span - 65_536 * (span - back)
   prove -span <= 2 * error <= span and (span < 16 or error == 0)
-  prove weights.after * span - 65_536 * (span - ahead) == -error
   prove weighted * span - 65_536 * exact == error * (before - after)
   prove -32_768 * span <= error * (before - after) <= 32_768 * span
 }

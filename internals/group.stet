@@ -219,6 +219,8 @@ fn Group.mend(edit self) {
   var before = @first_offset
   for after in @first_offset + 1..min(@first_offset + @shape.spread + 1, @shape.size) {
     invariant before < after and every offset in before + 1..after { not @has(offset) }
+
+    // Mending writes only to the lanes that are missing.
     invariant has_same_arrivals(self, old self) and not @is_mended
     invariant @first_offset <= before
       and @has(before)
@@ -226,6 +228,7 @@ fn Group.mend(edit self) {
 
     if not @has(after) { continue }
     for missing in before + 1..after {
+      // Lanes are mended in order, counting from the first that arrived.
       invariant @is_mended_below(missing - @first_offset)
 
       spec earlier = self

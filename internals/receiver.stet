@@ -296,8 +296,6 @@ fn Receiver.count_groups_before(self, position: Position) -> Size {
 
   var low: Size = 0, high: Size = @groups.size
   while low < high {
-    invariant low <= high <= @groups.size
-
     // Both halves of the binary search's invariant are given, though the prover can find the first.
     invariant every i in 0..low { @groups.items()[i].shape.end() <= position }
     invariant every i in high..@groups.size { @groups.items()[i].shape.end() > position }

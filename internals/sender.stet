@@ -158,6 +158,7 @@ pub fn Sender.push(edit self, samples: [i16]) {
 
   var done: Size = 0
   while done < samples.size {
+    // The samples so far have joined the stream, and nothing has left.
     invariant @spoken == old @spoken + samples[..done] and @sent() == (old self).sent()
     invariant @backlog() == (old self).backlog() + done
     invariant @spread == if @group_start == old @group_start { old @spread } else { @next_spread }

@@ -114,12 +114,6 @@ inline fn weave_block<n>(stride: Stride, lanes: [i16], column: Size, edit block:
   }
 
   for lane in 0..n {
-    for k in 0..width {
-      invariant every i, sample in block {
-        if i % n < lane or (i % n == lane and i / n < k) { sample == rows[i % n][i / n] }
-      }
-
-      block[k * n + lane] = rows[lane][k]
-    }
+    for k in 0..width { block[k * n + lane] = rows[lane][k] }
   }
 }

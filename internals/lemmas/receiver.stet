@@ -186,9 +186,6 @@ proof fn gap_extends_account(receiver: Receiver, end: Int) {
   require receiver.groups.size == 0 or end <= receiver.groups.items()[0].shape.start
 
   claim is_true_account(receiver.losses.entries + gap_entries(start, end), receiver.stored, end)
-
-  covering_is_carrying(receiver.stored)
-  prove every position in start..end { not are_covering(receiver.stored, position) }
 }
 
 // Whether some entries are a group's first `count` lanes in sending order.
