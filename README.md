@@ -51,7 +51,7 @@ fn main() {
 **In a live call,** push the microphone's samples as they come (silence too), and after each push send all that's due:
 
     sender.push(buffer)
-    while sender.due_packet(buffer.size) is some(packet) { send(packet) }
+    while sender.due_packet(largest_buffer_size) is some(packet) { send(packet) }
 
 A *frame* is one packet's worth of time. Start playing once `delay_limit` and the network's worst usual delay have passed since the first sample was spoken, and then play a frame each frame. Send a report back a few times a second. demo/main.stet does all this.
 
@@ -59,7 +59,7 @@ A *frame* is one packet's worth of time. Start playing once `delay_limit` and th
 
 **The delay limit** sets the widest spread. A spread of N needs 2N - 1 frames: N to gather its group, and N - 1 more to send it. So spreads of 2, 4, 8 and 16 need limits of 3, 7, 15 and 31 frames.
 
-`due_packet` gives a packet a frame, and hurries them where the limit needs it, as after a flush or when pushes don't line up with frames. If a group can't wait for the next push, it ends the group early. A push can't be longer than the limit. Pacing `next_packet` yourself, one to a frame, can be late by up to a push, and falls behind for good after a flush unless you send all that's waiting.
+`due_packet` gives a packet a frame, and hurries them where the limit needs it, as after a flush or when pushes don't line up with frames. If a group can't wait for the next push, it ends the group early. A push that's longer than the limit has already broken it. Pacing `next_packet` yourself, one to a frame, can be late by up to a push, and falls behind for good after a flush unless you send all that's waiting.
 
 **`max_lead`** has to be longer than the listener's wait, or good packets are refused. It also limits what forged packets can cost. At 160,000, a flood of one-sample groups in random order took about 100 MB, and 0.14 ms a packet.
 
@@ -106,6 +106,8 @@ The proofs rely on Stet's compiler and its standard library. They speak of what 
 
 ## What's only tested
 - That with pushes of a frame and no flush, packets come due one to a frame.
+- That a listener who waits as described above misses nothing on a perfect network.
+- That a reported burst is no longer than a run of packets that were really lost.
 - That losing up to half a group's packets in a row never takes three neighbors, among full groups of one spread.
 - That spreading makes losses less audible, and that the spread narrows again over a whole call once the network is calm.
 
