@@ -1,25 +1,26 @@
 # Notes
 
 ## Open questions
-- Should the delay limit also cover the listener's buffer? Today it ends when a packet leaves, so a listener whose plays don't line up with the groups has to wait one buffer more, as README.md says. Covering it would take a narrower spread for the same limit.
-- Should a receiver limit how many groups it holds? Today only `max_lead` does. Storing a group out of order takes time in proportion to those held, so 160,000 in random order take about 20 s. A limit would refuse a long recording that's all received before it's played, and a tree of groups would be more work for each ordinary packet.
+- Should a listener come back when its clock's point is more than `max_lead` behind the speaker? That happens if the only packet that has counted, or each of the last 100, was held up for longer than `max_lead`, or if a slow clock loses that much in one outage. Every new packet is then too early, and a refused packet changes nothing, so it stays that way. The lead limit is as the ticket gives it, and README.md says to make a new listener that joins.
 
 ## Rules that must always hold
 1. Every sample that arrives in time is played unchanged, in its original position.
-2. I hear exactly as many samples as I ask for, whatever was lost, repeated or reordered.
+2. `play` gives exactly as many samples as I ask for, whatever was lost, repeated or reordered.
 3. The mask marks the samples that were estimated, and no others.
 4. Spreading never delays my voice by more than the limit, whatever a report says.
 5. The spread changes only between groups.
 6. An estimate is never louder than the louder of the samples that it came from.
-7. No bytes from the network can crash either end, and a refused packet changes nothing.
+7. No bytes from the network can crash either end, no times can crash a listener, and a refused packet changes nothing.
 8. A report never counts a packet that was stored, and never counts a loss twice.
+9. Keeping time never skips, repeats or changes a sample. A listener's answers, joined up, are the stream from its starting point, and nothing comes due that wasn't spoken.
+10. If the speaker keeps the delay limit, and no two lags differ by more than the margin, a packet given on arrival is in time for all its samples from the starting point on, unless I play by hand or the lead limit refuses it.
 
 ## Other rules
-- The delay limit covers gathering a group and sending its packets one to a frame. It doesn't cover the network. Where the limit and that pace conflict, `due_packet` keeps the limit.
+- The delay limit covers gathering a group and sending its packets one to a frame. It ends when a packet leaves, so it covers neither the network nor the listener's buffer. Where the limit and that pace conflict, `due_packet` keeps the limit.
 - A sample is in time if its packet is received before that sample is played, even if the packet's earlier samples were missed.
 - If a packet comes twice with different samples, or two groups overlap, the first to arrive is kept. A group that overlaps is refused even after the first has been played.
 - A packet has 1 to 4,095 samples. The delay limit has to be at least one packet.
-- With no `max_lead`, a receiver keeps a packet however early it is.
+- Only `max_lead` bounds the groups held. With none, a receiver or a listener keeps a packet however early it is.
 - A hole of up to 15 samples gets a straight line between its neighbors. In a longer one, the sound fades to silence over 16 samples, and back in over the last 16.
 - A group's packets are sent in bit-reversed order, so losing up to half a group's worth in a row never takes three neighboring samples from full groups of the same spread.
 - A sender starts at the widest spread allowed. After a report it uses the narrowest that's at least twice the longest recent burst, and at least 2, as far as the limit allows.
@@ -28,3 +29,10 @@
 - What was counted up to the end of a group that has finished playing is final.
 - A burst stays in the reports for 250 to 500 frames, from the end of the group or the empty stretch that it ended in.
 - A report about more samples than were pushed is ignored. So is one made with nothing more played since the last that was heard, even if its burst is shorter.
+- A listener takes only timed packets, and a receiver only plain ones. A timed packet is malformed if it's stamped before its group's end, or after 2^61. That leaves room to play by hand wherever a packet makes a listener join.
+- Stored and late packets count. A repeat or a refused packet changes nothing, so its time isn't taken either. A copy that comes after its samples were played is late, and counts.
+- A time earlier than one already taken, from an ask or a packet that counted, is treated as that one.
+- Until an ask has given a sample, the lag in use is the least lag of the last 100 packets that counted. After that it moves only at an ask, even one that gives nothing. It rises to that least lag at once, or falls toward it by 1% of the time since the last ask, rounded up.
+- The clock's point is the time less the lag in use, the delay limit and the margin. Unplayed samples before it are due, up to the furthest end of a counted packet's group.
+- A listener's lead limit counts from the playing position, or from the clock's point at the arrival if that's further on. That point doesn't use the arriving packet's own lag.
+- A listener that joins starts at the group of its first well-formed packet, unless a sample has been played by hand. Playing 0 samples doesn't stop it joining. Packets of earlier groups are late, and those of its first group that it missed are lost.
