@@ -60,6 +60,14 @@ test "taking just a packet a frame keeps the limit only if a push ends where eac
   expect sender.position() == wait
 }
 
+test "a packet is stamped with all that was pushed, even into the next group" {
+  var sender = Sender(Settings(3, 21))
+  sender.push(counting(14))
+  plain = drain(edit sender)[0]
+  bytes = sender.stamp(plain)
+  expect timed.decode(bytes) is some(it) and it.stamp == 14 and it.plain == plain
+}
+
 fn report_of(position: Position, longest_burst: u8) -> List<u8> {
   report.Report { position, longest_burst }.encode()
 }
