@@ -2,13 +2,15 @@
 // holes that can be filled from either side.
 //
 // Push 16-bit mono samples into a Sender, and carry its packets to a Receiver, which plays them.
-// Carry the Receiver's reports back, and the Sender adjusts its spread.
+// Carry the Receiver's reports back, and the Sender adjusts its spread. In a live call, stamp
+// the packets and carry them to a Listener, which also works out when to play them.
 
 pub module
 
 // These modules read bytes from the network, so every index and conversion has to be proved safe.
 must only panic explicitly
 
+import ./internals/listener
 import ./internals/packet
 import ./internals/receiver
 import ./internals/report
@@ -24,6 +26,8 @@ pub type Sender = sender.Sender
 pub type Receiver = receiver.Receiver
 pub type Arrival = receiver.Arrival
 pub type Audio = receiver.Audio
+pub type Listener = listener.Listener
+pub type Answer = listener.Answer
 
 pub type BadSettings = spread.BadSettings
 pub type BadPacket = receiver.BadPacket

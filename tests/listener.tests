@@ -1,0 +1,192 @@
+// Calls to a listener, which keeps time by itself.
+
+import random
+import spreader { Answer, Listener, Sender, Settings }
+
+const settings = Settings(160, 1120)
+
+// More than is ever due in these calls.
+const plenty = 1 << 32
+
+fn new_listener() -> Listener { Listener(settings, margin: 320, max_lead: 160_000) }
+
+// What's spoken from one position up to another.
+fn voice(from: Int, to: Int) -> List<i16> {
+  List.filled_by(to - from, i => i16((from + i) % 30_011))
+}
+
+fn stamp_of(bytes: [u8]) -> Int { Int(bytes.load_le64(1)) }
+
+fn restamped(take bytes: List<u8>, stamp: u64) -> List<u8> {
+  bytes.store_le64(1, stamp)
+  bytes
+}
+
+// The timed packets of a speaker who sends all that's due after each push, and the rest at the end.
+fn speak(total: Int, push: Size = 160, flush_every: Int = Int.max_value()) -> List<List<u8>> {
+  var sender = Sender(settings), packets = List<List<u8>>()
+  for pushes in 1..=total.ceil_div(push) {
+    sender.push(voice(sender.position(), min(pushes * push, total)))
+    if pushes % flush_every == 0 { sender.flush() }
+    while sender.due_packet(push) is some(plain) { packets.push(sender.stamp(plain)) }
+  }
+
+  sender.flush()
+  while sender.next_packet() is some(plain) { packets.push(sender.stamp(plain)) }
+  packets
+}
+
+// A listener, and the packets that are on their way to it, by their arrival times.
+type Call { listener: Listener, in_flight: Deque<(Int, List<u8>)> }
+
+// `lag_of` gives the lag for a stamp, or none if those packets are lost.
+fn Call.new(packets: [List<u8>], lag_of: fn(Int) -> Int?) -> Call {
+  var flights = List<(Int, List<u8>)>()
+  for bytes in packets {
+    if lag_of(stamp_of(bytes)) is some(lag) { flights.push((stamp_of(bytes) + lag, bytes)) }
+  }
+
+  flights.sort_by_int(flight => flight.0)
+  Call { listener: new_listener(), in_flight: Deque.of(flights) }
+}
+
+// Gives the listener each packet that has arrived by a time, all of which it has to store.
+fn Call.deliver(edit self, now: Int) {
+  while @in_flight.first() is some((time, bytes)) and time <= now {
+    expect @listener.receive(bytes, time) == :stored
+    @in_flight.pop_front()
+  }
+}
+
+fn Call.ask(edit self, now: Int, most: Size = plenty) -> Answer {
+  @deliver(now)
+  @listener.ask(now, most)
+}
+
+// Expects an ask to give all that's due, which is the next `count` samples just as they were
+// spoken.
+fn Call.hears(edit self, now: Int, count: Size) {
+  from = @listener.position()
+  answer = @ask(now)
+  expect answer.audio.samples == voice(from, from + count) and answer.more_due == 0
+  expect answer.audio.estimated == List.filled(count, false)
+  expect @listener.position() == from + count
+}
+
+test "samples come due once the lag, the delay limit and the margin have passed" {
+  var call = Call(speak(3200), _ => 5000)
+  for (now, count) in [(5000, 0), (6440, 0), (6600, 160), (6700, 100), (6700, 0), (6000, 0)] {
+    call.hears(now, count)
+  }
+}
+
+test "nothing is due beyond the last group, and an ask takes no more than it can" {
+  packets = speak(1000)
+  expect packets.map(stamp_of) == [640, 800, 960, 1000, 1000, 1000, 1000, 1000]
+  expect not packets.any(spreader.is_report)
+
+  var call = Call(packets, _ => 5000)
+  for (from, to, more_due) in [(0, 600, 400), (600, 1000, 0), (1000, 1000, 0)] {
+    answer = call.ask(100_000, most: 600)
+    expect answer.audio.samples == voice(from, to) and answer.more_due == more_due
+  }
+}
+
+test "when the lag falls, the listener catches up by 1%" {
+  var call = Call(speak(48_000), stamp => if stamp < 16_000 { 5000 } else { 4900 })
+  for now in 6600..50_000 by 160 {
+    call.hears(now, if 21_000 <= now <= 28_840 { 162 } else { 160 })
+  }
+}
+
+test "when the lag has risen for 100 packets, the listener falls back at once" {
+  var call = Call(speak(48_000), stamp => if stamp < 16_000 { 5000 } else { 5100 })
+  for now in 6600..50_000 by 160 {
+    call.hears(now, if now == 37_000 { 60 } else { 160 })
+  }
+}
+
+test "a call comes back after an outage that's longer than the lead limit" {
+  var call = Call(speak(348_000), stamp => if 16_000 <= stamp <= 335_840 { none } else { 5000 })
+  for now in 6600..=340_840 by 160 {
+    answer = call.ask(now)
+    expect answer.audio.samples.size == (if now <= 21_800 { 160 } else { 0 })
+    expect answer.more_due == 0
+  }
+
+  expect call.ask(341_000).audio.estimated == List.filled(319_200, true)
+  for now in 341_160..=341_800 by 160 {
+    expect call.ask(now).audio.estimated == List.filled(160, true)
+  }
+
+  for now in 341_960..350_000 by 160 { call.hears(now, 160) }
+  expect call.listener.report()[1] == 255
+}
+
+test "a plain packet, a report and a packet that's stamped too soon are malformed" {
+  first = speak(640)[0]
+  var listener = new_listener()
+  for bytes in [copy first[9..], listener.report(), restamped(first, 639)] {
+    expect listener.receive(bytes, 5640) fails :malformed
+  }
+
+  answer = listener.ask(each(Int.min_value(), 0, 6600, 100_000, Int.max_value()), plenty)
+  expect answer.audio.samples.is_empty() and answer.more_due == 0
+}
+
+test "two minutes with a drifting clock and jitter are heard exactly" {
+  set_time_limit(120s)
+  parts_per_million = each(500, -500)
+  var rng = random.new(1), heard = List<i16>()
+  var call = Call(
+    speak(1_920_000, push: 256, flush_every: 37),
+    stamp => 5000 + (stamp * parts_per_million).floor_div(1_000_000) + rng.below(161),
+  )
+
+  for now in 0..1_940_000 by 160 {
+    audio = call.ask(now).audio
+    expect not audio.estimated.has(true)
+    heard.extend(audio.samples)
+  }
+
+  expect heard == voice(0, 1_920_000)
+}
+
+test "a call whose last group was lost is finished by hand" {
+  var call = Call(speak(1280), stamp => if stamp < 1280 { 5000 } else { none })
+  call.hears(100_000, 640)
+  expect call.listener.play(600).estimated == List.filled(600, true)
+
+  var samples = [i16(1); 40], estimated = [false; 40]
+  call.listener.play_into(edit samples, edit estimated)
+  expect samples == [i16(0); 40] and estimated == [true; 40] and call.listener.position() == 1280
+  call.hears(200_000, 0)
+}
+
+test "a repeat or a refused packet moves neither the lag nor the time" {
+  packets = speak(200_000)
+  var call = Call(packets[..4], _ => 5000)
+  call.deliver(6120)
+  expect call.listener.receive(restamped(packets[0], 9000), 7000) == :repeated
+  expect call.listener.receive(packets[packets.size - 1], 7000) fails :too_early
+  expect call.listener.receive(restamped(speak(600)[0], 9000), 7000) fails :conflicting
+  call.hears(6600, 160)
+}
+
+test "a late packet counts, and makes the rest of its group due" {
+  var listener = new_listener()
+  _ = listener.play(638)
+  expect listener.receive(speak(640)[0], 5640) == :late
+  expect listener.ask(7079, plenty).audio.estimated == [true]
+  expect listener.ask(100_000, plenty).audio.estimated == [true]
+}
+
+test "the lead limit counts from the position, or from the clock's point if that's further on" {
+  packets = speak(3200)
+  var listener = Listener(settings, margin: 320, max_lead: 1000)
+  expect listener.receive(packets[8], 100_000) fails :too_early  // Its group starts at 1,280.
+  _ = listener.play(280)
+  expect listener.receive(packets[8], 6920) == :stored
+  expect listener.receive(packets[12], 7359) fails :too_early  // Its group starts at 1,920.
+  expect listener.receive(packets[12], 7360) == :stored
+}
