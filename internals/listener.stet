@@ -10,7 +10,9 @@ import ./timed
 import ./timekeeper { Timekeeper }
 
 pub type Listener {
+  settings: Settings,
   max_lead: Int,
+  joins: Bool,
   receiver: Receiver,  // It has no lead limit of its own, since it doesn't know the time.
   timekeeper: Timekeeper,
   furthest_end: Position = 0,  // Of the groups that a counted packet belongs to.
@@ -20,12 +22,18 @@ pub type Listener {
 pub data Answer { audio: Audio, more_due: Int }
 
 // `margin` is how much longer than the quickest packets the others may take. `max_lead` is how far
-// a group may start beyond both the playing position and the clock's point.
-pub fn Listener.new(settings: Settings, margin: Int, max_lead: Int = Int.max_value()) -> Listener {
+// a group may start beyond both the playing position and the clock's point. A listener that
+// `joins` starts at the group of its first packet, and any other at sample 0.
+pub fn Listener.new(
+  settings: Settings,
+  margin: Int,
+  max_lead: Int = Int.max_value(),
+  joins: Bool = false,
+) -> Listener {
   require margin >= 0, max_lead >= 0
 
   timekeeper = Timekeeper(settings.delay_limit, margin)
-  Listener { max_lead, receiver: Receiver(settings), timekeeper }
+  Listener { settings, max_lead, joins, receiver: Receiver(settings), timekeeper }
 }
 
 // The position in the stream of the next sample to be played.
@@ -35,6 +43,10 @@ pub fn Listener.position(self) -> Position { @receiver.position }
 // other changes nothing.
 pub fn Listener.receive(edit self, bytes: [u8], time: Int) -> ignorable Arrival fails BadPacket {
   arriving = timed.decode(bytes) else fail :malformed
+  if @is_waiting_to_join() {
+    @receiver = Receiver.starting_at(@settings, arriving.shape.start)
+  }
+
   if arriving.shape.start - @lead_origin(time) > @max_lead { fail :too_early }
 
   arrival = @receiver.receive(arriving.plain)
@@ -45,6 +57,9 @@ pub fn Listener.receive(edit self, bytes: [u8], time: Int) -> ignorable Arrival 
 
   arrival
 }
+
+// Once a packet has counted or a sample has been played, it's too late to join.
+fn Listener.is_waiting_to_join(self) -> Bool { @joins and @furthest_end == 0 and @position() == 0 }
 
 // Where the lead limit counts from. Playing stops in an outage, but the clock's point goes on.
 fn Listener.lead_origin(self, time: Int) -> i128 {

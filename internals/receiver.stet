@@ -18,7 +18,8 @@ import ./spread { SamplesPerPacket, Settings, lane_on_turn, turn_of }
 
 pub type Receiver {
   max_lead: Int,
-  pub readonly position: Position = 0,  // How many samples have been played.
+  pub readonly start: Position = 0,     // Where it began, which is 0 unless a listener joined.
+  pub readonly position: Position = 0,  // The next sample to be played.
 
   // The losses up to the end of the last group that's played out. Nothing can change those, but a
   // packet may still come for what has been played since.
@@ -207,6 +208,11 @@ pub fn Receiver.new(settings: Settings, max_lead: Int = Int.max_value()) -> Rece
   claim result.frame() == settings.samples_per_packet
 
   Receiver { max_lead, losses: Losses(settings.samples_per_packet) }
+}
+
+// A receiver that begins partway through the stream. Nothing before there is played or counted.
+internal fn Receiver.starting_at(settings: Settings, start: Position) -> Receiver {
+  Receiver { ..Receiver(settings), start, position: start, settled: start }
 }
 
 // Takes a packet, in any order. If a lane arrives twice, the first copy is kept.

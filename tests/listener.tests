@@ -8,7 +8,9 @@ const settings = Settings(160, 1120)
 // More than is ever due in these calls.
 const plenty = 1 << 32
 
-fn new_listener() -> Listener { Listener(settings, margin: 320, max_lead: 160_000) }
+fn new_listener(joins: Bool = false) -> Listener {
+  Listener(settings, margin: 320, max_lead: 160_000, joins)
+}
 
 // What's spoken from one position up to another.
 fn voice(from: Int, to: Int) -> List<i16> {
@@ -66,6 +68,7 @@ fn Call.ask(edit self, now: Int, most: Size = plenty) -> Answer {
 // Expects an ask to give all that's due, which is the next `count` samples just as they were
 // spoken.
 fn Call.hears(edit self, now: Int, count: Size) {
+  @deliver(now)  // A packet may make the listener join.
   from = @listener.position()
   answer = @ask(now)
   expect answer.audio.samples == voice(from, from + count) and answer.more_due == 0
@@ -189,4 +192,55 @@ test "the lead limit counts from the position, or from the clock's point if that
   expect listener.receive(packets[8], 6920) == :stored
   expect listener.receive(packets[12], 7359) fails :too_early  // Its group starts at 1,920.
   expect listener.receive(packets[12], 7360) == :stored
+}
+
+test "a listener that joins starts at its first packet's group, and reports nothing before it" {
+  packets = speak(324_000).filter(bytes => stamp_of(bytes) >= 320_640)
+  var call = Call(packets, _ => 5000)
+  expect call.listener.receive(packets[0], 325_640) fails :too_early
+
+  call.listener = new_listener(joins: true)
+  call.hears(326_440, 0)
+  expect call.listener.position() == 320_000
+  call.hears(326_600, 160)
+  call.hears(327_080, 480)
+  expect call.listener.report()[1] == 0
+}
+
+test "a listener joins just once, and earlier groups are then late" {
+  packets = speak(1920)
+  var listener = new_listener(joins: true)
+  expect listener.receive(restamped(packets[8], 0), 6000) fails :malformed
+  expect listener.receive(packets[5], 6440) == :stored
+  expect listener.receive(packets[0], 6440) == :late
+  expect listener.receive(packets[8], 6920) == :stored
+  expect listener.position() == 640
+
+  // It missed the first packet of its first group, and the last two.
+  audio = listener.ask(7720, plenty).audio
+  expect audio.estimated == List.filled_by(640, i => i % 4 != 2) and listener.report()[1] == 2
+}
+
+test "a listener that joined at sample 0 doesn't join again" {
+  packets = speak(1280)
+  var listener = new_listener(joins: true)
+  for number in [0, 4] { expect listener.receive(packets[number], 7000) == :stored }
+  expect listener.position() == 0
+}
+
+test "a listener doesn't join once a sample has been played by hand" {
+  (played, position) = each((0, 640), (1, 1))
+  var listener = new_listener(joins: true)
+  _ = listener.play(played)
+  expect listener.receive(speak(1280)[4], 6280) == :stored
+  expect listener.position() == position
+}
+
+test "wherever a forged packet makes a listener join, it can still play by hand" {
+  var forged = speak(1)[0], listener = new_listener(joins: true)
+  forged.store_le64(14, (1 << 62) - 1)
+  expect listener.receive(restamped(forged, 1 << 62), 0) fails :malformed
+  forged.store_le64(14, (1 << 61) - 1)
+  expect listener.receive(restamped(forged, 1 << 61), 0) == :stored
+  expect listener.play(1000).samples.size == 1000 and listener.report()[1] == 7
 }
