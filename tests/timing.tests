@@ -1,0 +1,246 @@
+// Runs listeners beside a slow model of the timing rules, and through calls that mustn't be late.
+
+import random
+import spreader { Audio, Listener, Receiver, Sender, Settings }
+
+type Outcome = stored | repeated | late | malformed | conflicting | too_early
+
+fn outcome_of(receive: fn() -> spreader.Arrival fails spreader.BadPacket) -> Outcome {
+  arrival = receive() catch problem { return Outcome.from_name(problem.name) else never }
+  Outcome.from_name(arrival.name) else never
+}
+
+// A packet, read without the package's help.
+fn stamp_of(bytes: [u8]) -> Int { Int(bytes.load_le64(1)) }
+fn start_of(bytes: [u8]) -> Int { Int(bytes.load_le64(14)) }
+fn end_of(bytes: [u8]) -> Int { start_of(bytes) + bytes.load_le16(12) }
+fn first_sample_of(bytes: [u8]) -> Int { start_of(bytes) + bytes[11] }
+
+// The rules for keeping time, with a plain receiver to play what they say is due.
+type Model {
+  wait: Int,
+  max_lead: Int,
+  may_join: Bool,
+  receiver: Receiver,
+  times: List<Int> = [],
+  lags: List<Int> = [],
+  ends: List<Int> = [],
+  asks: List<Int> = [],
+  moving_lag: Int? = none,
+}
+
+fn Model.taken(self, time: Int) -> Int { max(time, @times.max() else time) }
+
+fn Model.least_lag(self) -> Int? { @lags.last_items(100).min() }
+
+fn Model.point(self, time: Int) -> Int? {
+  @taken(time) - (try (@moving_lag else @least_lag())) - @wait
+}
+
+fn Model.receive(edit self, bytes: [u8], time: Int) -> Outcome {
+  if stamp_of(bytes) < end_of(bytes) { return :malformed }
+  if @may_join { _ = @receiver.play(start_of(bytes)) }
+  @may_join = false
+
+  origin = max(@receiver.position, @point(time) else 0)
+  if start_of(bytes) > origin + @max_lead { return :too_early }
+  outcome = outcome_of(() => @receiver.receive(bytes[9..]))
+  if outcome is :stored | :late {
+    @lags.push(@taken(time) - stamp_of(bytes))
+    @ends.push(end_of(bytes))
+    @times.push(time)
+  }
+
+  outcome
+}
+
+fn Model.ask(edit self, time: Int, most: Size) -> spreader.Answer {
+  if @moving_lag is some(lag) and @least_lag() is some(least) and @asks.last() is some(last) {
+    step = (@taken(time) - last).ceil_div(100)
+    @moving_lag = if least >= lag { least } else { lag - min(step, lag - least) }
+  }
+
+  @asks.push(@taken(time))
+  @times.push(time)
+  var due = 0
+  if @point(time) is some(point) and @ends.max() is some(end) {
+    while @receiver.position + due < point and @receiver.position + due < end { due += 1 }
+  }
+
+  audio = @receiver.play(min(due, most))
+  if @moving_lag is none and not audio.samples.is_empty() { @moving_lag = @least_lag() }
+  spreader.Answer { audio, more_due: due - audio.samples.size }
+}
+
+fn Model.play(edit self, count: Size) -> Audio {
+  if count > 0 { @may_join = false }
+  @receiver.play(count)
+}
+
+// A whole call's samples and timed packets, from a speaker who keeps the delay limit.
+data Speech { voice: List<i16>, packets: List<List<u8>> }
+
+fn speech(edit rng: random.Rng, settings: Settings, frames: Int) -> Speech {
+  voice = List.filled_by(frames * settings.samples_per_packet, _ => i16(rng.below(20_000)))
+  var sender = Sender(settings), packets = List<List<u8>>()
+  buffer = 1 + rng.below(1 + rng.below(settings.delay_limit))
+  while sender.position() < voice.size {
+    sender.push(voice[sender.position()..].first_items(rng.below(buffer + 1)))
+    if rng.below(20) == 0 { sender.flush() }
+    if rng.below(8) == 0 {
+      var report: List<u8> = ['R', u8(rng.below(7))]
+      report.put_le64(u64(sender.position()))
+      sender.hear(report)
+    }
+
+    while sender.due_packet(buffer) is some(plain) { packets.push(sender.stamp(plain)) }
+  }
+
+  sender.flush()
+  while sender.next_packet() is some(plain) { packets.push(sender.stamp(plain)) }
+  Speech { voice, packets }
+}
+
+type PacketSize = Int where 1 <= it <= 20
+type Frames = Int where 1 <= it <= 40
+type Percent = Int where 0 <= it <= 100
+
+test "a listener agrees with the model, whatever the network and the caller do" (
+  seed: u64,
+  packet_size: PacketSize,
+  limit: Frames,
+  margin: u8,
+  max_lead: u16,
+  joins: Bool,
+) {
+  var rng = random.new(seed)
+  settings = Settings(packet_size, limit * packet_size + rng.below(packet_size))
+  packets = speech(edit rng, settings, 400).packets
+  var listener = Listener(settings, margin, max_lead, joins)
+  var model = Model {
+    wait: settings.delay_limit + margin,
+    max_lead,
+    may_join: joins,
+    receiver: Receiver(settings),
+  }
+
+  var next = rng.below(20), lag = rng.below(10_000) - 5000
+  while next < packets.size {
+    time = stamp_of(packets[next]) + lag + rng.below(4 * packet_size)
+    match rng.below(100) {
+      0 => next += rng.below(40)
+      1 => lag += rng.below(200) - 80
+      2 => {
+        count = rng.below(3) * rng.below(20)
+        expect listener.play(count) == model.play(count)
+      }
+      3..=40 => {
+        most = rng.below(6 * packet_size)
+        expect listener.ask(time, most) == model.ask(time, most)
+      }
+      else => {
+        // Most packets come in order. Some come again, and some have the wrong stamp.
+        var bytes =
+          copy packets[if rng.below(8) == 0 { max(next - rng.below(50), 0) } else { next }]
+        if rng.below(50) == 0 { bytes.store_le64(1, u64(end_of(bytes) - 1 + rng.below(3))) }
+        expect outcome_of(() => listener.receive(bytes, time)) == model.receive(bytes, time)
+        if rng.below(8) > 0 { next += 1 }
+      }
+    }
+
+    expect listener.position() == model.receiver.position
+  }
+}
+
+test "with lags within the margin, all that arrives is heard, and nothing that wasn't spoken" (
+  seed: u64,
+  packet_size: PacketSize,
+  limit: Frames,
+  margin: u8,
+  loss: Percent,
+  joins: Bool,
+) {
+  var rng = random.new(seed)
+  settings = Settings(packet_size, limit * packet_size + rng.below(packet_size))
+  Speech { voice, packets } = speech(edit rng, settings, 200)
+
+  // The lags keep to the two ends of the margin, where a mistake would show.
+  var flights = List<(Int, List<u8>)>()
+  for bytes in packets[rng.below(10)..] {
+    lag = rng.below(2) * margin - 300
+    if rng.below(100) >= loss { flights.push((stamp_of(bytes) + lag, bytes)) }
+  }
+
+  flights.sort_by_int(flight => flight.0)
+  start = if joins and flights.first() is some((_, first)) { start_of(first) } else { 0 }
+  var listener = Listener(settings, margin, joins: joins)
+  var heard = Audio { samples: [], estimated: [] }, has_arrived = List.filled(voice.size, false)
+  var end = start
+  for (time, bytes) in flights {
+    // The worst time for an ask is just before a packet.
+    if rng.below(4) > 0 { append(edit heard, listener.ask(time, rng.below(100)).audio) }
+    expect listener.receive(bytes, time) == (if start_of(bytes) < start { :late } else { :stored })
+    for position in first_sample_of(bytes)..end_of(bytes) by Int(bytes[10]) {
+      has_arrived[position] = true
+    }
+
+    end = max(end, end_of(bytes))
+  }
+
+  append(edit heard, listener.ask(Int.max_value(), 1 << 32).audio)
+  expect heard.samples.size == end - start
+  for i, sample in heard.samples {
+    expect heard.estimated[i] == not has_arrived[start + i]
+    expect heard.estimated[i] or sample == voice[start + i]
+  }
+}
+
+fn append(edit audio: Audio, more: Audio) {
+  audio.samples.extend(more.samples)
+  audio.estimated.extend(more.estimated)
+}
+
+// A forged packet is a group of one sample, stamped `wait` after that sample's position.
+data Forgery { start: Int, wait: Int, time: Int }
+type Attack = forge(Forgery) | garbage(List<u8>, Int) | ask(Int, u8) | play(u8)
+type NotNegative = Int where it >= 0
+
+fn Forgery.bytes(self) -> List<u8> {
+  var bytes: List<u8> = ['T']
+  bytes.put_le64(u64.wrap(@start +% @wait))
+  bytes.extend(['V', 1, 0, 1, 0])
+  bytes.put_le64(u64.wrap(@start))
+  bytes.put_le16(0x8000)
+  bytes
+}
+
+test "no bytes or times crash a listener, and a packet that doesn't count changes nothing" (
+  attacks: List<Attack>,
+  margin: NotNegative,
+  max_lead: NotNegative,
+  joins: Bool,
+) {
+  var listener = Listener(Settings(4, each(4, Int.max_value())), margin, max_lead, joins)
+  var spared = copy listener
+  for attack in attacks + [:ask(Int.max_value(), 255), :play(255)] {
+    (bytes, time) = match attack {
+      :forge(forgery) => (forgery.bytes(), forgery.time)
+      :garbage(garbage, at) => (copy garbage, at)
+      :ask(at, most) => {
+        answer = listener.ask(at, most)
+        expect answer.audio.samples.size <= most and answer == spared.ask(at, most)
+        continue
+      }
+      :play(count) => {
+        expect listener.play(count) == spared.play(count)
+        continue
+      }
+    }
+
+    if outcome_of(() => listener.receive(bytes, time)) is :stored | :late {
+      spared.receive(bytes, time)
+    }
+  }
+
+  expect listener.report() == spared.report()
+}
