@@ -1,9 +1,12 @@
 // Sends a minute of a synthetic vowel over a network that loses packets in bursts, and compares
-// what the listener hears under several delay limits.
+// what the listener hears under several delay limits. Then it runs a live call, in which the two
+// ends have clocks of their own.
 
 import math { tau }
 import random
-import spreader { Audio, Receiver, Sender, Settings }
+import spreader { Audio, Listener, Receiver, Sender, Settings }
+
+import ./card
 
 const samples_per_ms = 16
 const frame = 10 * samples_per_ms
@@ -77,7 +80,71 @@ fn dropouts(estimated: [Bool]) -> Int {
   count
 }
 
-fn main() {
+// How many samples the listener got in a live call, and how many of its answers had to be fitted.
+data Tally { heard: Int = 0, estimated: Int = 0, short: Int = 0, long: Int = 0 }
+
+// A packet on its way, and when it will arrive by the listener's clock.
+data Flight { arrival: Int, packet: List<u8> }
+
+// The listener's clock started at another time, and gains `drift` parts per million. The network
+// loses nothing, but holds each packet up by as much as a frame.
+fn live_call(voice: [i16], drift: Int) -> Tally {
+  settings = Settings(frame, 70 * samples_per_ms)
+  var sender = Sender(settings)
+  var listener = Listener(settings, margin: 20 * samples_per_ms, max_lead: 160_000, joins: true)
+  var rng = random.new(7), in_flight = Deque<Flight>(), tally = Tally {}
+  var buffer = [i16(0); frame], card_time = 123_456
+
+  for spoken in frame..=voice.size by frame {
+    // The listener's sound card wants a buffer each frame, by its own clock.
+    now = 123_456 + spoken + spoken * drift / 1_000_000
+    while card_time <= now {
+      while in_flight.first() is some(flight) and flight.arrival <= card_time {
+        listener.receive(flight.packet, flight.arrival)
+        in_flight.pop_front()
+      }
+
+      tally.add(card.fill(edit listener, card_time, edit buffer).audio)
+      card_time += frame
+    }
+
+    // The speaker's microphone gives one each frame, by the speaker's.
+    sender.push(voice[spoken - frame..spoken])
+    while sender.due_packet(frame) is some(packet) {
+      in_flight.push_back(Flight { arrival: now + rng.below(frame), packet: sender.stamp(packet) })
+    }
+
+    if spoken % (25 * frame) == 0 { sender.hear(listener.report()) }
+  }
+
+  tally
+}
+
+fn Tally.add(edit self, audio: Audio) {
+  if @heard > 0 and audio.samples.size < frame { @short += 1 }
+  if audio.samples.size > frame { @long += 1 }
+  @heard += audio.samples.size
+  @estimated += audio.estimated.count(is_estimate => is_estimate)
+}
+
+fn compare_clocks() {
+  voice = List.filled_by(10 * frames * frame, vowel)
+  Console.print("   drift    heard  estimated  short  long")
+  for drift in [-500, -100, 0, 100, 500] {
+    tally = live_call(voice, drift)
+    Console.print(
+      [
+        "{drift} ppm".pad_start(8),
+        "{tally.heard}".pad_start(9),
+        "{tally.estimated}".pad_start(11),
+        "{tally.short}".pad_start(7),
+        "{tally.long}".pad_start(6),
+      ].join("")
+    )
+  }
+}
+
+fn compare_limits() {
   voice = List.filled_by(frames * frame, vowel)
   Console.print(" limit  widest  estimated  dropouts  clarity")
   for limit_ms in [10, 30, 70, 150] {
@@ -94,4 +161,10 @@ fn main() {
       ].join("")
     )
   }
+}
+
+fn main() {
+  compare_limits()
+  Console.print("")
+  compare_clocks()
 }

@@ -8,3 +8,12 @@ test "spreading makes the same losses much less audible" {
   expect 10 * dropouts(spread.estimated) < dropouts(plain.estimated)
   expect clarity(voice, spread.samples) > clarity(voice, plain.samples) + 10.0
 }
+
+test "a live call keeps up with the speaker, whichever clock is the faster" {
+  set_time_limit(120s)
+  voice = List.filled(6000 * frame, i16(1))
+  tally = live_call(voice, drift: each(-500, 500))
+
+  // All but the delay limit, the margin, the network and a buffer has been heard.
+  expect tally.estimated == 0 and tally.heard >= voice.size - 1120 - 320 - 2 * frame
+}
