@@ -11,6 +11,7 @@ import ./internals/spread { Settings }
 // order, so the network may lose, repeat, reorder or hold up any packet, and forge any report.
 pub type Call { sender: Sender, receiver: Receiver, network: List<List<u8>> }
   claim @network == @sender.sent() and @receiver.lead_limit() == Int.max_value()
+  claim @receiver.start == 0
   claim every bytes in @receiver.stored { @network.has(bytes) }
 
 pub fn Call.new(settings: Settings) -> Call {

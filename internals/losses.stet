@@ -36,14 +36,16 @@ pub type Losses {
 // A packet, or a stretch that has none, which is described as a group of one lane.
 pub spec data Entry { header: Header, is_lost: Bool }
 
-// Whether some entries count each position before `end` just once, in sending order, and as lost
-// just if no stored packet covers it.
-pub spec fn is_true_account(entries: [Entry], stored: [List<u8>], end: Int) -> Bool {
-  every entry in entries { entry.is_true(stored) and entry.header.end() <= end }
+// Whether some entries count each position from `start` up to `end` just once, and no others, in
+// sending order, and as lost just if no stored packet covers it.
+pub spec fn is_true_account(entries: [Entry], stored: [List<u8>], start: Int, end: Int) -> Bool {
+  every entry in entries {
+    entry.is_true(stored) and start <= entry.header.start and entry.header.end() <= end
+  }
     and every later in 0..entries.size {
       every earlier in 0..later { entries[earlier].header.comes_before(entries[later].header) }
     }
-    and every position in 0..end { are_counting(entries, position) }
+    and every position in start..end { are_counting(entries, position) }
 }
 
 pub spec fn are_counting(entries: [Entry], position: Int) -> Bool {

@@ -38,7 +38,7 @@ pub type Receiver {
   claim every group in @groups.items() { @position < group.shape.end() }
   claim are_in_order(@groups.items())
   claim if @previous is some(it) { it.position < @settled }
-  claim @settled <= @position and @losses.is_noted_by(@settled)
+  claim @start <= @settled <= @position and @losses.is_noted_by(@settled)
 
   // No position is ever stored in two groups, whatever bytes arrive.
   claim are_compatible(@stored)
@@ -62,7 +62,7 @@ pub type Receiver {
       or any group in @groups.items() { header_of(bytes).has_same_group(group.shape.header(0)) }
   }
 
-  claim @settled == 0 or any bytes in @stored { header_of(bytes).end() == @settled }
+  claim @settled == @start or any bytes in @stored { header_of(bytes).end() == @settled }
   claim if @previous is some(it) { are_carrying(@stored, it.position, it.value) }
 
   // The groups that are played out leave behind their last sample, and their losses.
@@ -76,11 +76,9 @@ pub type Receiver {
     }
   }
 
-  claim is_true_account(@losses.entries, @stored, @settled)
+  claim is_true_account(@losses.entries, @stored, @start, @settled)
 
-  claim every pub method {
-    @max_lead == old @max_lead and @frame() == (old self).frame()
-  }
+  claim every pub method { @has_setup_of(old self) }
   claim every pub method except [receive] { @stored == old @stored }
 
 spec fn are_in_order(groups: [Group]) -> Bool {
@@ -96,6 +94,10 @@ pub spec fn Receiver.holds(self, position: Int, sample: i16) -> Bool {
 }
 
 pub spec fn Receiver.lead_limit(self) -> Int { @max_lead }
+
+pub spec fn Receiver.has_setup_of(self, other: Receiver) -> Bool {
+  @start == other.start and @max_lead == other.max_lead and @frame() == other.frame()
+}
 
 // Whether the output is what a receiver held: each arrived sample in its place, and the rest
 // marked.
@@ -205,13 +207,16 @@ pub data Audio { samples: List<i16>, estimated: List<Bool> }
 pub fn Receiver.new(settings: Settings, max_lead: Int = Int.max_value()) -> Receiver {
   require max_lead >= 0
   claim result.position == 0 and result.stored.is_empty() and result.lead_limit() == max_lead
-  claim result.frame() == settings.samples_per_packet
+  claim result.start == 0 and result.frame() == settings.samples_per_packet
 
   Receiver { max_lead, losses: Losses(settings.samples_per_packet) }
 }
 
 // A receiver that begins partway through the stream. Nothing before there is played or counted.
 internal fn Receiver.starting_at(settings: Settings, start: Position) -> Receiver {
+  claim result.start == start and result.position == start and result.stored.is_empty()
+  claim result.lead_limit() == Int.max_value() and result.frame() == settings.samples_per_packet
+
   Receiver { ..Receiver(settings), start, position: start, settled: start }
 }
 
@@ -242,7 +247,8 @@ pub fn Receiver.receive(edit self, bytes: [u8]) -> ignorable Arrival fails BadPa
   claim (fails :malformed) == not is_packet(bytes)
   claim if fails :too_early { header_of(bytes).start - @position > @max_lead }
   claim if fails :conflicting {
-    any other in @stored { not header_of(bytes).is_compatible(header_of(other)) }
+    header_of(bytes).start < @start
+      or any other in @stored { not header_of(bytes).is_compatible(header_of(other)) }
   }
 
   claim if is_packet(bytes) {
@@ -272,7 +278,8 @@ pub fn Receiver.receive(edit self, bytes: [u8]) -> ignorable Arrival fails BadPa
   if arriving.last_position() < @position { return :late }
   if shape.start - @position > @max_lead { fail :too_early }
 
-  // A group that's played out ended at `settled`, and this one goes on past there.
+  // A group that's played out ended at `settled`, or the receiver began there, and this one goes on
+  // past there.
   if shape.start < @settled { fail :conflicting }
 
   at = @count_groups_before(shape.start)
@@ -370,7 +377,7 @@ fn Receiver.play_group(edit self, edit samples: [i16], edit estimated: [Bool]) -
   claim (old self).is_played_as(samples[..result], estimated[..result])
   claim (old self).is_estimated_as(samples[..result], estimated[..result])
   claim @keeps_the_rest_of(old self) and @keeps_the_neighbors_of(old self)
-  claim @stored == old @stored and @max_lead == old @max_lead and @frame() == (old self).frame()
+  claim @stored == old @stored and @has_setup_of(old self)
 
   after = @first_arrived_in(1)
   edit group = @groups[0]
@@ -396,7 +403,7 @@ fn Receiver.finish_group(edit self) {
   require @groups.size > 0
   claim @position == (old @groups)[0].shape.end()
   claim @keeps_the_rest_of(old self) and @keeps_the_neighbors_of(old self)
-  claim @stored == old @stored and @max_lead == old @max_lead and @frame() == (old self).frame()
+  claim @stored == old @stored and @has_setup_of(old self)
 
   proof first_group_is_alone(self)
   proof covering_is_carrying(@stored)
@@ -407,7 +414,7 @@ fn Receiver.finish_group(edit self) {
   note_gap(@settled, group.shape.start, edit @losses)
   spec noted = @losses.entries
   note_losses(group, @position, edit @losses)
-  prove is_true_account(@losses.entries, @stored, @position) by {
+  prove is_true_account(@losses.entries, @stored, @start, @position) by {
     gap_extends_account(old self, group.shape.start)
     group_extends_account(old self, noted, @losses.entries[noted.size..])
   }
@@ -474,7 +481,7 @@ fn Receiver.play_gap(edit self, edit samples: [i16], edit estimated: [Bool]) -> 
   claim (old self).is_played_as(samples[..result], estimated[..result])
   claim (old self).is_estimated_as(samples[..result], estimated[..result])
   claim @keeps_the_rest_of(old self) and @keeps_the_neighbors_of(old self)
-  claim @stored == old @stored and @max_lead == old @max_lead and @frame() == (old self).frame()
+  claim @stored == old @stored and @has_setup_of(old self)
 
   var count = samples.size
   if @groups.first() is some(next) { count = min(count, next.shape.start - @position) }
@@ -505,7 +512,7 @@ pub fn Receiver.report(self) -> List<u8> {
   claim report_in(result) is some(it)
     and it.position == @position
     and it.longest_burst == burst_to_report(@account(), @position, @frame())
-    and is_true_account(@account(), @stored, @counted_to())
+    and is_true_account(@account(), @stored, @start, @counted_to())
 
   // Whatever the rule, the samples that were played and never arrived would fill that many packets.
   claim if report_in(result) is some(it) {
@@ -513,10 +520,10 @@ pub fn Receiver.report(self) -> List<u8> {
   }
 
   spec burst = burst_to_report(@account(), @position, @frame())
-  prove is_true_account(@account(), @stored, @counted_to())
+  prove is_true_account(@account(), @stored, @start, @counted_to())
       and could_be_missing(burst, @stored, @position, @frame()) by {
     gap_extends_account(self, @counted_to())
-    burst_is_missing(@account(), @stored, @counted_to(), @position, @frame())
+    burst_is_missing(@account(), @stored, @start, @counted_to(), @position, @frame())
   }
 
   // The gap since the last group counts only in this report, as it may be part of the next group.

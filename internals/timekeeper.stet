@@ -23,6 +23,7 @@ pub type Timekeeper {
   lag_in_use: Lag? = none,        // It's none until a packet counts.
   last_ask: Int? = none,          // It's none until an ask has given a sample.
 }
+  claim if @last_ask is some(time) { time <= @latest }
 
 pub fn Timekeeper.new(delay_limit: Int, margin: Int) -> Timekeeper {
   Timekeeper { delay_limit, margin }

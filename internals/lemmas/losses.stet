@@ -5,15 +5,16 @@ part of losses
 pub proof fn burst_is_missing(
   entries: [Entry],
   stored: [List<u8>],
+  start: Int,
   end: Int,
   now: Int,
   frame: SamplesPerPacket,
 ) {
-  require is_true_account(entries, stored, end), 0 <= end <= now
+  require is_true_account(entries, stored, start, end), 0 <= end <= now
   claim could_be_missing(burst_to_report(entries, now, frame), stored, now, frame)
 
   bursts_were_lost(entries, stored, now, now / (250 * frame) - 1, frame)
-  lost_are_missing(entries, stored, end, now)
+  lost_are_missing(entries, stored, start, end, now)
 }
 
 // How many of the positions before `end` a header covers.
@@ -83,13 +84,13 @@ proof fn lost_once(entries: [Entry], position: Int) {
   }
 }
 
-proof fn lost_are_missing(entries: [Entry], stored: [List<u8>], end: Int, now: Int) {
-  require is_true_account(entries, stored, end), now >= 0
+proof fn lost_are_missing(entries: [Entry], stored: [List<u8>], start: Int, end: Int, now: Int) {
+  require is_true_account(entries, stored, start, end), now >= 0
   decreases now
   claim lost_before(entries, now) <= missing_before(stored, now)
 
   if now > 0 {
-    lost_are_missing(entries, stored, end, now - 1)
+    lost_are_missing(entries, stored, start, end, now - 1)
     lost_once(entries, now - 1)
   }
 }

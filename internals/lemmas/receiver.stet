@@ -176,7 +176,12 @@ proof fn neighbors_were_stored(receiver: Receiver, sample: Int, position: Int) {
 // A packet that's stored has no position that has been counted for good.
 proof fn account_outlasts_store(receiver: Receiver, bytes: List<u8>) {
   require header_of(bytes).start >= receiver.settled
-  claim is_true_account(receiver.losses.entries, receiver.stored + [bytes], receiver.settled)
+  claim is_true_account(
+    receiver.losses.entries,
+    receiver.stored + [bytes],
+    receiver.start,
+    receiver.settled,
+  )
 }
 
 proof fn gap_extends_account(receiver: Receiver, end: Int) {
@@ -185,7 +190,12 @@ proof fn gap_extends_account(receiver: Receiver, end: Int) {
   require start <= end
   require receiver.groups.size == 0 or end <= receiver.groups.items()[0].shape.start
 
-  claim is_true_account(receiver.losses.entries + gap_entries(start, end), receiver.stored, end)
+  claim is_true_account(
+    receiver.losses.entries + gap_entries(start, end),
+    receiver.stored,
+    receiver.start,
+    end,
+  )
 }
 
 // Whether some entries are a group's first `count` lanes in sending order.
@@ -207,10 +217,11 @@ proof fn group_extends_account(receiver: Receiver, entries: [Entry], turns: [Ent
   spec group = receiver.groups.items()[0]
   spec shape = group.shape
 
-  require receiver.settled <= shape.start, is_true_account(entries, receiver.stored, shape.start)
+  require receiver.settled <= shape.start,
+    is_true_account(entries, receiver.stored, receiver.start, shape.start)
   require are_turns_of(group, turns, shape.spread)
 
-  claim is_true_account(entries + turns, receiver.stored, shape.end())
+  claim is_true_account(entries + turns, receiver.stored, receiver.start, shape.end())
 
   covering_is_carrying(receiver.stored)
   first_group_is_alone(receiver)
