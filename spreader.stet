@@ -16,6 +16,7 @@ import ./internals/receiver
 import ./internals/report
 import ./internals/sender
 import ./internals/spread
+import ./internals/timed
 
 pub type Settings = spread.Settings
 pub type SamplesPerPacket = spread.SamplesPerPacket
@@ -33,11 +34,12 @@ pub type BadSettings = spread.BadSettings
 pub type BadPacket = receiver.BadPacket
 pub type BadReport = sender.BadReport
 
-// Tells a report from a voice packet, for a call in which both come in on one socket.
+// Tells a report from a voice packet, plain or timed, for a call in which both come in on one
+// socket.
 pub fn is_report(bytes: [u8]) -> Bool {
   claim never panics
   claim result == (report.report_in(bytes) is not none)
-  claim if packet.is_packet(bytes) { not result }
+  claim if packet.is_packet(bytes) or timed.is_timed(bytes) { not result }
 
   report.decode(bytes) is not none
 }

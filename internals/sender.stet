@@ -6,7 +6,7 @@ import ./packet { Position, Shape, are_covering, header_of, is_packet, sample_in
 import ./report { report_in }
 import ./shuffle { Stride }
 import ./spread { Settings, Spread, lane_on_turn, turn_of }
-import ./timed
+import ./timed { is_timed, plain_in, stamp_in }
 
 pub type Sender {
   settings: Settings,
@@ -325,7 +325,13 @@ pub fn Sender.next_packet(edit self) -> List<u8>? {
 
 // Turns one of this sender's packets into a timed one, for a Listener. Call it as the packet
 // leaves, since the stamp is how many samples have been pushed by now.
-pub fn Sender.stamp(self, plain: [u8]) -> List<u8> { timed.encode(u64(@position()), plain) }
+pub fn Sender.stamp(self, plain: [u8]) -> List<u8> {
+  claim never panics
+  claim stamp_in(result) == @spoken.size and plain_in(result) == plain
+  claim if is_cut_from(plain, 0, @spoken) and @spoken.size <= 1 << 61 { is_timed(result) }
+
+  timed.encode(u64(@position()), plain)
+}
 
 // Takes a receiver's report, which sets the spread of the groups that haven't begun. It returns
 // false and does nothing if the report is no newer than one that it has used. It does the same if

@@ -16,16 +16,56 @@ const samples_per_fall = 100
 pub type Lag = i128 where -(1 << 64) <= it <= 1 << 63
 
 pub type Timekeeper {
-  delay_limit: Int,
-  margin: Int,
-  latest: Int = Int.min_value(),  // The latest time that was taken.
-  lags: List<Lag> = [],           // Those of the last packets that counted, oldest first.
-  lag_in_use: Lag? = none,        // It's none until a packet counts.
-  last_ask: Int? = none,          // It's none until an ask has given a sample.
+  pub readonly delay_limit: Int,
+  pub readonly margin: Int,
+  pub readonly latest: Int = Int.min_value(),  // The latest time that was taken.
+  pub readonly lag_in_use: Lag? = none,        // It's none until a packet counts.
+  pub readonly last_ask: Int? = none,          // It's none until an ask has given a sample.
+  lags: List<Lag> = [],                        // Those of the last packets that counted.
+
+  // For proofs: the lag of every packet that counted, in order.
+  pub readonly all_lags: ProofOnly<List<Lag>> = proof_only([]),
 }
-  claim if @last_ask is some(time) { time <= @latest }
+  claim @lags == @recent_lags()
+  claim if @last_ask is some(time) { time <= @latest and @lag_in_use is not none }
+  claim (@lag_in_use is none) == @all_lags.is_empty()
+  claim if @last_ask is none and @lag_in_use is some(lag) { is_least(lag, @recent_lags()) }
+
+  // However it moves, the lag in use is never less than that of the quickest packet.
+  claim if @lag_in_use is some(lag) {
+    any other in @all_lags { other <= lag }
+  }
+
+  claim every pub method { @delay_limit == old @delay_limit and @margin == old @margin }
+
+pub spec fn Timekeeper.recent_lags(self) -> [Lag] { @all_lags[max(@all_lags.size - 100, 0)..] }
+
+pub spec fn is_least(lag: Int, lags: [Lag]) -> Bool {
+  any other in lags { other == lag } and every other in lags { lag <= other }
+}
+
+// Whether the lag in use has moved from an earlier one as an ask should move it.
+pub spec fn Timekeeper.has_moved_from(self, earlier: Timekeeper) -> Bool {
+  last_ask = earlier.last_ask else return @lag_in_use == earlier.lag_in_use
+  lag = earlier.lag_in_use else return @lag_in_use is none
+  step = (@latest - last_ask).ceil_div(100)
+  every least in @recent_lags() {
+    if is_least(least, @recent_lags()) {
+      @lag_in_use is some(it)
+        and it == if least >= lag { least } else { lag - min(step, lag - least) }
+    }
+  }
+}
+
+// Whether a position's time has come, going by the lag of any one packet.
+pub spec fn Timekeeper.has_reached(self, position: Int) -> Bool {
+  any lag in @all_lags { position <= @latest - lag - @delay_limit - @margin }
+}
 
 pub fn Timekeeper.new(delay_limit: Int, margin: Int) -> Timekeeper {
+  claim result.delay_limit == delay_limit and result.margin == margin
+  claim result.latest == Int.min_value() and result.all_lags.is_empty() and result.last_ask is none
+
   Timekeeper { delay_limit, margin }
 }
 
@@ -36,14 +76,24 @@ pub fn Timekeeper.point_at(self, time: Int) -> i128? {
 
 // Takes the lag of a packet that counts.
 pub fn Timekeeper.note_packet(edit self, time: Int, stamp: Stamp) {
+  claim @latest == max(time, old @latest) and @last_ask == old @last_ask
+  claim @all_lags == old @all_lags + [i128(@latest) - stamp]
+  claim if @last_ask is not none { @lag_in_use == old @lag_in_use }
+
   @latest = max(time, @latest)
   if @lags.size == window { @lags.remove(0) }
-  @lags.push(i128(@latest) - stamp)
+  lag: Lag = i128(@latest) - stamp
+  @lags.push(lag)
+  @all_lags = proof_only(@all_lags + [lag])
   if @last_ask is none { @lag_in_use = @lags.min() }
 }
 
 // Moves the lag in use, as each ask does before it's answered.
 pub fn Timekeeper.note_ask(edit self, time: Int) {
+  claim @latest == max(time, old @latest) and @all_lags == old @all_lags
+  claim @has_moved_from(old self)
+  claim @last_ask == if old @last_ask is none { none } else { some(@latest) }
+
   @latest = max(time, @latest)
   if @last_ask is some(last_ask) and @lag_in_use is some(lag) and @lags.min() is some(least) {
     fall = (i128(@latest) - last_ask + samples_per_fall - 1) / samples_per_fall
@@ -53,4 +103,9 @@ pub fn Timekeeper.note_ask(edit self, time: Int) {
 }
 
 // Notes that the ask just made gave a sample. From now on, a packet doesn't move the lag in use.
-pub fn Timekeeper.note_playing(edit self) { @last_ask = @latest }
+pub fn Timekeeper.note_playing(edit self) {
+  proved require @lag_in_use is not none
+  claim identical(self, Timekeeper { ..old self, last_ask: @latest })
+
+  @last_ask = @latest
+}
