@@ -3,10 +3,10 @@
 // Times are in samples, by the caller's own clock. They change only how much each answer holds, so
 // the answers always join up into the stream.
 
-import ./packet { Position }
-import ./receiver { Arrival, Audio, BadPacket, Receiver }
+import ./packet { Position, are_carrying, are_covering, header_of }
+import ./receiver { Arrival, Audio, BadPacket, Receiver, is_estimate_from, played_from_stored }
 import ./spread { Settings }
-import ./timed
+import ./timed { header_in, is_timed, plain_in, stamp_in }
 import ./timekeeper { Timekeeper }
 
 pub type Listener {
@@ -16,6 +16,76 @@ pub type Listener {
   receiver: Receiver,  // It has no lead limit of its own, since it doesn't know the time.
   timekeeper: Timekeeper,
   furthest_end: Position = 0,  // Of the groups that a counted packet belongs to.
+
+  // For proofs: every packet that counted, and how many samples were played by hand.
+  pub readonly counted: ProofOnly<List<List<u8>>> = proof_only([]),
+  pub readonly played_by_hand: ProofOnly<Position> = proof_only(0),
+}
+  claim @max_lead >= 0 and @receiver.lead_limit() == Int.max_value()
+  claim @receiver.frame() == @settings.samples_per_packet
+  claim @timekeeper.delay_limit == @settings.delay_limit
+  claim @timekeeper.all_lags.size == @counted.size
+
+  claim every bytes in @counted { is_timed(bytes) and header_in(bytes).end() <= @furthest_end }
+  claim @furthest_end == 0 or any bytes in @counted { header_in(bytes).end() == @furthest_end }
+  claim if @counted.is_empty() { @stored().is_empty() }
+  claim @start() == 0 or (@joins and any plain in @stored() { header_of(plain).start == @start() })
+
+  // Only playing by hand goes beyond the last known group, or gets ahead of the clock. So no packet
+  // brings the position near the end of the longest stream.
+  claim @start() + @played_by_hand <= @position() <= @furthest_end + @played_by_hand
+  claim @furthest_end <= 1 << 61
+  claim @played_by_hand > 0 or @position() == @start() or @timekeeper.has_reached(@position())
+
+  claim every pub method {
+    @settings == old @settings
+      and @max_lead == old @max_lead
+      and @joins == old @joins
+      and @timekeeper.margin == old @timekeeper.margin
+  }
+
+  claim every pub method except [receive] {
+    @counted == old @counted and @stored() == (old self).stored() and @start() == (old self).start()
+  }
+
+pub spec fn Listener.start(self) -> Int { @receiver.start }
+
+// The plain packets inside those that were stored.
+pub spec fn Listener.stored(self) -> [List<u8>] { @receiver.stored }
+
+pub spec fn Listener.lead_limit(self) -> Int { @max_lead }
+
+// Whether some output is the stream from the playing position on: each sample that was stored, in
+// its place, and a marked estimate for each of the others.
+pub spec fn Listener.is_played_as(self, samples: [i16], estimated: [Bool]) -> Bool {
+  estimated.size == samples.size and every i, sample in samples {
+    position = @position() + i
+    if estimated[i] {
+      not are_covering(@stored(), position) and is_estimate_from(@stored(), sample, position)
+    } else {
+      are_carrying(@stored(), position, sample)
+    }
+  }
+}
+
+// The clock's point, once a packet has counted.
+spec fn Listener.point_at(self, time: Int) -> Int? {
+  lag = try @timekeeper.lag_in_use
+  max(time, @timekeeper.latest) - lag - @settings.delay_limit - @timekeeper.margin
+}
+
+spec fn Listener.is_beyond_lead(self, start: Int, time: Int) -> Bool {
+  start - @position() > @max_lead
+    and if @point_at(time) is some(point) { start - point > @max_lead }
+}
+
+// Whether a packet is given on arrival, left within the delay limit, and has a lag that's no more
+// than the margin above that of any packet that has counted.
+spec fn Listener.is_within_margin(self, bytes: [u8], time: Int) -> Bool {
+  first_sample = header_in(bytes).start + header_in(bytes).lane
+  time >= @timekeeper.latest
+    and stamp_in(bytes) - first_sample <= @settings.delay_limit
+    and every lag in @timekeeper.all_lags { time - stamp_in(bytes) - lag <= @timekeeper.margin }
 }
 
 // The oldest samples that were due, and how many more are.
@@ -31,6 +101,9 @@ pub fn Listener.new(
   joins: Bool = false,
 ) -> Listener {
   require margin >= 0, max_lead >= 0
+  claim result.position() == 0 and result.counted.is_empty() and result.played_by_hand == 0
+  claim result.settings == settings and result.lead_limit() == max_lead and result.joins == joins
+  claim result.timekeeper.margin == margin and result.timekeeper.latest == Int.min_value()
 
   timekeeper = Timekeeper(settings.delay_limit, margin)
   Listener { settings, max_lead, joins, receiver: Receiver(settings), timekeeper }
@@ -42,17 +115,76 @@ pub fn Listener.position(self) -> Position { @receiver.position }
 // Takes a timed packet, with the time that it arrived. One that's stored or late counts, and any
 // other changes nothing.
 pub fn Listener.receive(edit self, bytes: [u8], time: Int) -> ignorable Arrival fails BadPacket {
-  arriving = timed.decode(bytes) else fail :malformed
-  if @is_waiting_to_join() {
-    @receiver = Receiver.starting_at(@settings, arriving.shape.start)
+  spec header = header_in(bytes)
+  spec is_joining = old @joins and (old @counted).is_empty() and old @played_by_hand == 0
+
+  claim never panics
+  claim @played_by_hand == old @played_by_hand
+  claim if fails or result == :repeated {
+    identical(self, old self)
+  } else {
+    now = max(time, old @timekeeper.latest)
+    @counted == old @counted + [bytes]
+      and @timekeeper.latest == now
+      and @timekeeper.all_lags == old @timekeeper.all_lags + [i128(now) - stamp_in(bytes)]
+      and @timekeeper.last_ask == old @timekeeper.last_ask
+      and (@timekeeper.last_ask is none or @timekeeper.lag_in_use == old @timekeeper.lag_in_use)
   }
 
-  if arriving.shape.start - @lead_origin(time) > @max_lead { fail :too_early }
+  // Only the packet that it joins at moves the position.
+  claim if is_joining and is_timed(bytes) {
+    succeeds and result == :stored and @start() == header.start and @position() == header.start
+  } else {
+    @start() == (old self).start() and @position() == (old self).position()
+  }
+
+  claim @stored()
+    == if succeeds and result == :stored {
+      (old self).stored() + [plain_in(bytes)]
+    } else {
+      (old self).stored()
+    }
+
+  claim if succeeds {
+    every position: Int {
+      if position >= @position() and header.covers(position) { are_covering(@stored(), position) }
+    }
+  }
+
+  // The reason that it gives is a true one.
+  claim (fails :malformed) == not is_timed(bytes)
+  claim (fails :too_early)
+    == (is_timed(bytes) and not is_joining and (old self).is_beyond_lead(header.start, time))
+  claim if fails :conflicting {
+    any other in @stored() { not header.is_compatible(header_of(other)) }
+  }
+
+  claim if is_timed(bytes) {
+    has_none_due = every position: Int {
+      if position >= @position() { not header.covers(position) }
+    }
+
+    (succeeds and result == :late) == has_none_due
+  }
+
+  // Within the margin, none of a packet's samples has been played before it comes.
+  claim if is_timed(bytes) and @played_by_hand == 0 and (old self).is_within_margin(bytes, time) {
+    every position in @start()..@position() { not header.covers(position) }
+  }
+
+  arriving = timed.decode(bytes) else fail :malformed
+  prove header.covers(header.start + header.lane)
+  if @is_waiting_to_join() {
+    @receiver = Receiver.starting_at(@settings, arriving.shape.start)
+  } else if arriving.shape.start - @lead_origin(time) > @max_lead {
+    fail :too_early
+  }
 
   arrival = @receiver.receive(arriving.plain)
   if arrival != :repeated {
     @timekeeper.note_packet(time, arriving.stamp)
     @furthest_end = max(@furthest_end, arriving.shape.end())
+    @counted = proof_only(@counted + [bytes])
   }
 
   arrival
@@ -70,11 +202,35 @@ fn Listener.lead_origin(self, time: Int) -> i128 {
 // Plays what's due at a time, up to `most` samples. That may be more or fewer than have passed
 // since the last ask.
 pub fn Listener.ask(edit self, time: Int, most: Size) -> Answer {
+  spec given = result.audio.samples.size
+
+  claim never panics
+  claim @position() == (old self).position() + given and @played_by_hand == old @played_by_hand
+  claim (old self).is_played_as(result.audio.samples, result.audio.estimated)
+
+  // What was due is what's before both the clock's point and the furthest end.
+  claim result.more_due >= 0 and given == min(given + result.more_due, most)
+  claim given + result.more_due == match @point_at(time) {
+    some(point) => max(min(point, @furthest_end) - (old self).position(), 0)
+    none => 0
+  }
+
+  claim given + result.more_due == 0
+    or any bytes in @counted { @position() + result.more_due <= header_in(bytes).end() }
+
+  claim @timekeeper.latest == max(time, old @timekeeper.latest)
+  claim @timekeeper.all_lags == old @timekeeper.all_lags
+  claim @timekeeper.has_moved_from(old @timekeeper)
+  claim @timekeeper.last_ask
+    == if given == 0 and old @timekeeper.last_ask is none { none } else { some(@timekeeper.latest) }
+
   @timekeeper.note_ask(time)
   due = @due_at(time)
   count = min(due, most)
   if count > 0 { @timekeeper.note_playing() }
-  Answer { audio: @receiver.play(count), more_due: due - count }
+  audio = @receiver.play(count)
+  proof played_from_stored(old @receiver, audio.samples, audio.estimated)
+  Answer { audio, more_due: due - count }
 }
 
 // Nothing is due beyond the last known group, since the speaker may have stopped there.
@@ -85,14 +241,36 @@ fn Listener.due_at(self, time: Int) -> Position {
 
 // Plays the next `count` samples, whether or not they're due, as at the end of a call whose last
 // groups were lost.
-pub fn Listener.play(edit self, count: Size) -> Audio { @receiver.play(count) }
+pub fn Listener.play(edit self, count: Size) -> Audio {
+  claim result.samples.size == count and (old self).is_played_as(result.samples, result.estimated)
+  claim @position() == (old self).position() + count
+  claim @played_by_hand == old @played_by_hand + count and identical(@timekeeper, old @timekeeper)
+  claim never panics except [packet.advance]
+
+  audio = @receiver.play(count)
+  proof played_from_stored(old @receiver, audio.samples, audio.estimated)
+  @played_by_hand = proof_only(@played_by_hand + count)
+  audio
+}
 
 // Like play, but fills the caller's buffers, which have to be the same size.
 pub fn Listener.play_into(edit self, edit samples: [i16], edit estimated: [Bool]) {
   require estimated.size == samples.size
+  claim (old self).is_played_as(samples, estimated)
+  claim @position() == (old self).position() + samples.size
+  claim @played_by_hand == old @played_by_hand + samples.size
+  claim identical(@timekeeper, old @timekeeper)
+  claim never panics except [packet.advance]
 
   @receiver.play_into(edit samples, edit estimated)
+  proof played_from_stored(old @receiver, samples, estimated)
+  @played_by_hand = proof_only(@played_by_hand + samples.size)
 }
 
 // Bytes for the sender's `hear`, which describe the recent losses. Send one a few times a second.
-pub fn Listener.report(self) -> List<u8> { @receiver.report() }
+pub fn Listener.report(self) -> List<u8> {
+  claim never panics
+  claim result == @receiver.report()
+
+  @receiver.report()
+}
