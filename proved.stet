@@ -1,11 +1,13 @@
 // Rules about whole calls, proved of the real sender and receiver. Users can't import this file.
 
+import ./internals/listener { Answer, Listener }
 import ./internals/losses { could_be_missing }
 import ./internals/packet { are_compatible, are_covering, header_of }
 import ./internals/receiver { Audio, Receiver, is_estimate_from, played_from_stored }
 import ./internals/report { report_in }
 import ./internals/sender { Sender, is_cut_from, sent_is_spoken, short_backlog_can_wait }
 import ./internals/spread { Settings }
+import ./internals/timed { is_timed, plain_in, stamp_in }
 
 // Both ends of a call, and every packet that has left the sender. The methods may be called in any
 // order, so the network may lose, repeat, reorder or hold up any packet, and forge any report.
@@ -89,6 +91,68 @@ pub fn Call.report(self) -> List<u8> {
 
   @receiver.report()
 }
+
+// A call to a listener. Its packets may also arrive at any times, and it may be asked at any.
+pub type TimedCall { sender: Sender, listener: Listener, network: List<List<u8>> }
+  claim every bytes in @network {
+    @sender.sent().has(plain_in(bytes)) and (is_timed(bytes) or stamp_in(bytes) > 1 << 61)
+  }
+
+  claim every bytes in @listener.counted { @sender.sent().has(plain_in(bytes)) }
+  claim every plain in @listener.stored() { @sender.sent().has(plain) }
+
+pub fn TimedCall.new(settings: Settings, margin: Int, max_lead: Int, joins: Bool) -> TimedCall {
+  require margin >= 0, max_lead >= 0
+
+  listener = Listener(settings, margin, max_lead, joins)
+  TimedCall { sender: Sender(settings), listener, network: [] }
+}
+
+pub fn TimedCall.speak(edit self, samples: [i16]) { @sender.push(samples) }
+
+pub fn TimedCall.flush(edit self) { @sender.flush() }
+
+pub fn TimedCall.hear(edit self, bytes: [u8]) {
+  _ = @sender.hear(bytes) catch _ { return }
+}
+
+// With a `next_push`, it sends a packet only if one is due.
+pub fn TimedCall.send(edit self, next_push: Size?) {
+  taken = if next_push is some(count) { @sender.due_packet(count) } else { @sender.next_packet() }
+  proof sent_is_spoken(@sender)
+  if taken is some(plain) { @network.push(@sender.stamp(plain)) }
+}
+
+pub fn TimedCall.deliver(edit self, number: Size, time: Int) {
+  require number < @network.size
+
+  // Only the lead limit refuses a sender's packet, in the first 2^61 samples of a call.
+  claim if stamp_in(@network[number]) <= 1 << 61 { succeeds or fails :too_early }
+
+  proof sent_is_spoken(@sender)
+  @listener.receive(@network[number], time)
+}
+
+pub fn TimedCall.ask(edit self, time: Int, most: Size) -> Answer {
+  spec from = (old @listener).position()
+  spec given = result.audio.samples.size
+
+  // An answer goes on from where the last one ended, and nothing is due that wasn't spoken.
+  claim @listener.position() == from + given and result.audio.estimated.size == given
+  claim given + result.more_due == 0 or from + given + result.more_due <= @sender.spoken.size
+  claim every i, sample in result.audio.samples {
+    if are_covering(@listener.stored(), from + i) {
+      not result.audio.estimated[i] and @sender.spoken.get(from + i) == sample
+    } else {
+      result.audio.estimated[i] and is_estimate_from(@listener.stored(), sample, from + i)
+    }
+  }
+
+  proof sent_is_spoken(@sender)
+  @listener.ask(time, most)
+}
+
+pub fn TimedCall.play(edit self, count: Size) -> Audio { @listener.play(count) }
 
 // One turn of a live call, as README.md describes it, whatever the sender has been through.
 pub fn send_and_speak(edit sender: Sender, next_push: Size, samples: [i16]) {
