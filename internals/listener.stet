@@ -270,7 +270,7 @@ pub fn Listener.play_into(edit self, edit samples: [i16], edit estimated: [Bool]
 // Bytes for the sender's `hear`, which describe the recent losses. Send one a few times a second.
 pub fn Listener.report(self) -> List<u8> {
   claim never panics
-  claim result == @receiver.report()
+  claim @receiver.is_reported_as(result)
 
   @receiver.report()
 }

@@ -506,13 +506,18 @@ spec fn Receiver.counted_to(self) -> Int {
 // What a report is worked out from.
 spec fn Receiver.account(self) -> [Entry] { @losses.entries + gap_entries(@settled, @counted_to()) }
 
-// Bytes for the sender's `hear`, which describe the recent losses. Send one a few times a second.
-pub fn Receiver.report(self) -> List<u8> {
-  claim never panics
-  claim report_in(result) is some(it)
+// Whether some bytes report the position, and the longest recent burst in a true account.
+pub spec fn Receiver.is_reported_as(self, bytes: [u8]) -> Bool {
+  report_in(bytes) is some(it)
     and it.position == @position
     and it.longest_burst == burst_to_report(@account(), @position, @frame())
     and is_true_account(@account(), @stored, @start, @counted_to())
+}
+
+// Bytes for the sender's `hear`, which describe the recent losses. Send one a few times a second.
+pub fn Receiver.report(self) -> List<u8> {
+  claim never panics
+  claim @is_reported_as(result)
 
   // Whatever the rule, the samples that were played and never arrived would fill that many packets.
   claim if report_in(result) is some(it) {
