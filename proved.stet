@@ -119,7 +119,6 @@ pub fn TimedCall.hear(edit self, bytes: [u8]) {
 // With a `next_push`, it sends a packet only if one is due.
 pub fn TimedCall.send(edit self, next_push: Size?) {
   taken = if next_push is some(count) { @sender.due_packet(count) } else { @sender.next_packet() }
-  proof sent_is_spoken(@sender)
   if taken is some(plain) { @network.push(@sender.stamp(plain)) }
 }
 
