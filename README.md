@@ -1,7 +1,7 @@
 # spreader
 A package that scatters neighboring voice samples across several packets, so a lost packet leaves small holes that can be filled from either side.
 
-A `Sender` deals 16-bit mono samples like cards across a group of 1, 2, 4, 8 or 16 packets. That number is the *spread*. A `Receiver` weaves them back together, estimates what's missing, and reports its losses, which set the spread of later groups.
+A `Sender` deals 16-bit mono samples like cards across a group of 1, 2, 4, 8 or 16 packets. That number is the *spread*. A `Receiver` weaves them back together, estimates what's missing, and reports its losses, which set the spread of later groups. A `Listener` does the same, and also works out when to play, by its own clock.
 
     spoken    a b c d e f g h i j k l
     packets   [a e i]  [c g k]  [b f j]  [d h l]    and the second is lost
@@ -46,24 +46,61 @@ fn main() {
 | `receiver.play(count)` | Returns exactly `count` samples, and a mask that's true for each estimate. |
 | `receiver.play_into(edit samples, edit estimated)` | Does the same in your buffers. It never allocates, but it frees each group that it finishes. |
 | `receiver.report()` | Returns bytes for `hear`. A packet that was held up, but still stored, isn't counted as lost. |
-| `is_report(bytes)` | Tells a report from a packet, if they share a socket. |
+| `sender.stamp(packet)` | Returns the packet as a timed one, for a listener. Call it as the packet leaves. |
+| `Listener(settings, margin, max_lead, joins)` | Makes a listener. The last two are optional. |
+| `listener.receive(bytes, time)` | Takes a timed packet and its arrival time, and answers as a receiver does. |
+| `listener.ask(time, most)` | Returns the oldest samples that are due, up to `most`, as `audio`, and how many more are, as `more_due`. |
+| `listener.position()` | Returns the position of the next sample to be played. |
+| `listener.play`, `play_into`, `report` | Do as a receiver's do. Play by hand to finish a call whose last groups were lost. |
+| `is_report(bytes)` | Tells a report from a packet of either kind, if they share a socket. |
 
-**In a live call,** push the microphone's samples as they come (silence too), and after each push send all that's due:
+### A live call
+The two ends have their own clocks, which needn't agree or run at quite the same rate. The speaker pushes the microphone's samples as they come (silence too), and after each push sends all that's due, timed:
 
     sender.push(buffer)
-    while sender.due_packet(largest_buffer_size) is some(packet) { send(packet) }
+    while sender.due_packet(largest_buffer_size) is some(packet) { send(sender.stamp(packet)) }
 
-A *frame* is one packet's worth of time. Start playing once `delay_limit` and the network's worst usual delay have passed since the first sample was spoken, and then play a frame each frame. Send a report back a few times a second. demo/main.stet does all this.
+The other end gives each packet to a listener as it arrives, and asks whenever the sound card wants a buffer. `now` is that end's own time in samples, counted from anywhere.
 
-`play` needs all its samples at once, and the limit doesn't cover that. So if you play in other sizes than a frame, or a group may end partway through a frame (by a flush, or a push of nearly half the limit or more), start later by the length of one `play`.
+    var listener = Listener(settings, margin: 320, max_lead: 160_000, joins: true)
 
+    // When a packet arrives:
+    _ = listener.receive(bytes, now) catch e { Log.line("ignored a packet: {e}") }
+
+    // When the sound card wants a buffer:
+    fit(listener.ask(now, 16_000).audio.samples, edit buffer)
+
+Send `listener.report()` back a few times a second. `live_call` in demo/main.stet does all this.
+
+A packet's *lag* is its arrival time less its stamp. A sample comes due once the least recent lag, the delay limit and the `margin` have passed, so set the margin to the jitter that you want to ride out. The listener follows a lag that falls by playing 1% faster, and one that has risen for 100 packets by waiting. Nothing comes due beyond the last group that it knows of. With `joins: true` it starts at the group of its first packet, and otherwise at sample 0. NOTES.md has the exact rules.
+
+**Fitting an answer to the sound card is your job.** An answer is short or long as the clocks drift. It's empty before the call and during an outage, and then the whole outage comes due at once. So ask for much more than a buffer, or you'll never catch up. demo/card.stet stretches or squeezes an answer that's nearly right, pads a shorter one with silence, and keeps the end of a longer one. A real resampler would sound better.
+
+```stet
+fn fit(samples: [i16], edit buffer: [i16]) {
+  slack = buffer.size / 8
+  newest = samples.last_items(buffer.size + slack)
+  if newest.size >= buffer.size - slack {
+    for i in 0..buffer.size { buffer[i] = newest[i * newest.size / buffer.size] }
+  } else {
+    buffer.fill(0)
+    buffer[..newest.size].copy_from(newest)
+  }
+}
+```
+
+**If both ends share a clock,** plain packets and a `Receiver` will do. A *frame* is one packet's worth of time. Start playing once `delay_limit` and the network's worst usual delay have passed since the first sample was spoken, and then play a frame each frame. `play` needs all its samples at once, and the limit doesn't cover that. So if you play in other sizes than a frame, or a group may end partway through a frame (by a flush, or a push of nearly half the limit or more), start later by the length of one `play`.
+
+### Limits
 **The delay limit** sets the widest spread. A spread of N needs 2N - 1 frames: N to gather its group, and N - 1 more to send it. So spreads of 2, 4, 8 and 16 need limits of 3, 7, 15 and 31 frames.
 
 `due_packet` gives a packet a frame, and hurries them where the limit needs it, as after a flush or when pushes don't line up with frames. If a group can't wait for the next push, it ends the group early. A push that's longer than the limit has already broken it. Pacing `next_packet` yourself, one to a frame, can be late by up to a push, and falls behind for good after a flush unless you send all that's waiting.
 
 **`max_lead`** has to be longer than the listener's wait, or good packets are refused. It also limits what forged packets can cost. At 160,000, a flood of one-sample groups in random order took about 100 MB, and 0.14 ms a packet.
 
-**Your transport** has to keep out damaged and forged packets, and those of other calls, since packets have no checksum or signature. The package doesn't correct drift between the two ends' clocks. The formats are at the tops of internals/packet.stet and internals/report.stet.
+A listener counts `max_lead` from its clock's point, the position that should be playing by now, if that's ahead of what it has played. So a call comes back after an outage. But if the only packet that it has had, or each of the last 100, was held up for longer than `max_lead`, or a slow clock loses that much in one outage, every new packet is `:too_early`. If that goes on, make a new listener that joins.
+
+**Your transport** has to keep out damaged and forged packets, and those of other calls, since packets have no checksum or signature. A forged stamp can move a listener's clock's point, and so its lead limit, and make any amount due. `most` still bounds each answer. The formats are at the tops of internals/packet.stet, internals/timed.stet and internals/report.stet.
 
 ## The demo, and speed
 Build the demo with `stet build demo/main.stet -o tmp/demo`, and run `tmp/demo`. It sends a minute of a synthetic vowel over a network that loses bursts of one to three packets. A dropout is a hole of a frame or more, and clarity is the signal-to-noise ratio.
@@ -74,6 +111,15 @@ Build the demo with `stet build demo/main.stet -o tmp/demo`, and run `tmp/demo`.
      70 ms       4       7.1%         2    30 dB
     150 ms       8       7.1%         2    31 dB
 
+It then runs a ten-minute live call, with the listener's clock slow or fast, up to 10 ms of jitter, a 20 ms margin and no loss. It counts the samples that were heard and estimated, and the answers that were shorter or longer than the sound card's buffer.
+
+       drift    heard  estimated  short  long
+    -500 ppm  9598558          0     38  2867
+    -100 ppm  9598559          0    274  1039
+       0 ppm  9598560          0    433   636
+     100 ppm  9598561          0    700   413
+     500 ppm  9598562          0   1535    85
+
 bench/main.stet is built the same way, and times an hour of 48 kHz voice at each spread. On one core with AVX2, sending takes 0.2 to 0.3 ns a sample, and receiving 0.2 to 0.5 ns, with up to a fifth of the packets lost.
 
 ## What's proved
@@ -83,7 +129,7 @@ The rules about whole calls are in proved.stet. There the network may lose, repe
 - Every sample that arrives in time is played as it was pushed, in its position. The mask marks exactly the other samples.
 - Each pushed sample leaves in just one packet, once its group is full or flushed. A receiver with no `max_lead` never refuses such a packet.
 - Whatever bytes arrive, a well-formed packet that's in time is stored, unless it's a repeat, overlaps a different group or is beyond `max_lead`. Its samples that are still due are then played unchanged. No two groups that overlap are ever stored, and a packet that isn't stored changes nothing. The reason given for a refusal is true.
-- Playing gives exactly as many samples as were asked for, and no packet moves the playing position.
+- Playing gives exactly as many samples as were asked for, and no packet moves a receiver's playing position.
 
 **Estimates**
 - Each estimate that's played is within 1 of the straight line between the nearest samples that have arrived, or of the fade in a long hole. It's never louder than the louder of those two.
@@ -96,21 +142,30 @@ The rules about whole calls are in proved.stet. There the network may lose, repe
 - A sender takes a report just if it's newer than the last, and about samples that were pushed. Groups that haven't begun then get the narrowest spread that's at least twice its burst, and at least 2, as far as the limit allows.
 
 **Reports**
-- A report counts each played sample once, and as lost just if its packet wasn't stored. A stored group is left out until it has finished playing.
-- The report gives the longest recent run of those losses in sending order, in packets, up to 255. A stretch for which nothing came counts as the fewest packets that could carry it. The run is never longer than the missing samples would fill, at a frame each if every stored group was full, and otherwise at one each.
+- A report counts each played sample once, and as lost just if its packet wasn't stored. It counts nothing before the point where a listener joined. A stored group is left out until it has finished playing.
+- The report gives the longest recent run of those losses in sending order, in packets, up to 255. A stretch for which nothing came counts as the fewest packets that could carry it. The run is never longer than the samples missing since sample 0 would fill, at a frame each if every stored group was full, and otherwise at one each.
+
+**Keeping time**
+- Whatever the times, each answer goes on from where playing had got to. It has each stored sample as it was pushed, and a marked estimate for each of the others. Nothing comes due that wasn't spoken.
+- Say that a packet left within the delay limit, is given with a time no earlier than any already taken, and has a lag no more than the margin above that of any packet that has counted. Then none of its samples has been played, unless you've played by hand.
+- The lag in use, the clock's point, what's due and the lead limit follow the rules in NOTES.md exactly. A repeat or a refused packet changes nothing, and the reason given for a refusal is true.
+- A listener that joins starts at the group of its first well-formed packet, unless you've played by hand. No other packet moves the playing position.
+- A stamp is the number of samples pushed. In a call's first 2^61 samples, only the lead limit can refuse a sender's timed packet.
 
 **Crashes**
-- No packet or report can cause a panic, short of running out of memory.
+- No packet, report or time can cause a panic, short of running out of memory.
 
 The proofs rely on Stet's compiler and its standard library. They speak of what was pushed, sent, stored and counted through `ProofOnly` fields, which aren't in the built program.
 
 ## What's only tested
 - That with pushes of a frame and no flush, packets come due one to a frame.
-- That a listener who waits as described above misses nothing on a perfect network.
+- That a receiver which shares the speaker's clock, and waits as described above, misses nothing on a perfect network.
+- That a listener misses nothing as the clocks drift by 500 parts per million, and that a call comes back after an outage.
+- That a second copy of a stored packet is answered `:repeated` until it's late, and so doesn't move a listener's lag.
 - That a reported burst is no longer than a run of packets that were really lost.
 - That losing up to half a group's packets in a row never takes three neighbors, among full groups of one spread.
 - That spreading makes losses less audible, and that the spread narrows again over a whole call once the network is calm.
 
-Whole calls are also compared with slow models of the output and the reports, in tests/model.tests. The speeds above were measured by hand, and nothing checks them.
+Whole calls are also compared with slow models of the output and the reports, in tests/model.tests, and of keeping time, in tests/timing.tests. The speeds above were measured by hand, and nothing checks them.
 
-It's checked at run time that `play_into`'s buffers are the same size, that counts and `max_lead` aren't negative, and that a stream is no longer than 2^62 samples. Each of those is a panic.
+It's checked at run time that `play_into`'s buffers are the same size, that counts, `margin` and `max_lead` aren't negative, and that a stream is no longer than 2^62 samples. Each of those is a panic.

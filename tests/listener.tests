@@ -244,3 +244,18 @@ test "wherever a forged packet makes a listener join, it can still play by hand"
   expect listener.receive(restamped(forged, 1 << 61), 0) == :stored
   expect listener.play(1000).samples.size == 1000 and listener.report()[1] == 7
 }
+
+// This is the open question in NOTES.md, and the way out that README.md gives.
+test "a listener whose lag is out by more than the lead limit has to be replaced" {
+  packets = speak(240_000)
+  var listener = new_listener()
+  expect listener.receive(packets[0], 205_640) == :stored  // It was held up for 200,000.
+  for bytes in packets.filter(bytes => stamp_of(bytes) > 200_640) {
+    _ = listener.ask(stamp_of(bytes) + 5000, plenty)
+    expect listener.receive(bytes, stamp_of(bytes) + 5000) fails :too_early
+  }
+
+  var call = Call(packets.filter(bytes => stamp_of(bytes) >= 230_400), _ => 5000)
+  call.listener = new_listener(joins: true)
+  call.hears(237_000, 800)
+}
