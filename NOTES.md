@@ -1,7 +1,7 @@
 # Notes
 
 ## Open questions
-- Should a listener come back when its clock's point is more than `max_lead` behind the speaker? That happens if the only packet that has counted, or each of the last 100, was held up for longer than `max_lead`, or if a slow clock loses that much in one outage. Every new packet is then too early, and a refused packet changes nothing, so it stays that way. The lead limit is as the ticket gives it, and README.md says to make a new listener that joins.
+- Should a floor that's wider than the delay limit allows be refused? The ticket makes the spread at least the floor, but a floor of 16 with 10 ms packets and a 150 ms limit would then break rule 4. For now it's accepted and reads back as it was set, and the spread stays at the widest that the limit allows, which is 8 there.
 
 ## Rules that must always hold
 1. Every sample that arrives in time is played unchanged, in its original position.
@@ -14,6 +14,7 @@
 8. A report never counts a packet that was stored, and never counts a loss twice.
 9. Keeping time never skips, repeats or changes a sample. A listener's answers, joined up, are the stream from its starting point, and nothing comes due that wasn't spoken.
 10. If the speaker keeps the delay limit, and no two lags differ by more than the margin, a packet given on arrival is in time for all its samples from the starting point on, unless I play by hand or the lead limit refuses it.
+11. No report narrows the spread to less than the floor.
 
 ## Other rules
 - The delay limit covers gathering a group and sending its packets one to a frame. It ends when a packet leaves, so it covers neither the network nor the listener's buffer. Where the limit and that pace conflict, `due_packet` keeps the limit.
@@ -23,7 +24,8 @@
 - Only `max_lead` bounds the groups held. With none, a receiver or a listener keeps a packet however early it is.
 - A hole of up to 15 samples gets a straight line between its neighbors. In a longer one, the sound fades to silence over 16 samples, and back in over the last 16.
 - A group's packets are sent in bit-reversed order, so losing up to half a group's worth in a row never takes three neighboring samples from full groups of the same spread.
-- A sender starts at the widest spread allowed. After a report it uses the narrowest that's at least twice the longest recent burst, and at least 2, as far as the limit allows.
+- Until it has used a report, a sender has the widest spread allowed, whatever its floor. After that it uses the narrowest that's at least twice the last used report's burst, at least 2 and at least the floor, as far as the limit allows.
+- A new floor applies at once to every group that hasn't begun. A group that has begun keeps its spread, by rule 5, and isn't ended early.
 - A packet that still has a sample due when it comes isn't lost, however much of its group was played. One with no sample due is late, and lost.
 - A stretch that was played counts as lost while nothing has come for it. Once a packet of a group is stored, no part of that group counts until it has finished playing, so a report can give a shorter burst than the one before. Then its missing packets count as one each, however short, in sending order, and a burst runs on from one group into the next.
 - What was counted up to the end of a group that has finished playing is final.
@@ -34,5 +36,5 @@
 - A time earlier than one already taken, from an ask or a packet that counted, is treated as that one.
 - Until an ask has given a sample, the lag in use is the least lag of the last 100 packets that counted. After that it moves only at an ask, even one that gives nothing. It rises to that least lag at once, or falls toward it by 1% of the time since the last ask, rounded up.
 - The clock's point is the time less the lag in use, the delay limit and the margin. Unplayed samples before it are due, up to the furthest end of a counted packet's group.
-- A listener's lead limit counts from the playing position, or from the clock's point at the arrival if that's further on. That point doesn't use the arriving packet's own lag.
+- A listener's lead limit counts from the playing position, or from the clock's point at the arrival if that's further on. That point doesn't use the arriving packet's own lag. A listener that's more than `max_lead` behind the speaker refuses every new packet, and has to be replaced by one that joins.
 - A listener that joins starts at the group of its first well-formed packet, unless a sample has been played by hand. Playing 0 samples doesn't stop it joining. Packets of earlier groups are late, and those of its first group that it missed are lost.

@@ -245,7 +245,6 @@ test "wherever a forged packet makes a listener join, it can still play by hand"
   expect listener.play(1000).samples.size == 1000 and listener.report()[1] == 7
 }
 
-// This is the open question in NOTES.md, and the way out that README.md gives.
 test "a listener whose lag is out by more than the lead limit has to be replaced" {
   packets = speak(240_000)
   var listener = new_listener()
