@@ -42,6 +42,7 @@ fn main() {
 | `sender.next_packet()` | Returns the next packet's bytes, if one is waiting, whether or not it's due. |
 | `sender.flush()` | Turns an unfinished group into packets. If the stream has ended, then send every packet that's waiting. |
 | `sender.hear(bytes)` | Takes a report, and ignores one that's old or repeated. |
+| `sender.set_floor(floor)` | Sets the narrowest spread that you want, which `sender.floor` reads back. It fails unless that's 1, 2, 4, 8 or 16. |
 | `receiver.receive(bytes)` | Takes a packet, and says if it was `:stored`, `:repeated` or `:late`. It fails on one that's malformed, overlaps another group or is beyond `max_lead`. |
 | `receiver.play(count)` | Returns exactly `count` samples, and a mask that's true for each estimate. |
 | `receiver.play_into(edit samples, edit estimated)` | Does the same in your buffers. It never allocates, but it frees each group that it finishes. |
@@ -90,6 +91,18 @@ fn fit(samples: [i16], edit buffer: [i16]) {
 ```
 
 **If both ends share a clock,** plain packets and a `Receiver` will do. A *frame* is one packet's worth of time. Start playing once `delay_limit` and the network's worst usual delay have passed since the first sample was spoken, and then play a frame each frame. `play` needs all its samples at once, and the limit doesn't cover that. So if you play in other sizes than a frame, or a group may end partway through a frame (by a flush, or a push of nearly half the limit or more), start later by the length of one `play`.
+
+### A floor under the spread
+After a few calm seconds the spread narrows to 2, so the next burst can take a piece out of a word. If you know that the connection has turned weak, as when a phone leaves Wi-Fi, give the sender a *floor*:
+
+    sender.set_floor(8)  // Spread over at least 8 packets, whatever the reports say.
+    sender.set_floor(1)  // Go by the reports alone again, as a new sender does.
+
+The spread is the floor or what the reports ask for, whichever is wider. Until a report has been used, that's the widest allowed. Set the floor at any time, as often as you like. Raising or lowering it doesn't wait for a report, or change which reports are used, and the other end needn't be told. Any number but 1, 2, 4, 8 or 16 fails with `BadFloor`, and changes nothing.
+
+Two rules outrank the floor:
+- **The delay limit.** A floor that's wider than the limit allows is accepted, and reads back as you set it, but gives only the widest spread allowed. With 10 ms packets, a spread of 8 needs a limit of 150 ms.
+- **A group keeps its spread.** If one has begun, the new floor applies from the next, and `sender.spread` shows it then. To have it apply from the very next sample, call `flush` too.
 
 ### Limits
 **The delay limit** sets the widest spread. A spread of N needs 2N - 1 frames: N to gather its group, and N - 1 more to send it. So spreads of 2, 4, 8 and 16 need limits of 3, 7, 15 and 31 frames.

@@ -33,6 +33,7 @@ pub type Answer = listener.Answer
 pub type BadSettings = spread.BadSettings
 pub type BadPacket = receiver.BadPacket
 pub type BadReport = sender.BadReport
+pub type BadFloor = sender.BadFloor
 
 // Tells a report from a voice packet, plain or timed, for a call in which both come in on one
 // socket.

@@ -12,6 +12,8 @@ pub type Sender {
   settings: Settings,
   pub readonly spread: Spread,  // The spread of the group that's being gathered.
   next_spread: Spread,
+  pub readonly floor: Spread = 1,  // As it was set, even if the delay limit doesn't allow it.
+  reported_spread: Spread,         // What the reports alone would make the next spread.
   latest_report: Position = 0,
   group_start: Position = 0,
   gathered: List<i16> = [],
@@ -132,6 +134,12 @@ pub BadReport is Shown {
   fn text(self) -> Text { "the bytes aren't a loss report" }
 }
 
+pub data BadFloor {}
+
+pub BadFloor is Shown {
+  fn text(self) -> Text { "the floor must be 1, 2, 4, 8 or 16" }
+}
+
 // Until it hears a report, a sender assumes the worst, and spreads as widely as it may.
 pub fn Sender.new(settings: Settings) -> Sender {
   claim result.settings == settings and result.position() == 0 and result.latest_report == 0
@@ -139,7 +147,7 @@ pub fn Sender.new(settings: Settings) -> Sender {
   claim result.spread == 16 or not is_within_limit(settings, 2 * result.spread)
 
   widest = settings.widest_spread()
-  Sender { settings, spread: widest, next_spread: widest }
+  Sender { settings, spread: widest, next_spread: widest, reported_spread: widest }
 }
 
 // How many samples have been pushed.
@@ -353,7 +361,21 @@ pub fn Sender.hear(edit self, bytes: [u8]) -> ignorable Bool fails BadReport {
   heard = report.decode(bytes) else fail BadReport {}
   if heard.position <= @latest_report or heard.position > @position() { return false }
   @latest_report = heard.position
-  @next_spread = heard.spread_needed(@settings.widest_spread())
-  if @gathered.is_empty() { @spread = @next_spread }
+  @choose_spread(@floor, heard.spread_needed(@settings.widest_spread()))
   true
+}
+
+// Sets the narrowest spread for the groups that haven't begun, as far as the delay limit allows.
+// It fails, and changes nothing, unless the floor is 1, 2, 4, 8 or 16.
+pub fn Sender.set_floor(edit self, floor: Int) fails BadFloor {
+  narrowest = Spread.of(floor) else fail BadFloor {}
+  @choose_spread(narrowest, @reported_spread)
+}
+
+// Gives the groups that haven't begun the wider of the two spreads, within the delay limit.
+fn Sender.choose_spread(edit self, floor: Spread, reported: Spread) {
+  @floor = floor
+  @reported_spread = reported
+  @next_spread = min(max(floor, reported), @settings.widest_spread())
+  if @gathered.is_empty() { @spread = @next_spread }
 }

@@ -1,0 +1,117 @@
+// A floor under the spread, as a user sees it.
+
+import spreader { BadFloor, Receiver, Sender, Settings }
+
+const settings = Settings(160, 4960)
+
+// One group of the widest spread.
+const opening = 2560
+
+// Pushes samples whose values are their positions, and takes every packet that's waiting.
+fn speak(edit sender: Sender, count: Size) -> ignorable List<List<u8>> {
+  from = sender.position()
+  sender.push(List.filled_by(count, i => i16(from + i)))
+  var packets = List<List<u8>>()
+  while sender.next_packet() is some(bytes) { packets.push(bytes) }
+  packets
+}
+
+fn report_of(burst: u8, position: Int) -> List<u8> {
+  var bytes: List<u8> = ['R', burst]
+  bytes.put_le64(u64(position))
+  bytes
+}
+
+fn spread_of(bytes: [u8]) -> Int { bytes[1] }
+fn first_sample_of(bytes: [u8]) -> Int { bytes.load_le16(13) }
+
+// A sender that was given a floor before the opening, and has since heard of no losses.
+fn calm_sender(floor: Int) -> Sender {
+  var sender = Sender(settings)
+  sender.set_floor(floor)
+  expect speak(edit sender, opening).size == 16 and sender.spread == 16
+  expect sender.hear(report_of(burst: 0, position: 160))
+  sender
+}
+
+test "the floor starts at 1, and raising or lowering it doesn't wait for a report" {
+  var sender = Sender(settings)
+  speak(edit sender, opening)
+  expect sender.floor == 1 and sender.spread == 16
+  expect sender.hear(report_of(burst: 0, position: 160)) and sender.spread == 2
+
+  sender.set_floor(8)
+  expect sender.floor == 8 and sender.spread == 8
+  expect speak(edit sender, 1280).size == 8
+
+  sender.set_floor(1)
+  expect sender.floor == 1 and sender.spread == 2
+  expect speak(edit sender, 320).size == 2
+}
+
+test "reports widen the spread above the floor, and narrow it only as far as the floor" {
+  var sender = calm_sender(floor: 4)
+  expect sender.spread == 4
+  expect speak(edit sender, 640).map(first_sample_of) == [2560, 2562, 2561, 2563]
+  expect sender.hear(report_of(burst: 3, position: 320)) and sender.spread == 8
+  expect sender.hear(report_of(burst: 1, position: 480)) and sender.spread == 4
+}
+
+test "a floor that isn't a spread is refused" {
+  var sender = calm_sender(floor: 4)
+  speak(edit sender, 640)
+  expect sender.set_floor(each(0, 3, 32, -1, Int.min_value(), Int.max_value())) fails BadFloor {}
+  expect sender.floor == 4 and sender.spread == 4
+}
+
+test "lowering the floor goes back to the last report that was used" {
+  var sender = Sender(settings)
+  sender.set_floor(16)
+  speak(edit sender, opening)
+  expect sender.hear(report_of(burst: 3, position: 320)) and sender.spread == 16
+  expect not sender.hear(report_of(burst: 0, position: 160))
+
+  sender.set_floor(2)
+  expect sender.spread == 8
+  expect not sender.hear(report_of(burst: 0, position: 320)) and sender.spread == 8
+}
+
+test "a floor turns a burst's dropout into holes of one sample" {
+  (has_floor, step) = each((true, 2), (false, 1))
+  var sender = Sender(settings), receiver = Receiver(settings)
+  if has_floor { sender.set_floor(8) }
+  for bytes in speak(edit sender, opening) { receiver.receive(bytes) }
+  sender.hear(report_of(burst: 0, position: 160))
+  packets = speak(edit sender, 1280)
+  for bytes in packets[4..] { receiver.receive(bytes) }
+
+  var expected = List.filled(3840, false)
+  for i in 0..640 { expected[2560 + i * step] = true }
+  expect receiver.play(3840).estimated == expected
+}
+
+test "a floor that the delay limit doesn't allow reads back, and gives the widest spread allowed" {
+  (limit, widest) = each((160, 1), (480, 2), (2399, 4), (2400, 8), (4959, 8))
+  var sender = Sender(Settings(160, limit))
+  sender.set_floor(16)
+  expect speak(edit sender, opening).map(spread_of) == List.filled(16, widest)
+  expect sender.hear(report_of(burst: 0, position: 160))
+  expect sender.floor == 16 and sender.spread == widest
+}
+
+test "a new floor waits for the end of the group that has begun" {
+  (before, after, spreads) = each((2, 4, [2, 2, 4, 4, 4, 4]), (4, 2, [4, 4, 4, 4, 2, 2]))
+  var sender = calm_sender(floor: before)
+  speak(edit sender, 1)
+  sender.set_floor(after)
+  expect sender.floor == after and sender.spread == before and sender.next_packet() is none
+  expect speak(edit sender, 959).map(spread_of) == spreads
+}
+
+test "a flush makes a new floor apply from the next sample" {
+  var sender = calm_sender(floor: 1)
+  speak(edit sender, 160)
+  sender.set_floor(4)
+  sender.flush()
+  expect speak(edit sender, 640).map(first_sample_of) == [2560, 2561, 2720, 2722, 2721, 2723]
+}
