@@ -51,10 +51,11 @@ fn Speaker.hear_of_burst(edit self, burst: Int) {
   @sender.hear(bytes)
 }
 
-test "no sample waits past the limit, whatever the pushes, flushes and reports" (
+test "no sample waits past the limit, whatever the pushes, flushes, reports and floors" (
   seed: u64,
   packet_size: PacketSize,
   frames: Frames,
+  sets_floors: Bool,
 ) {
   var rng = random.new(seed)
   limit = frames * packet_size + rng.below(packet_size)
@@ -63,6 +64,7 @@ test "no sample waits past the limit, whatever the pushes, flushes and reports" 
     speaker.speak(if rng.below(2) == 0 { speaker.buffer } else { rng.below(speaker.buffer) })
     if rng.below(20) == 0 { speaker.sender.flush() }
     if rng.below(4) == 0 { speaker.hear_of_burst(rng.below(7)) }
+    if sets_floors and rng.below(4) == 0 { speaker.sender.set_floor(1 << rng.below(5)) }
   }
 
   expect 0 < speaker.longest_wait <= limit
@@ -72,6 +74,7 @@ test "with pushes of a frame, packets come due one to a frame, as soon as they'r
   seed: u64,
   packet_size: PacketSize,
   frames: Frames,
+  sets_floors: Bool,
 ) {
   var rng = random.new(seed)
   var speaker = Speaker(Settings(packet_size, frames * packet_size), packet_size)
@@ -82,6 +85,7 @@ test "with pushes of a frame, packets come due one to a frame, as soon as they'r
     due = speaker.speak(packet_size)
     expect if expected is some(bytes) { due == [bytes] } else { due.is_empty() }
     if rng.below(4) == 0 { speaker.hear_of_burst(rng.below(7)) }
+    if sets_floors and rng.below(4) == 0 { speaker.sender.set_floor(1 << rng.below(5)) }
   }
 }
 

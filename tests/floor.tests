@@ -1,5 +1,6 @@
 // A floor under the spread, as a user sees it.
 
+import random
 import spreader { BadFloor, Receiver, Sender, Settings }
 
 const settings = Settings(160, 4960)
@@ -114,4 +115,96 @@ test "a flush makes a new floor apply from the next sample" {
   sender.set_floor(4)
   sender.flush()
   expect speak(edit sender, 640).map(first_sample_of) == [2560, 2561, 2720, 2722, 2721, 2723]
+}
+
+test "a floor of 8 takes the six dropouts out of a minute's call with a burst every ten seconds" {
+  (floor, expected) = each((1, 6), (8, 0))
+  weak = Settings(160, 2400)
+  var sender = Sender(weak), receiver = Receiver(weak), estimated = List<Bool>()
+  sender.set_floor(floor)
+  for tick in 1..=6000 {
+    sender.push([1; 160])
+    while sender.due_packet(160) is some(bytes) {
+      if not (900 <= tick % 1000 < 904) { receiver.receive(bytes) }
+    }
+
+    if tick >= 15 { estimated.extend(receiver.play(160).estimated) }
+    if tick % 25 == 0 { sender.hear(receiver.report()) }
+  }
+
+  expect estimated.chunks_by(it => it).filter(run => run[0] and run.size >= 160).size == expected
+}
+
+// The rules for the spread, a sample at a time, for packets of one sample.
+type Model {
+  limit: Int,
+  floor: Int = 1,
+  burst: Int? = none,  // That of the last report that was used.
+  reported: Int = 0,
+  pushed: Int = 0,
+  group: List<Int> = [],  // The spread that was wanted as each sample of this group was pushed.
+}
+
+fn Model.wanted(self) -> Int {
+  allowed = [1, 2, 4, 8, 16].filter(spread => 2 * spread - 1 <= @limit)
+  for spread in allowed {
+    if @burst is some(burst) and spread >= max(2, 2 * burst) and spread >= @floor { return spread }
+  }
+
+  allowed[allowed.size - 1]
+}
+
+fn Model.hear(edit self, burst: Int, position: Int) -> Bool {
+  if not (@reported < position <= @pushed) { return false }
+  @burst = burst
+  @reported = position
+  true
+}
+
+// Returns the spread of each packet that's made.
+fn Model.push(edit self, count: Int) -> List<Int> {
+  var spreads = List<Int>()
+  for _ in 0..count {
+    @pushed += 1
+    @group.push(@wanted())
+    if @group.size == @group[0] {
+      spreads.grow_by(@group.size, @group[0])
+      @group.clear()
+    }
+  }
+
+  spreads
+}
+
+type Frames = Int where 1 <= it <= 40
+
+test "the spread agrees with the model, whatever the order of pushes, reports and floors" (
+  seed: u64,
+  limit: Frames,
+) {
+  var rng = random.new(seed), sender = Sender(Settings(1, limit)), model = Model { limit }
+  for _ in 0..200 {
+    match rng.below(3) {
+      0 => {
+        count = rng.below(20)
+        expect speak(edit sender, count).map(spread_of) == model.push(count)
+      }
+      1 => {
+        (burst, position) = (rng.below(7), max(sender.position() + 2 - rng.below(20), 0))
+        expect sender.hear(report_of(u8(burst), position)) == model.hear(burst, position)
+      }
+      else => {
+        floor = rng.below(19) - 1
+        if floor is 1 | 2 | 4 | 8 | 16 {
+          sender.set_floor(floor)
+          model.floor = floor
+        } else {
+          expect sender.set_floor(floor) fails BadFloor {}
+        }
+      }
+    }
+
+    expect sender.floor == model.floor
+    expect sender.spread == (model.group.first() else model.wanted())
+  }
 }

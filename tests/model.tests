@@ -81,6 +81,7 @@ test "a call over a network that loses, repeats and reorders agrees with the mod
   packet_size: PacketSize,
   limit: Frames,
   loss: Percent,
+  sets_floors: Bool,
 ) {
   var rng = random.new(seed)
   settings = Settings(packet_size, limit * packet_size)
@@ -96,6 +97,7 @@ test "a call over a network that loses, repeats and reorders agrees with the mod
     if is_over or rng.below(50) == 0 { sender.flush() }
     if rng.below(8) == 0 { sender.hear(receiver.report()) }
     if rng.below(8) == 0 { sender.hear(forged_report(edit rng, sender)) }
+    if sets_floors and rng.below(8) == 0 { sender.set_floor(1 << rng.below(5)) }
 
     while sender.next_packet() is some(bytes) {
       if rng.below(100) >= loss { in_flight.push(bytes) }
