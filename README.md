@@ -148,11 +148,13 @@ The rules about whole calls are in proved.stet. There the network may lose, repe
 - Each estimate that's played is within 1 of the straight line between the nearest samples that have arrived, or of the fade in a long hole. It's never louder than the louder of those two.
 
 **Delay and spread**
-- If all that's due is taken after each push, no sample waits longer than `delay_limit`, counting its time in the microphone's buffer. That holds for any limit, flushes and reports, as long as each push is at most the `next_push` given before it, and that's at most the limit. Time is counted in samples pushed, so it leaves out the network.
+- If all that's due is taken after each push, no sample waits longer than `delay_limit`, counting its time in the microphone's buffer. That holds for any limit, flushes, reports and floors, as long as each push is at most the `next_push` given before it, and that's at most the limit. Time is counted in samples pushed, so it leaves out the network.
 - If instead `next_packet` is called each time that the pushes complete a frame, and emptied after each flush, a sample leaves no later than the end of the push in which it reaches the limit.
 - However packets are taken, none has a spread whose 2N - 1 frames exceed the limit.
 - Two packets that leave are of the same group, with the same spread, or their groups don't overlap. A group's packets have the spread that was set when its first sample was pushed, and leave in bit-reversed order.
-- A sender takes a report just if it's newer than the last, and about samples that were pushed. Groups that haven't begun then get the narrowest spread that's at least twice its burst, and at least 2, as far as the limit allows.
+- A sender takes a report just if it's newer than the last, and about samples that were pushed. The report asks for the narrowest spread that's at least twice its burst, and at least 2, as far as the limit allows.
+- Groups that haven't begun get what the last report taken asked for, or the floor if that's wider, as far as the limit allows. Before any report, they get the widest allowed. No report narrows the spread to less than the floor.
+- The floor starts at 1, and changes only when you set it to 1, 2, 4, 8 or 16. Any other number is refused, and changes nothing. Setting it changes nothing else but the spread of groups that haven't begun.
 
 **Reports**
 - A report counts each played sample once, and as lost just if its packet wasn't stored. It counts nothing before the point where a listener joined. A stored group is left out until it has finished playing.
@@ -166,7 +168,7 @@ The rules about whole calls are in proved.stet. There the network may lose, repe
 - A stamp is the number of samples pushed. In a call's first 2^61 samples, only the lead limit can refuse a sender's timed packet.
 
 **Crashes**
-- No packet, report or time can cause a panic, short of running out of memory.
+- No packet, report, floor or time can cause a panic, short of running out of memory.
 
 The proofs rely on Stet's compiler and its standard library. They speak of what was pushed, sent, stored and counted through `ProofOnly` fields, which aren't in the built program.
 
@@ -177,8 +179,8 @@ The proofs rely on Stet's compiler and its standard library. They speak of what 
 - That a second copy of a stored packet is answered `:repeated` until it's late, and so doesn't move a listener's lag.
 - That a reported burst is no longer than a run of packets that were really lost.
 - That losing up to half a group's packets in a row never takes three neighbors, among full groups of one spread.
-- That spreading makes losses less audible, and that the spread narrows again over a whole call once the network is calm.
+- That spreading makes losses less audible, that a floor of 8 stops bursts of four packets causing dropouts, and that the spread narrows again over a whole call once the network is calm.
 
-Whole calls are also compared with slow models of the output and the reports, in tests/model.tests, and of keeping time, in tests/timing.tests. The speeds above were measured by hand, and nothing checks them.
+Whole calls are also compared with slow models of the output and the reports, in tests/model.tests, of the spread, in tests/floor.tests, and of keeping time, in tests/timing.tests. The speeds above were measured by hand, and nothing checks them.
 
 It's checked at run time that `play_into`'s buffers are the same size, that counts, `margin` and `max_lead` aren't negative, and that a stream is no longer than 2^62 samples. Each of those is a panic.

@@ -30,6 +30,10 @@ pub fn Call.hear(edit self, bytes: [u8]) {
   _ = @sender.hear(bytes) catch _ { return }
 }
 
+pub fn Call.set_floor(edit self, floor: Int) {
+  @sender.set_floor(floor) catch _ { return }
+}
+
 pub fn Call.send(edit self) {
   // Two packets that have left are of one group, with one spread, or else don't overlap.
   claim are_compatible(@network)
@@ -116,6 +120,10 @@ pub fn TimedCall.hear(edit self, bytes: [u8]) {
   _ = @sender.hear(bytes) catch _ { return }
 }
 
+pub fn TimedCall.set_floor(edit self, floor: Int) {
+  @sender.set_floor(floor) catch _ { return }
+}
+
 // With a `next_push`, it sends a packet only if one is due.
 pub fn TimedCall.send(edit self, next_push: Size?) {
   taken = if next_push is some(count) { @sender.due_packet(count) } else { @sender.next_packet() }
@@ -165,13 +173,13 @@ pub fn send_and_speak(edit sender: Sender, next_push: Size, samples: [i16]) {
 }
 
 // What can happen at the sender in a live call.
-pub type Event = speak(List<i16>) | hear(List<u8>) | pause
+pub type Event = speak(List<i16>) | hear(List<u8>) | set_floor(Int) | pause
 
 // A caller that paces itself with `next_packet`: it takes one each time that the samples it has
 // pushed complete a frame, and at a pause it flushes and takes them all. It returns the sender.
 //
-// Whatever the reports say, each sample leaves straight after the push in which it reaches the
-// limit, if not before. So it can be late by the rest of that push.
+// Whatever the reports and floors, each sample leaves straight after the push in which it reaches
+// the limit, if not before. So it can be late by the rest of that push.
 pub fn send_by_frames(settings: Settings, events: [Event]) -> Sender {
   claim result.has_sent_all_older_than(settings.delay_limit)
 
@@ -197,6 +205,7 @@ pub fn send_by_frames(settings: Settings, events: [Event]) -> Sender {
         }
       }
       :hear(bytes) => _ = sender.hear(bytes) catch _ { continue }
+      :set_floor(floor) => sender.set_floor(floor) catch _ { continue }
       :pause => {
         sender.flush()
         while sender.next_packet() is not none {

@@ -37,7 +37,11 @@ pub type Sender {
     @group_start - header_of(bytes).start <= @longest_group() + @frames(@outbox.size - 1 - i)
   }
 
-  // Each group begins with the spread that the latest report asked for, and then keeps it.
+  // The next spread is the floor or what the reports ask for, whichever is wider, within the limit.
+  claim is_within_limit(@settings, @reported_spread)
+  claim @next_spread == max(@allowed_floor(), @reported_spread)
+
+  // Each group begins with that spread, and then keeps it.
   claim if @gathered.is_empty() { @spread == @next_spread }
   claim every pub method {
     if old @gathered.size > 0 and @group_start == old @group_start { @spread == old @spread }
@@ -47,8 +51,10 @@ pub type Sender {
   claim every pub method { @has_spreads_set_by(old self) }
 
   claim every pub method { @settings == old @settings }
+  claim every pub method except [set_floor] { @floor == old @floor }
+  claim every pub method except [hear, set_floor] { @next_spread == old @next_spread }
   claim every pub method except [hear] {
-    @next_spread == old @next_spread and @latest_report == old @latest_report
+    @reported_spread == old @reported_spread and @latest_report == old @latest_report
   }
 
 // The packets that have left, in order.
@@ -58,6 +64,9 @@ pub spec fn Sender.sent(self) -> [List<u8>] { @made[..@made.size - @outbox.size]
 spec fn Sender.frames(self, count: Int) -> Int { count * @settings.samples_per_packet }
 
 spec fn Sender.longest_group(self) -> Int { @frames(@settings.widest_spread()) }
+
+// The floor, as far as the delay limit allows.
+spec fn Sender.allowed_floor(self) -> Int { min(@floor, @settings.widest_spread()) }
 
 pub spec fn Sender.has_settings(self, settings: Settings) -> Bool { @settings == settings }
 
@@ -145,6 +154,7 @@ pub fn Sender.new(settings: Settings) -> Sender {
   claim result.settings == settings and result.position() == 0 and result.latest_report == 0
   claim result.spoken.is_empty() and result.sent().is_empty() and result.backlog() == 0
   claim result.spread == 16 or not is_within_limit(settings, 2 * result.spread)
+  claim result.floor == 1 and result.reported_spread == result.spread
 
   widest = settings.widest_spread()
   Sender { settings, spread: widest, next_spread: widest, reported_spread: widest }
@@ -208,6 +218,7 @@ fn Sender.close_group(edit self, last: [i16]) {
   }
 
   claim @settings == old @settings
+  claim @floor == old @floor and @reported_spread == old @reported_spread
   claim @next_spread == old @next_spread and @latest_report == old @latest_report
 
   @gathered.extend(last)
@@ -355,8 +366,12 @@ pub fn Sender.hear(edit self, bytes: [u8]) -> ignorable Bool fails BadReport {
   }
 
   claim if succeeds and result and report_in(bytes) is some(it) {
-    @latest_report == it.position and suits_burst(@settings, @next_spread, it.longest_burst)
+    @latest_report == it.position and suits_burst(@settings, @reported_spread, it.longest_burst)
   }
+
+  // No report narrows the spread to less than the floor, even one that the limit doesn't allow.
+  claim if @spread < old @spread { @spread >= @floor }
+  claim if @next_spread < old @next_spread { @next_spread >= @floor }
 
   heard = report.decode(bytes) else fail BadReport {}
   if heard.position <= @latest_report or heard.position > @position() { return false }
@@ -368,12 +383,25 @@ pub fn Sender.hear(edit self, bytes: [u8]) -> ignorable Bool fails BadReport {
 // Sets the narrowest spread for the groups that haven't begun, as far as the delay limit allows.
 // It fails, and changes nothing, unless the floor is 1, 2, 4, 8 or 16.
 pub fn Sender.set_floor(edit self, floor: Int) fails BadFloor {
+  claim never panics
+  claim succeeds == (floor is 1 | 2 | 4 | 8 | 16)
+  claim if succeeds { @floor == floor } else { identical(self, old self) }
+  claim if succeeds and is_within_limit(@settings, floor) { @next_spread >= floor }
+  claim identical(self, Sender {
+    ..old self,
+    floor: @floor,
+    spread: @spread,
+    next_spread: @next_spread,
+  })
+
   narrowest = Spread.of(floor) else fail BadFloor {}
   @choose_spread(narrowest, @reported_spread)
 }
 
 // Gives the groups that haven't begun the wider of the two spreads, within the delay limit.
 fn Sender.choose_spread(edit self, floor: Spread, reported: Spread) {
+  proved require is_within_limit(@settings, reported)
+
   @floor = floor
   @reported_spread = reported
   @next_spread = min(max(floor, reported), @settings.widest_spread())
