@@ -75,6 +75,8 @@ Send `listener.report()` back a few times a second. `live_call` in demo/main.ste
 
 A packet's *lag* is its arrival time less its stamp. A sample comes due once the least recent lag, the delay limit and the `margin` have passed, so set the margin to the jitter that you want to ride out. The listener follows a lag that falls by playing 1% faster, and one that has risen for 100 packets by waiting. Nothing comes due beyond the last group that it knows of. With `joins: true` it starts at the group of its first packet, and otherwise at sample 0. NOTES.md has the exact rules.
 
+**Catching up is slow.** When a long hold-up ends, each second of it takes 100 seconds to catch up. Each ask rounds its 1% up to a whole sample, so it can be sooner: 80 seconds if you ask every 160 samples.
+
 **Fitting an answer to the sound card is your job.** An answer is short or long as the clocks drift. It's empty before the call and during an outage, and then the whole outage comes due at once. So ask for much more than a buffer, or you'll never catch up. demo/card.stet stretches or squeezes an answer that's nearly right, pads a shorter one with silence, and keeps the end of a longer one. A real resampler would sound better.
 
 ```stet

@@ -102,6 +102,23 @@ test "when the lag falls, the listener catches up by 1%" {
   }
 }
 
+test "a hold-up of a second takes 100 seconds to catch up, or less if each ask rounds up" {
+  set_time_limit(120s)
+  (ask_every, seconds) = each((200, 100), (160, 80))
+
+  // At 16 kHz, packets are a second late until the hold-up ends, and lets them all through.
+  ended = 69_000
+  var call = Call(speak(1_700_000), stamp => (ended - stamp).clamp(5000, 21_000))
+  var now = ended - 200 * ask_every
+  while call.listener.position() < now - 6440 {
+    now += ask_every
+    expect not call.ask(now).audio.estimated.has(true)
+  }
+
+  // The ask at the moment that it ends has already begun to catch up.
+  expect now + ask_every - ended == seconds * 16_000
+}
+
 test "when the lag has risen for 100 packets, the listener falls back at once" {
   var call = Call(speak(48_000), stamp => if stamp < 16_000 { 5000 } else { 5100 })
   for now in 6600..50_000 by 160 {
