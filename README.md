@@ -109,7 +109,7 @@ Two rules outrank the floor:
 ### Limits
 **The delay limit** sets the widest spread. A spread of N needs 2N - 1 frames: N to gather its group, and N - 1 more to send it. So spreads of 2, 4, 8 and 16 need limits of 3, 7, 15 and 31 frames.
 
-`due_packet` gives a packet a frame, and hurries them where the limit needs it, as after a flush or when pushes don't line up with frames. If a group can't wait for the next push, it ends the group early. A push that's longer than the limit has already broken it. Pacing `next_packet` yourself, one to a frame, can be late by up to a push, and falls behind for good after a flush unless you send all that's waiting.
+`due_packet` gives a packet a frame, and hurries them where the limit needs it, as after a flush or when pushes don't line up with frames. If a group can't wait for the next push, it ends the group early. A push that's longer than the limit has already broken it. Pacing `next_packet` yourself, one to a frame, can be late by up to a push. After a flush, it falls behind for good unless you send all that's waiting, and by up to a frame unless you count frames from the flush.
 
 **`max_lead`** has to be longer than the listener's wait, or good packets are refused. It also limits what forged packets can cost. At 160,000, a flood of one-sample groups in random order took about 100 MB, and 0.14 ms a packet.
 
@@ -138,10 +138,10 @@ It then runs a ten-minute live call, with the listener's clock slow or fast, up 
 bench/main.stet is built the same way, and times an hour of 48 kHz voice at each spread. On one core with AVX2, sending takes 0.2 to 0.3 ns a sample, and receiving 0.2 to 0.5 ns, with up to a fifth of the packets lost.
 
 ## What's proved
-The rules about whole calls are in proved.stet. There the network may lose, repeat, reorder and hold up packets, and forge reports, but it doesn't forge or damage packets.
+The rules that compare what's played with what was pushed assume that both ends have the same settings, and that no packet is forged or damaged. The network may still lose, repeat, reorder and hold up packets, and forge reports. Those rules are in proved.stet.
 
 **Samples**
-- Every sample that arrives in time is played as it was pushed, in its position. The mask marks exactly the other samples.
+- Every sample that arrives in time is played as it was pushed, in its position, unless `max_lead` refuses its packet. The mask marks exactly the other samples.
 - Each pushed sample leaves in just one packet, once its group is full or flushed. A receiver with no `max_lead` never refuses such a packet.
 - Whatever bytes arrive, a well-formed packet that's in time is stored, unless it's a repeat, overlaps a different group or is beyond `max_lead`. Its samples that are still due are then played unchanged. No two groups that overlap are ever stored, and a packet that isn't stored changes nothing. The reason given for a refusal is true.
 - Playing gives exactly as many samples as were asked for, and no packet moves a receiver's playing position.
@@ -150,21 +150,23 @@ The rules about whole calls are in proved.stet. There the network may lose, repe
 - Each estimate that's played is within 1 of the straight line between the nearest samples that have arrived, or of the fade in a long hole. It's never louder than the louder of those two.
 
 **Delay and spread**
-- If all that's due is taken after each push, no sample waits longer than `delay_limit`, counting its time in the microphone's buffer. That holds for any limit, flushes, reports and floors, as long as each push is at most the `next_push` given before it, and that's at most the limit. Time is counted in samples pushed, so it leaves out the network.
-- If instead `next_packet` is called each time that the pushes complete a frame, and emptied after each flush, a sample leaves no later than the end of the push in which it reaches the limit.
+
+A wait is counted in samples pushed. So it leaves out the network, and any time in which you push nothing. Before you stop pushing, flush and send every packet that's waiting.
+- If all that's due is taken after each push, no sample waits longer than `delay_limit`, counting its time in the microphone's buffer. That holds for any limit, flushes, reports and floors, as long as no push is longer than the `next_push` given before it, and `next_push` is within the limit.
+- If you pace `next_packet` yourself, a sample leaves by the end of the push in which it reaches the limit. For that, call it once for each frame that you push. After a flush, take every waiting packet, and start counting frames again from there.
 - However packets are taken, none has a spread whose 2N - 1 frames exceed the limit.
 - Two packets that leave are of the same group, with the same spread, or their groups don't overlap. A group's packets have the spread that was set when its first sample was pushed, and leave in bit-reversed order.
-- A sender takes a report just if it's newer than the last, and about samples that were pushed. The report asks for the narrowest spread that's at least twice its burst, and at least 2, as far as the limit allows.
+- A sender takes every report that's newer than the last and about samples that were pushed, and no other. The report asks for the narrowest spread that's at least twice its burst, and at least 2, as far as the limit allows.
 - Groups that haven't begun get what the last report taken asked for, or the floor if that's wider, as far as the limit allows. Before any report, they get the widest allowed. No report narrows the spread to less than the floor.
 - The floor starts at 1, and changes only when you set it to 1, 2, 4, 8 or 16. Any other number is refused, and changes nothing. Setting it changes nothing else but the spread of groups that haven't begun.
 
 **Reports**
-- A report counts each played sample once, and as lost just if its packet wasn't stored. It counts nothing before the point where a listener joined. A stored group is left out until it has finished playing.
-- The report gives the longest recent run of those losses in sending order, in packets, up to 255. A stretch for which nothing came counts as the fewest packets that could carry it. The run is never longer than the samples missing since sample 0 would fill, at a frame each if every stored group was full, and otherwise at one each.
+- A report counts each played sample once: as arrived if its packet was stored, and otherwise as lost. It counts nothing before the point where a listener joined. A stored group is left out until it has finished playing.
+- The report gives the longest recent run of those losses in sending order, in packets, up to 255. A stretch for which nothing came counts as the fewest packets that could carry it.
 
 **Keeping time**
 - Whatever the times, each answer goes on from where playing had got to. It has each stored sample as it was pushed, and a marked estimate for each of the others. Nothing comes due that wasn't spoken.
-- Say that a packet left within the delay limit, is given with a time no earlier than any already taken, and has a lag no more than the margin above that of any packet that has counted. Then none of its samples has been played, unless you've played by hand.
+- A packet is in time for all its samples from the listener's starting point on, if it left within the delay limit, and its lag is at most the margin above the least lag of the whole call so far. That assumes that the times you give never go back, and that you haven't played by hand. A listener's clock that runs fast uses the margin up (20 ms in 200 seconds, at 100 parts per million), and from then on this is only tested.
 - The lag in use, the clock's point, what's due and the lead limit follow the rules in NOTES.md exactly. A repeat or a refused packet changes nothing, and the reason given for a refusal is true.
 - A listener that joins starts at the group of its first well-formed packet, unless you've played by hand. No other packet moves the playing position.
 - A stamp is the number of samples pushed. In a call's first 2^61 samples, only the lead limit can refuse a sender's timed packet.
@@ -175,7 +177,7 @@ The rules about whole calls are in proved.stet. There the network may lose, repe
 The proofs rely on Stet's compiler and its standard library. They speak of what was pushed, sent, stored and counted through `ProofOnly` fields, which aren't in the built program.
 
 ## What's only tested
-- That with pushes of a frame and no flush, packets come due one to a frame.
+- That with pushes of a frame and no flush, packets come due one to a frame. It's tested only with a `next_push` of a frame, and REVIEWS.md has a larger one for which it fails.
 - That a receiver which shares the speaker's clock, and waits as described above, misses nothing on a perfect network.
 - That a listener misses nothing as the clocks drift by 500 parts per million, and that a call comes back after an outage.
 - That a second copy of a stored packet is answered `:repeated` until it's late, and so doesn't move a listener's lag.
