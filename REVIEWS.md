@@ -29,3 +29,28 @@ These follow the rules in NOTES.md, but could hurt a user. Each is a minute's ca
 - **Should copies of packets that were already played count?** A healthy call got 100 copies from 3 s earlier in one go, as an old link might deliver after a phone leaves Wi-Fi. It went silent for 3 s, and 40 s later was still 2.5 s further behind. With copies from 12 s earlier, it refused every later packet, though no new packet had been held up.
 - **Should a listener that doesn't join come back from an outage at the very start?** With the first 11 s lost, it refused all 4,900 packets that came, and played nothing. README.md's exceptions to "a call comes back after an outage" leave this one out.
 - **Should a short pause in the microphone cost speech?** README.md says to push silence too. When the speaker pushed nothing for 1 s, 8,000 samples were estimated, on a network that lost nothing.
+
+## 2027-01-08, a second review, at fac34fd
+
+### What I tried
+I looked where the review above didn't. The code is the same, so its first bug is still open.
+- README.md's advice for ends that share a clock, in 30,000 random calls whose pushes don't line up with frames. It found the bug below.
+- 2,000 random live calls, with packets of 80 to 4,095 samples, floors, jitter, and drift of up to 500 parts per million. With a margin that covered the jitter and the drift, every sample was heard unchanged.
+- 1,200,000 reports against the packets that were really lost. None gave too long a burst, and with no flushes none gave too short a one. At each spread, a burst was remembered for 250 to 500 frames, and losing half a group never took three neighbors.
+- The tests in tests/, as JavaScript, as Wasm and optimized. All 56 passed each way.
+- The benchmark before and after the floor. The checksums were the same, and so were the times, within the machine's noise. A 24-hour call took 2 s, and no more memory than a minute's.
+- Sound cards that ask unevenly, a lag that rises, and two listeners to one sender.
+
+### Bugs
+**1. With a short limit, following README.md's "If both ends share a clock" loses up to half of the speech on a perfect network.**
+- Input: `Settings(480, 480)`, which is 10 ms packets and a 10 ms limit at 48 kHz. Every 64 samples, the speaker pushes 64 and gives all of `due_packet(64)` straight to a `Receiver`. There's no flush, loss or delay. The receiver plays 480 at time 480, and every 480 after that.
+- Right answer: nothing is estimated. README.md says to start once `delay_limit` has passed, and to start later only for other sizes of `play`, a flush, or "a push of nearly half the limit or more". These pushes are 13% of the limit. It also lists as tested that a receiver which waits as described "misses nothing on a perfect network".
+- What it did: the first plays had 32, 64, 96, 128 and 160 samples estimated. Over a minute, 1,247,488 of 2,880,000 were (43%), in holes of up to 416. All 6,428 packets were answered `:stored`.
+- Also seen with pushes of 128 (30% estimated), with `Settings(160, 160)` and pushes of 7 (47%), and at a spread of 2, with `Settings(441, 1323)` and pushes of 512 (8%). In the random calls, the smallest push that lost samples was 3% of the limit where the widest spread is 1, 37% where it's 2, and 45% or more where it's wider.
+- Starting one frame later lost nothing in any of these calls.
+
+### For the owner to decide
+These break no stated rule, but could hurt a user. Each is a minute's call with `Settings(160, 2400)` and README.md's listener, asked for buffers of 160.
+- **Should README.md's live call cope with a sound card that asks unevenly?** I read `now` from the clock at each ask, and used README.md's `fit`, on a perfect network. With each ask up to 3 ms late, 2,044 of 5,979 buffers were cut or padded with silence. With a card that wants two buffers together every 20 ms, `fit` threw away 44% of the speech, and half of what was played was silence. The listener's answers were right, and their masks showed nothing. The demo only asks at exact times, and README.md doesn't say that they need to be.
+- **Should one sender serve several listeners?** README.md doesn't rule it out, and a family's call may have three people. One listener lost four packets in every 101, and had 1 dropout. When the sender also heard reports from a second listener that lost nothing, the first had 24, as each clean report narrowed the spread again.
+- **Should README.md warn that a floor makes a rise in lag cost more?** A phone that leaves Wi-Fi is the ticket's reason for a floor, and its lag may rise too. With no loss, a rise of 200 ms cost 8,000 estimated samples with no floor, and 14,560 with a floor of 8. A rise of 50 ms cost none with no floor, and 792 with it.
