@@ -1,8 +1,5 @@
 # Notes
 
-## Open questions
-- Should a floor that's wider than the delay limit allows be refused? The ticket makes the spread at least the floor, but a floor of 16 with 10 ms packets and a 150 ms limit would then break rule 4. For now it's accepted and reads back as it was set, and the spread stays at the widest that the limit allows, which is 8 there.
-
 ## Rules that must always hold
 1. Every sample that arrives in time is played unchanged, in its original position.
 2. `play` gives exactly as many samples as I ask for, whatever was lost, repeated or reordered.
