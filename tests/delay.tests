@@ -45,10 +45,14 @@ test "the limit holds for a speaker who goes on after each flush" {
 type PacketSize = Int where 1 <= it <= 40
 type Frames = Int where 1 <= it <= 40
 
-fn Speaker.hear_of_burst(edit self, burst: Int) {
+fn report_of(burst: Int, position: Int) -> List<u8> {
   var bytes: List<u8> = ['R', u8(burst)]
-  bytes.put_le64(u64(@sender.position()))
-  @sender.hear(bytes)
+  bytes.put_le64(u64(position))
+  bytes
+}
+
+fn Speaker.hear_of_burst(edit self, burst: Int) {
+  @sender.hear(report_of(burst, @sender.position()))
 }
 
 test "no sample waits past the limit, whatever the pushes, flushes, reports and floors" (
@@ -87,6 +91,38 @@ test "with pushes of a frame, packets come due one to a frame, as soon as they'r
     if rng.below(4) == 0 { speaker.hear_of_burst(rng.below(7)) }
     if sets_floors and rng.below(4) == 0 { speaker.sender.set_floor(1 << rng.below(5)) }
   }
+}
+
+// How many packets leave after each of some pushes of 160.
+fn Speaker.packets_per_push(edit self, pushes: Size) -> List<Int> {
+  var counts = List<Int>()
+  for _ in 0..pushes { counts.push(@speak(160).size) }
+  counts
+}
+
+test "allowing for a large push doesn't hurry packets that can wait" {
+  (limit, buffer, spread) = each((1600, 512, 4), (2240, 1024, 4), (4800, 1280, 8))
+  var speaker = Speaker(Settings(160, limit), buffer)
+  expect speaker.packets_per_push(spread - 1) == List.filled(spread - 1, 0)
+  expect speaker.packets_per_push(100) == List.filled(100, 1)
+}
+
+fn first_twelve_pushes(limit: Int) -> List<Int> {
+  var speaker = Speaker(Settings(160, limit), 512)
+  speaker.packets_per_push(12)
+}
+
+test "packets are hurried where the limit needs it" {
+  expect first_twelve_pushes(1120) == [0, 0, 0, 4, 0, 0, 0, 4, 0, 0, 0, 4]
+  expect first_twelve_pushes(1280) == [0, 0, 0, 1, 3, 0, 0, 1, 3, 0, 0, 1]
+  expect first_twelve_pushes(2400) == [0, 0, 0, 0, 0, 0, 0, 1, 1, 1, 1, 4]
+}
+
+test "after a group is hurried, narrower ones leave a packet a frame" {
+  var speaker = Speaker(Settings(160, 2400), 1280)
+  expect speaker.packets_per_push(8) == [0, 0, 0, 0, 0, 0, 0, 8]
+  expect speaker.sender.hear(report_of(burst: 0, position: 160)) and speaker.sender.spread == 2
+  expect speaker.packets_per_push(101) == [0] + List.filled(100, 1)
 }
 
 test "a group ends early only if it can't wait for the next push" {
