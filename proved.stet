@@ -172,6 +172,33 @@ pub fn send_and_speak(edit sender: Sender, next_push: Size, samples: [i16]) {
   sender.push(samples)
 }
 
+// The packets that leave after one push of a live call, which may follow a flush. All that was due
+// before it has been taken.
+pub fn packets_after_push(
+  edit sender: Sender,
+  this_push: Size,
+  flushes: Bool,
+  samples: [i16],
+  next_push: Size,
+) -> List<List<u8>> {
+  // A packet leaves for each frame that's pushed, as long as there's one to send.
+  claim sender.waiting() == 0 or sender.frames(result.size + 1) > samples.size
+
+  // Any beyond one for each frame or part of a frame couldn't have waited for the next push.
+  claim every i, bytes in result {
+    sender.frames(i) < samples.size
+      or sender.spoken.size + next_push - header_of(bytes).start > sender.delay_limit()
+  }
+
+  while sender.due_packet(this_push) is not none {}
+  if flushes { sender.flush() }
+  sender.push(samples)
+
+  var packets = List<List<u8>>()
+  while sender.due_packet(next_push) is some(bytes) { packets.push(bytes) }
+  packets
+}
+
 // What can happen at the sender in a live call.
 pub type Event = speak(List<i16>) | hear(List<u8>) | set_floor(Int) | pause
 

@@ -60,8 +60,11 @@ pub type Sender {
 // The packets that have left, in order.
 pub spec fn Sender.sent(self) -> [List<u8>] { @made[..@made.size - @outbox.size] }
 
+// How many packets have been made, and haven't left.
+pub spec fn Sender.waiting(self) -> Int { @outbox.size }
+
 // A number of frames, in samples.
-spec fn Sender.frames(self, count: Int) -> Int { count * @settings.samples_per_packet }
+pub spec fn Sender.frames(self, count: Int) -> Int { count * @settings.samples_per_packet }
 
 spec fn Sender.longest_group(self) -> Int { @frames(@settings.widest_spread()) }
 

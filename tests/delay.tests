@@ -10,6 +10,8 @@ fn Speaker.new(settings: Settings, buffer: Size) -> Speaker {
   Speaker { buffer, sender: Sender(settings) }
 }
 
+fn group_start_of(bytes: [u8]) -> Int { Int(bytes.load_le64(5)) }
+
 // Pushes some samples, and returns the packets that leave then.
 fn Speaker.speak(edit self, count: Size) -> ignorable List<List<u8>> {
   require count <= @buffer
@@ -17,7 +19,7 @@ fn Speaker.speak(edit self, count: Size) -> ignorable List<List<u8>> {
   @sender.push(List.filled(count, i16(1)))
   var packets = List<List<u8>>()
   while @sender.due_packet(@buffer) is some(bytes) {
-    first_sample = Int(bytes.load_le64(5)) + bytes[2]
+    first_sample = group_start_of(bytes) + bytes[2]
     @longest_wait = max(@longest_wait, @sender.position() - first_sample)
     packets.push(bytes)
   }
@@ -123,6 +125,45 @@ test "after a group is hurried, narrower ones leave a packet a frame" {
   expect speaker.packets_per_push(8) == [0, 0, 0, 0, 0, 0, 0, 8]
   expect speaker.sender.hear(report_of(burst: 0, position: 160)) and speaker.sender.spread == 2
   expect speaker.packets_per_push(101) == [0] + List.filled(100, 1)
+}
+
+// What left after one push, and whether any packet was kept back.
+data Turn { pushed: Int, sent: Int, could_have_waited: Int, has_kept: Bool }
+
+test "a packet leaves for each frame pushed, and more only if the limit needs it" (
+  seed: u64,
+  packet_size: PacketSize,
+  frames: Frames,
+) {
+  var rng = random.new(seed), turns = List<Turn>()
+  limit = frames * packet_size + rng.below(packet_size)
+  var speaker = Speaker(Settings(packet_size, limit), 1 + rng.below(limit))
+  usual_push = min(speaker.buffer, 1 + rng.below(3 * packet_size))
+  for _ in 0..100 {
+    pushed = if rng.below(8) > 0 { usual_push } else { rng.below(speaker.buffer + 1) }
+    packets = speaker.speak(pushed)
+    next_end = speaker.sender.position() + speaker.buffer
+    could_have_waited = packets.count(bytes => next_end - group_start_of(bytes) <= limit)
+    var rest = copy speaker.sender
+    has_kept = rest.next_packet() is not none
+    turns.push(Turn { pushed, sent: packets.size, could_have_waited, has_kept })
+
+    if rng.below(20) == 0 { speaker.sender.flush() }
+    if rng.below(4) == 0 { speaker.hear_of_burst(rng.below(7)) }
+    if rng.below(8) == 0 { speaker.sender.set_floor(1 << rng.below(5)) }
+  }
+
+  // No run of pushes sends too many, nor too few while packets are waiting.
+  for first in 0..turns.size {
+    for end in first + 1..=min(first + 10, turns.size) {
+      run = turns[first..end]
+      pushed = run.sum(turn => turn.pushed)
+      expect run.sum(turn => turn.could_have_waited) <= pushed.ceil_div(packet_size)
+      if run.all(turn => turn.has_kept) {
+        expect run.sum(turn => turn.sent) >= pushed / packet_size
+      }
+    }
+  }
 }
 
 test "a group ends early only if it can't wait for the next push" {
