@@ -109,7 +109,7 @@ Two rules outrank the floor:
 ### Limits
 **The delay limit** sets the widest spread. A spread of N needs 2N - 1 frames: N to gather its group, and N - 1 more to send it. So spreads of 2, 4, 8 and 16 need limits of 3, 7, 15 and 31 frames.
 
-`due_packet` gives a packet a frame, and hurries them where the limit needs it, as after a flush or when pushes don't line up with frames. If a group can't wait for the next push, it ends the group early. A push that's longer than the limit has already broken it. Pacing `next_packet` yourself, one to a frame, can be late by up to a push. After a flush, it falls behind for good unless you send all that's waiting, and by up to a frame unless you count frames from the flush.
+`due_packet` gives a packet for each frame that you push, whatever the spread and `next_push`. It hurries a packet only if keeping it through the next push would make its group's first sample wait longer than the limit. If a group can't wait for the next push, it ends the group early. A push that's longer than the limit has already broken it. Pacing `next_packet` yourself, one to a frame, can be late by up to a push. After a flush, it falls behind for good unless you send all that's waiting, and by up to a frame unless you count frames from the flush.
 
 **`max_lead`** has to be longer than the listener's wait, or good packets are refused. It also limits what forged packets can cost. At 160,000, a flood of one-sample groups in random order took about 100 MB, and 0.14 ms a packet.
 
@@ -153,6 +153,7 @@ The rules that compare what's played with what was pushed assume that both ends 
 
 A wait is counted in samples pushed. So it leaves out the network, and any time in which you push nothing. Before you stop pushing, flush and send every packet that's waiting.
 - If all that's due is taken after each push, no sample waits longer than `delay_limit`, counting its time in the microphone's buffer. That holds for any limit, flushes, reports and floors, as long as no push is longer than the `next_push` given before it, and `next_push` is within the limit.
+- If all that's due is taken after each push, a packet leaves for each whole frame in the push, as long as one is waiting. After a push of a frame or less, any packet beyond the first leaves only if keeping it through the next push would make its group's first sample wait longer than the limit. So does any beyond one for each frame or part of a frame, after a longer push.
 - If you pace `next_packet` yourself, a sample leaves by the end of the push in which it reaches the limit. For that, call it once for each frame that you push. After a flush, take every waiting packet, and start counting frames again from there.
 - However packets are taken, none has a spread whose 2N - 1 frames exceed the limit.
 - Two packets that leave are of the same group, with the same spread, or their groups don't overlap. A group's packets have the spread that was set when its first sample was pushed, and leave in bit-reversed order.
@@ -177,7 +178,7 @@ A wait is counted in samples pushed. So it leaves out the network, and any time 
 The proofs rely on Stet's compiler and its standard library. They speak of what was pushed, sent, stored and counted through `ProofOnly` fields, which aren't in the built program.
 
 ## What's only tested
-- That with pushes of a frame and no flush, packets come due one to a frame. It's tested only with a `next_push` of a frame, and REVIEWS.md has a larger one for which it fails.
+- That the parts of frames in several pushes add up, so that short pushes also give a packet a frame.
 - That a receiver which shares the speaker's clock, and waits as described above, misses nothing on a perfect network.
 - That a listener misses nothing as the clocks drift by 500 parts per million, and that a call comes back after an outage.
 - That a second copy of a stored packet is answered `:repeated` until it's late, and so doesn't move a listener's lag.

@@ -186,8 +186,7 @@ pub fn packets_after_push(
 
   // Any beyond one for each frame or part of a frame couldn't have waited for the next push.
   claim every i, bytes in result {
-    sender.frames(i) < samples.size
-      or sender.spoken.size + next_push - header_of(bytes).start > sender.delay_limit()
+    sender.frames(i) < samples.size or not sender.could_keep(bytes, next_push)
   }
 
   while sender.due_packet(this_push) is not none {}
@@ -195,7 +194,16 @@ pub fn packets_after_push(
   sender.push(samples)
 
   var packets = List<List<u8>>()
-  while sender.due_packet(next_push) is some(bytes) { packets.push(bytes) }
+  while sender.due_packet(next_push) is some(bytes) {
+    invariant sender.overdue() + sender.frames(packets.size + 1) >= samples.size
+    invariant sender.overdue() < 0 or sender.overdue() + sender.frames(packets.size) < samples.size
+    invariant every i, earlier in packets {
+      sender.frames(i) < samples.size or not sender.could_keep(earlier, next_push)
+    }
+
+    packets.push(bytes)
+  }
+
   packets
 }
 

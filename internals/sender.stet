@@ -19,6 +19,7 @@ pub type Sender {
   gathered: List<i16> = [],
   lanes: List<i16> = [],  // Scratch space, kept so that each group needn't allocate it.
   outbox: Deque<List<u8>> = Deque(),
+  next_turn: Int = 1,  // The position at which the next packet is due, unless it's hurried.
 
   // For proofs: every sample that was pushed, and every packet that was made, in order.
   pub readonly spoken: ProofOnly<List<i16>> = proof_only([]),
@@ -36,6 +37,9 @@ pub type Sender {
   claim every i, bytes in @outbox.items() {
     @group_start - header_of(bytes).start <= @longest_group() + @frames(@outbox.size - 1 - i)
   }
+
+  // A packet never has to wait more than a frame for its turn.
+  claim @next_turn <= @spoken.size + @settings.samples_per_packet
 
   // The next spread is the floor or what the reports ask for, whichever is wider, within the limit.
   claim is_within_limit(@settings, @reported_spread)
@@ -62,6 +66,20 @@ pub spec fn Sender.sent(self) -> [List<u8>] { @made[..@made.size - @outbox.size]
 
 // How many packets have been made, and haven't left.
 pub spec fn Sender.waiting(self) -> Int { @outbox.size }
+
+// How far the pushes have gone past the next packet's turn. It's negative until that turn comes.
+pub spec fn Sender.overdue(self) -> Int { @spoken.size - @next_turn }
+
+// Whether a packet that has left since an earlier time used up a turn, if one had come. One that
+// leaves ahead of its turn doesn't hold up those behind it.
+spec fn Sender.has_used_turn_of(self, earlier: Sender) -> Bool {
+  @next_turn == earlier.next_turn + if earlier.overdue() >= 0 { @frames(1) } else { 0 }
+}
+
+// Whether a packet could be kept through a push, with its group's first sample within the limit.
+pub spec fn Sender.could_keep(self, bytes: [u8], push: Int) -> Bool {
+  @spoken.size + push - header_of(bytes).start <= @settings.delay_limit
+}
 
 // A number of frames, in samples.
 pub spec fn Sender.frames(self, count: Int) -> Int { count * @settings.samples_per_packet }
@@ -175,9 +193,17 @@ pub fn Sender.push(edit self, samples: [i16]) {
   claim @position() == (old self).position() + samples.size
   claim @spoken == old @spoken + samples and @sent() == (old self).sent()
   claim @backlog() == (old self).backlog() + samples.size
+  claim @next_turn
+    == if old @outbox.size == 0 {
+      max(old @next_turn, old @spoken.size + 1)
+    } else {
+      old @next_turn
+    }
+
   claim never panics except [packet.advance]
   claim terminates
 
+  if @outbox.is_empty() { @drop_unused_turns() }
   var done: Size = 0
   while done < samples.size {
     // The samples so far have joined the stream, and nothing has left.
@@ -200,11 +226,14 @@ pub fn Sender.push(edit self, samples: [i16]) {
   }
 }
 
+// Turns that came with nothing to send aren't saved up, or the next group would leave all at once.
+fn Sender.drop_unused_turns(edit self) { @next_turn = max(@next_turn, @position() + 1) }
+
 // Ends the current group early, so that all that was pushed is in packets. At the end of the
 // stream, call it and then send every packet that's waiting.
 pub fn Sender.flush(edit self) {
   claim @position() == (old self).position() and @gathered.is_empty()
-  claim @spoken == old @spoken and @sent() == (old self).sent()
+  claim @spoken == old @spoken and @sent() == (old self).sent() and @next_turn == old @next_turn
   claim never panics except [packet.advance]
 
   if not @gathered.is_empty() { @close_group([]) }
@@ -220,7 +249,7 @@ fn Sender.close_group(edit self, last: [i16]) {
     header_of(bytes).start == old @group_start and header_of(bytes).spread == old @spread
   }
 
-  claim @settings == old @settings
+  claim @settings == old @settings and @next_turn == old @next_turn
   claim @floor == old @floor and @reported_spread == old @reported_spread
   claim @next_spread == old @next_spread and @latest_report == old @latest_report
 
@@ -295,8 +324,8 @@ fn pack(
 // Takes the next packet, if it's time to send it. In a live call, take all that are due after each
 // push. `next_push` is the most samples that you'll push before you ask again.
 //
-// Packets come due one to a frame, so that a short outage can't catch a whole group. Where that
-// would break the delay limit, they come due sooner, and a group that can't wait ends early.
+// A packet comes due for each frame that's pushed, so that a short outage can't catch a whole
+// group. One that can't wait for the next push comes due sooner, and a group that can't ends early.
 pub fn Sender.due_packet(edit self, next_push: Size) -> List<u8>? {
   claim never panics except [packet.advance]
   claim @spoken == old @spoken
@@ -310,19 +339,24 @@ pub fn Sender.due_packet(edit self, next_push: Size) -> List<u8>? {
     @has_sent_all_older_than(@settings.delay_limit - next_push + 1)
   }
 
-  // A group that can wait is left open, and a short queue isn't hurried.
-  claim if old @gathered.size + next_push <= @settings.delay_limit {
-    @gathered == old @gathered
-      and (result is none)
-        == (old @outbox.size == 0 or (old self).backlog() + next_push <= @longest_group())
+  // A group that can wait is left open, and a packet that can wait leaves only on its turn.
+  claim if old @gathered.size + next_push <= @settings.delay_limit { @gathered == old @gathered }
+  claim match result {
+    some(bytes) => (old self).overdue() >= 0 or not @could_keep(bytes, next_push)
+    none => @overdue() < 0 and ((old self).overdue() < 0 or @waiting() == 0)
   }
 
-  if @gathered.size + next_push > @settings.delay_limit { @flush() }
+  claim if result is not none { @has_used_turn_of(old self) }
 
-  // The limit leaves time for a backlog of one group of the widest spread.
-  frames_to_come = (@gathered.size + next_push).ceil_div(@settings.samples_per_packet)
-  if @outbox.size + frames_to_come > @settings.widest_spread() { return @next_packet() }
-  proof short_backlog_can_wait(self, next_push)
+  if @gathered.size + next_push > @settings.delay_limit { @flush() }
+  if @outbox.first() is some(bytes) {
+    group_start = (packet.decode(bytes) else never).shape.start
+    can_wait = @position() + next_push - group_start <= @settings.delay_limit
+    if @position() >= @next_turn or not can_wait { return @next_packet() }
+    proof earlier_groups_have_left(self)
+  }
+
+  @drop_unused_turns()
   none
 }
 
@@ -342,7 +376,11 @@ pub fn Sender.next_packet(edit self) -> List<u8>? {
     none => identical(self, old self) and are_dealt_from(@sent(), 0, @spoken[..@group_start])
   }
 
-  @outbox.pop_front()
+  claim if result is not none { @has_used_turn_of(old self) }
+
+  bytes = try @outbox.pop_front()
+  if @position() >= @next_turn { @next_turn += @settings.samples_per_packet }
+  bytes
 }
 
 // Turns one of this sender's packets into a timed one, for a Listener. Call it as the packet

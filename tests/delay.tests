@@ -127,6 +127,26 @@ test "after a group is hurried, narrower ones leave a packet a frame" {
   expect speaker.packets_per_push(101) == [0] + List.filled(100, 1)
 }
 
+test "each frame that's pushed between two asks brings a turn, unless nothing was waiting" {
+  var speaker = Speaker(Settings(160, 4800), 480)
+  for _ in 0..7 { speaker.sender.push([1; 160]) }
+  expect speaker.speak(160).size == 1
+  for _ in 0..20 {
+    speaker.sender.push([1; 320])
+    expect speaker.speak(160).size == 3
+  }
+}
+
+test "a packet that's taken with next_packet uses its frame's turn" {
+  var speaker = Speaker(Settings(160, 4800), 160)
+  for _ in 0..20 {
+    speaker.sender.push([1; 160])
+    _ = speaker.sender.next_packet()
+  }
+
+  expect speaker.speak(0).is_empty() and speaker.packets_per_push(20) == List.filled(20, 1)
+}
+
 // What left after one push, and whether any packet was kept back.
 data Turn { pushed: Int, sent: Int, could_have_waited: Int, has_kept: Bool }
 

@@ -13,6 +13,16 @@ pub proof fn short_backlog_can_wait(sender: Sender, wait: Int) {
   claim sender.has_sent_all_older_than(sender.settings.delay_limit - wait + 1)
 }
 
+// All that's before the group of the first waiting packet has left.
+proof fn earlier_groups_have_left(sender: Sender) {
+  require sender.outbox.size > 0
+
+  spec start = header_of(sender.outbox.items()[0]).start
+  claim every position in 0..start { are_covering(sender.sent(), position) }
+
+  prove every bytes in sender.outbox.items() { header_of(bytes).start >= start }
+}
+
 // How many of a group's first `count` lanes are sent before a turn.
 spec fn lanes_before(spread: Int, count: Int, turn: Int) -> Int {
   claim if 0 <= count <= spread and turn == 0 { result == 0 }
