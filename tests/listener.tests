@@ -25,8 +25,13 @@ fn restamped(take bytes: List<u8>, stamp: u64) -> List<u8> {
 }
 
 // The timed packets of a speaker who sends all that's due after each push, and the rest at the end.
-fn speak(total: Int, push: Size = 160, flush_every: Int = Int.max_value()) -> List<List<u8>> {
-  var sender = Sender(settings), packets = List<List<u8>>()
+fn speak(
+  total: Int,
+  push: Size = 160,
+  flush_every: Int = Int.max_value(),
+  limit: Int = 1120,
+) -> List<List<u8>> {
+  var sender = Sender(Settings(160, limit)), packets = List<List<u8>>()
   for pushes in 1..=total.ceil_div(push) {
     sender.push(voice(sender.position(), min(pushes * push, total)))
     if pushes % flush_every == 0 { sender.flush() }
@@ -56,6 +61,14 @@ fn Call.new(packets: [List<u8>], lag_of: fn(Int) -> Int?) -> Call {
 fn Call.deliver(edit self, now: Int) {
   while @in_flight.first() is some((time, bytes)) and time <= now {
     expect @listener.receive(bytes, time) == :stored
+    @in_flight.pop_front()
+  }
+}
+
+// Does the same for packets that may be late.
+fn Call.offer(edit self, now: Int) {
+  while @in_flight.first() is some((time, bytes)) and time <= now {
+    @listener.receive(bytes, time)
     @in_flight.pop_front()
   }
 }
@@ -274,4 +287,48 @@ test "a listener whose lag is out by more than the lead limit has to be replaced
   var call = Call(packets.filter(bytes => stamp_of(bytes) >= 230_400), _ => 5000)
   call.listener = new_listener(joins: true)
   call.hears(237_000, 800)
+}
+
+// A healthy call has a limit of 150 ms, and a listener that joins.
+const healthy = Settings(160, 2400)
+
+fn healthy_listener() -> Listener {
+  Listener(healthy, margin: 320, max_lead: 160_000, joins: true)
+}
+
+fn healthy_call(packets: [List<u8>], lag_of: fn(Int) -> Int?) -> Call {
+  Call { ..Call(packets, lag_of), listener: healthy_listener() }
+}
+
+test "a hundred old copies change nothing in a healthy call" {
+  (first_stamp, time) =
+    each((256_000, 325_000), (112_000, 325_000), (256_000, 1_325_000), (112_000, 1_325_000))
+  packets = speak(400_000, limit: 2400)
+  copies = packets.filter(bytes => first_stamp <= stamp_of(bytes) <= first_stamp + 15_840)
+  expect copies.size == 100
+
+  var call = healthy_call(packets, _ => 5000)
+  for now in 5160..400_000 by 160 {
+    if now == 325_000 {
+      call.deliver(now)
+      for bytes in copies { expect call.listener.receive(bytes, time) == :late }
+    }
+
+    call.hears(now, if now < 7880 { 0 } else { 160 })
+  }
+}
+
+test "new packets that are late still count, so the listener follows a lag that has risen" {
+  var call =
+    healthy_call(speak(400_000, limit: 2400), stamp => if stamp < 320_000 { 5000 } else { 8200 })
+  var estimated = 0
+  for now in 5160..=346_280 by 160 {
+    call.offer(now)
+    audio = call.listener.ask(now, 16_000).audio
+    estimated += audio.estimated.count(is_estimate => is_estimate)
+    if now == 346_280 { expect audio.samples.is_empty() }
+  }
+
+  expect estimated == 14_560
+  for now in 346_440..400_000 by 160 { call.hears(now, 160) }
 }
