@@ -79,6 +79,11 @@ spec fn Listener.is_beyond_lead(self, start: Int, time: Int) -> Bool {
     and if @point_at(time) is some(point) { start - point > @max_lead }
 }
 
+// Whether a packet with a later stamp than this one has counted.
+spec fn Listener.has_counted_after(self, stamp: Int) -> Bool {
+  any bytes in @counted { stamp_in(bytes) > stamp }
+}
+
 // Whether a packet is given on arrival, left within the delay limit, and has a lag that's no more
 // than the margin above that of any packet that has counted.
 spec fn Listener.is_within_margin(self, bytes: [u8], time: Int) -> Bool {
@@ -129,6 +134,11 @@ pub fn Listener.receive(edit self, bytes: [u8], time: Int) -> ignorable Arrival 
       and @timekeeper.all_lags == old @timekeeper.all_lags + [i128(now) - stamp_in(bytes)]
       and @timekeeper.last_ask == old @timekeeper.last_ask
       and (@timekeeper.last_ask is none or @timekeeper.lag_in_use == old @timekeeper.lag_in_use)
+  }
+
+  // A late packet that left before one that has counted can't change what's heard.
+  claim if succeeds and result == :late and (old self).has_counted_after(stamp_in(bytes)) {
+    identical(self, old self)
   }
 
   // Only the packet that it joins at moves the position.

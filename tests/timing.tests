@@ -195,6 +195,37 @@ test "with lags within the margin, all that arrives is heard, and nothing that w
   }
 }
 
+test "copies of earlier packets change nothing that's heard, however many and whenever they come" (
+  seed: u64,
+  packet_size: PacketSize,
+  limit: Frames,
+  margin: u8,
+  joins: Bool,
+) {
+  var rng = random.new(seed)
+  settings = Settings(packet_size, limit * packet_size + rng.below(packet_size))
+  var listener = Listener(settings, margin, joins: joins), spared = copy listener
+  var given = List<List<u8>>(), lag = rng.below(10_000) - 5000
+  for bytes in speech(edit rng, settings, 200).packets {
+    if rng.below(50) == 0 { lag += rng.below(200) - 80 }
+    time = stamp_of(bytes) + lag + rng.below(4 * packet_size)
+    expect listener.ask(time, 1000) == spared.ask(time, 1000)
+    if rng.below(10) == 0 { continue }
+    expect listener.receive(bytes, time) == spared.receive(bytes, time)
+    given.push(bytes)
+
+    earlier = given.count(other => stamp_of(other) < stamp_of(bytes))
+    if earlier > 0 and rng.below(20) == 0 {
+      copy_time = time + rng.below(2) * rng.below(100_000)
+      for _ in 0..rng.below(150) {
+        expect listener.receive(given[rng.below(earlier)], copy_time) != :stored
+      }
+    }
+  }
+
+  expect listener.report() == spared.report()
+}
+
 fn append(edit audio: Audio, more: Audio) {
   audio.samples.extend(more.samples)
   audio.estimated.extend(more.estimated)
