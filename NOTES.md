@@ -1,5 +1,8 @@
 # Notes
 
+## Open questions
+- Should a late copy of the newest packet count? The ticket says that late copies of earlier packets change nothing, and that a late packet counts unless it's stamped earlier than one that has counted. I read "earlier" by the stamp, so a copy with the newest stamp still counts. It's late only when nothing newer has come in time, as in an outage, but 100 such copies in a row would then put the listener behind by as long as they were held up.
+
 ## Rules that must always hold
 1. Every sample that arrives in time is played unchanged, in its original position.
 2. `play` gives exactly as many samples as I ask for, whatever was lost, repeated or reordered.
@@ -13,6 +16,7 @@
 10. If the speaker keeps the delay limit, and no two lags differ by more than the margin, a packet given on arrival is in time for all its samples from the starting point on, unless I play by hand or the lead limit refuses it.
 11. No report narrows the spread to less than the floor.
 12. Packets are hurried only where the delay limit needs it.
+13. Late copies of earlier packets, however many, change nothing that I hear.
 
 ## Other rules
 - The delay limit covers gathering a group and sending its packets one to a frame. It ends when a packet leaves, so it covers neither the network nor the listener's buffer. Where the limit and that pace conflict, `due_packet` keeps the limit.
@@ -31,7 +35,7 @@
 - A burst stays in the reports for 250 to 500 frames, from the end of the group or the empty stretch that it ended in.
 - A report about more samples than were pushed is ignored. So is one made with nothing more played since the last that was heard, even if its burst is shorter.
 - A listener takes only timed packets, and a receiver only plain ones. A timed packet is malformed if it's stamped before its group's end, or after 2^61. That leaves room to play by hand wherever a packet makes a listener join.
-- Stored and late packets count. A repeat or a refused packet changes nothing, so its time isn't taken either. A copy that comes after its samples were played is late, and counts.
+- A stored packet counts. So does a late one, unless it's stamped earlier than one that has counted. Any other packet changes nothing, so its time isn't taken either. A copy that comes after its samples were played is answered as late.
 - A time earlier than one already taken, from an ask or a packet that counted, is treated as that one.
 - Until an ask has given a sample, the lag in use is the least lag of the last 100 packets that counted. After that it moves only at an ask, even one that gives nothing. It rises to that least lag at once, or falls toward it by 1% of the time since the last ask, rounded up.
 - The clock's point is the time less the lag in use, the delay limit and the margin. Unplayed samples before it are due, up to the furthest end of a counted packet's group.

@@ -73,7 +73,7 @@ The other end gives each packet to a listener as it arrives, and asks whenever t
 
 Send `listener.report()` back a few times a second. `live_call` in demo/main.stet does all this.
 
-A packet's *lag* is its arrival time less its stamp. A sample comes due once the least recent lag, the delay limit and the `margin` have passed, so set the margin to the jitter that you want to ride out. The listener follows a lag that falls by playing 1% faster, and one that has risen for 100 packets by waiting. Nothing comes due beyond the last group that it knows of. With `joins: true` it starts at the group of its first packet, and otherwise at sample 0. NOTES.md has the exact rules.
+A packet's *lag* is its arrival time less its stamp. A sample comes due once the least recent lag, the delay limit and the `margin` have passed, so set the margin to the jitter that you want to ride out. The listener follows a lag that falls by playing 1% faster, and one that has risen for 100 packets by waiting. It ignores a late packet that's stamped earlier than one it has already used, so old copies can't hold it back. Nothing comes due beyond the last group that it knows of. With `joins: true` it starts at the group of its first packet, and otherwise at sample 0. NOTES.md has the exact rules.
 
 **Catching up is slow.** When a long hold-up ends, each second of it takes 100 seconds to catch up. Each ask rounds its 1% up to a whole sample, so it can be sooner: 80 seconds if you ask every 160 samples.
 
@@ -169,6 +169,7 @@ A wait is counted in samples pushed. So it leaves out the network, and any time 
 - Whatever the times, each answer goes on from where playing had got to. It has each stored sample as it was pushed, and a marked estimate for each of the others. Nothing comes due that wasn't spoken.
 - A packet is in time for all its samples from the listener's starting point on, if it left within the delay limit, and its lag is at most the margin above the least lag of the whole call so far. That assumes that the times you give never go back, and that you haven't played by hand. A listener's clock that runs fast uses the margin up (20 ms in 200 seconds, at 100 parts per million), and from then on this is only tested.
 - The lag in use, the clock's point, what's due and the lead limit follow the rules in NOTES.md exactly. A repeat or a refused packet changes nothing, and the reason given for a refusal is true.
+- A late packet changes nothing if it's stamped earlier than one that has counted. Every other late or stored packet counts.
 - A listener that joins starts at the group of its first well-formed packet, unless you've played by hand. No other packet moves the playing position.
 - A stamp is the number of samples pushed. In a call's first 2^61 samples, only the lead limit can refuse a sender's timed packet.
 

@@ -6,7 +6,7 @@
 import ./packet { Position, are_carrying, are_covering, header_of }
 import ./receiver { Arrival, Audio, BadPacket, Receiver, is_estimate_from, played_from_stored }
 import ./spread { Settings }
-import ./timed { header_in, is_timed, plain_in, stamp_in }
+import ./timed { Stamp, header_in, is_timed, plain_in, stamp_in }
 import ./timekeeper { Timekeeper }
 
 pub type Listener {
@@ -16,6 +16,7 @@ pub type Listener {
   receiver: Receiver,  // It has no lead limit of its own, since it doesn't know the time.
   timekeeper: Timekeeper,
   furthest_end: Position = 0,  // Of the groups that a counted packet belongs to.
+  newest_stamp: Stamp = 0,     // Of the packets that counted.
 
   // For proofs: every packet that counted, and how many samples were played by hand.
   pub readonly counted: ProofOnly<List<List<u8>>> = proof_only([]),
@@ -28,6 +29,8 @@ pub type Listener {
 
   claim every bytes in @counted { is_timed(bytes) and header_in(bytes).end() <= @furthest_end }
   claim @furthest_end == 0 or any bytes in @counted { header_in(bytes).end() == @furthest_end }
+  claim every bytes in @counted { stamp_in(bytes) <= @newest_stamp }
+  claim @newest_stamp == 0 or any bytes in @counted { stamp_in(bytes) == @newest_stamp }
   claim if @counted.is_empty() { @stored().is_empty() }
   claim @start() == 0 or (@joins and any plain in @stored() { header_of(plain).start == @start() })
 
@@ -117,15 +120,16 @@ pub fn Listener.new(
 // The position in the stream of the next sample to be played.
 pub fn Listener.position(self) -> Position { @receiver.position }
 
-// Takes a timed packet, with the time that it arrived. One that's stored or late counts, and any
-// other changes nothing.
+// Takes a timed packet, with the time that it arrived. One that's stored counts, and so does a late
+// one unless a packet with a later stamp has counted. Any other changes nothing.
 pub fn Listener.receive(edit self, bytes: [u8], time: Int) -> ignorable Arrival fails BadPacket {
   spec header = header_in(bytes)
+  spec is_outdated = (old self).has_counted_after(stamp_in(bytes))
   spec is_joining = old @joins and (old @counted).is_empty() and old @played_by_hand == 0
 
   claim never panics
   claim @played_by_hand == old @played_by_hand
-  claim if fails or result == :repeated {
+  claim if fails or result == :repeated or (result == :late and is_outdated) {
     identical(self, old self)
   } else {
     now = max(time, old @timekeeper.latest)
@@ -134,11 +138,6 @@ pub fn Listener.receive(edit self, bytes: [u8], time: Int) -> ignorable Arrival 
       and @timekeeper.all_lags == old @timekeeper.all_lags + [i128(now) - stamp_in(bytes)]
       and @timekeeper.last_ask == old @timekeeper.last_ask
       and (@timekeeper.last_ask is none or @timekeeper.lag_in_use == old @timekeeper.lag_in_use)
-  }
-
-  // A late packet that left before one that has counted can't change what's heard.
-  claim if succeeds and result == :late and (old self).has_counted_after(stamp_in(bytes)) {
-    identical(self, old self)
   }
 
   // Only the packet that it joins at moves the position.
@@ -191,9 +190,12 @@ pub fn Listener.receive(edit self, bytes: [u8], time: Int) -> ignorable Arrival 
   }
 
   arrival = @receiver.receive(arriving.plain)
-  if arrival != :repeated {
+
+  // An old copy's lag says nothing of the network now, and enough of them would stop the playing.
+  if arrival == :stored or (arrival == :late and arriving.stamp >= @newest_stamp) {
     @timekeeper.note_packet(time, arriving.stamp)
     @furthest_end = max(@furthest_end, arriving.shape.end())
+    @newest_stamp = max(@newest_stamp, arriving.stamp)
     @counted = proof_only(@counted + [bytes])
   }
 

@@ -214,6 +214,18 @@ test "a late packet counts, and makes the rest of its group due" {
   expect listener.ask(100_000, plenty).audio.estimated == [true]
 }
 
+test "a late packet counts unless it's stamped earlier than one that has counted" {
+  (stamp, due) = each((1279, 0), (1280, 560), (1281, 561))
+  packets = speak(1280)
+  var listener = new_listener()
+  _ = listener.play(640)
+  expect listener.receive(packets[4], 6280) == :stored  // It's stamped 1,280.
+
+  // Only its time can make anything due.
+  expect listener.receive(restamped(packets[0], u64(stamp)), 6360 + stamp) == :late
+  expect listener.ask(0, plenty).audio.samples.size == due
+}
+
 test "the lead limit counts from the position, or from the clock's point if that's further on" {
   packets = speak(3200)
   var listener = Listener(settings, margin: 320, max_lead: 1000)

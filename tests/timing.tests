@@ -24,6 +24,7 @@ type Model {
   receiver: Receiver,
   times: List<Int> = [],
   lags: List<Int> = [],
+  stamps: List<Int> = [],
   ends: List<Int> = [],
   asks: List<Int> = [],
   moving_lag: Int? = none,
@@ -45,7 +46,9 @@ fn Model.receive(edit self, bytes: [u8], time: Int) -> Outcome {
   origin = max(@receiver.position, @point(time) else 0)
   if start_of(bytes) > origin + @max_lead { return :too_early }
   outcome = outcome_of(() => @receiver.receive(bytes[9..]))
+  if outcome == :late and @stamps.any(stamp => stamp_of(bytes) < stamp) { return :late }
   if outcome is :stored | :late {
+    @stamps.push(stamp_of(bytes))
     @lags.push(@taken(time) - stamp_of(bytes))
     @ends.push(end_of(bytes))
     @times.push(time)
