@@ -1,3 +1,6 @@
+import random
+import spreader { Sender, Settings }
+
 // Fits the samples 1, 2, 3 and so on to a buffer of eight.
 fn fitted(count: Size) -> List<i16> {
   var buffer = List.filled(8, i16(-1))
@@ -12,4 +15,79 @@ test fitted {
   8  => [1, 2, 3, 4, 5, 6, 7, 8]
   9  => [1, 2, 3, 4, 5, 6, 7, 8]
   99 => [91, 92, 93, 94, 95, 96, 97, 98]
+}
+
+const settings = Settings(160, 2400)
+const second = 16_000
+const usual_lag = 5000
+
+// The voice counts up to this and starts again, so what's played shows what was skipped. It's never
+// 0, which is silence.
+const highest = 30_000
+
+// When the card was given buffers that skip speech, and buffers that have silence.
+data Faults { cut: List<Int> = [], padded: List<Int> = [] }
+
+fn Faults.are_over_by(self, time: Int) -> Bool { (@cut + @padded).all(fault => fault < time) }
+
+// A speaker, a network and a listener, which feeds a sound card.
+type Call {
+  listener: Listener,
+  in_flight: Deque<(Int, List<u8>)>,
+  buffer: List<i16>,
+  last_played: Int = 0,
+  faults: Faults = Faults {},
+}
+
+// `lag_of` gives the lag for a stamp, or none if those packets are lost.
+fn Call.new(seconds: Int, buffer_size: Size, lag_of: fn(Int) -> Int?) -> Call {
+  var sender = Sender(settings), flights = List<(Int, List<u8>)>()
+  for from in 0..seconds * second by 160 {
+    sender.push(List.filled_by(160, i => i16(1 + (from + i) % highest)))
+    while sender.due_packet(160) is some(plain) {
+      stamp = sender.position()
+      if lag_of(stamp) is some(lag) { flights.push((stamp + lag, sender.stamp(plain))) }
+    }
+  }
+
+  flights.sort_by_int(flight => flight.0)
+  Call {
+    listener: Listener(settings, margin: 320, max_lead: 160_000, joins: true),
+    in_flight: Deque.of(flights),
+    buffer: List.filled(buffer_size, i16(0)),
+  }
+}
+
+// The card asks for a buffer.
+fn Call.play(edit self, now: Int) {
+  while @in_flight.first() is some((time, bytes)) and time <= now {
+    @listener.receive(bytes, time)
+    @in_flight.pop_front()
+  }
+
+  _ = fill(edit @listener, now, edit @buffer)
+  if @buffer.has(0) { @faults.padded.push(now) }
+  for sample in @buffer {
+    if sample == 0 { continue }
+
+    // Squeezing skips single samples.
+    if (sample - @last_played).floor_mod(highest) > 2 { @faults.cut.push_unique(now) }
+    @last_played = sample
+  }
+}
+
+test "a card that wants two buffers together has none cut or padded after the first second" {
+  var call = Call(60, 160, _ => usual_lag)
+  for now in usual_lag + 160..60 * second by 320 {
+    call.play(now)
+    call.play(now)
+  }
+
+  expect call.faults.are_over_by(usual_lag + second)
+}
+
+test "a card that asks up to 3 ms late has no buffer cut or padded after the first second" {
+  var call = Call(60, 160, _ => usual_lag), rng = random.new(1)
+  for time in usual_lag + 160..60 * second by 160 { call.play(time + rng.below(49)) }
+  expect call.faults.are_over_by(usual_lag + second)
 }
