@@ -91,3 +91,39 @@ test "a card that asks up to 3 ms late has no buffer cut or padded after the fir
   for time in usual_lag + 160..60 * second by 160 { call.play(time + rng.below(49)) }
   expect call.faults.are_over_by(usual_lag + second)
 }
+
+// How a card's asks fall behind an even pace, which is never by more than 20 ms.
+type Habit = on_time | always_late | at_random | in_bunches
+
+// The times of a card's asks. Now and then it changes its habit.
+fn ask_times(edit rng: random.Rng, seconds: Int, buffer_size: Size) -> List<Int> {
+  var times = List<Int>(), habit = Habit.on_time
+  start = rng.below(usual_lag)
+  for even in start..seconds * second by buffer_size {
+    if rng.below(second) < 2 * buffer_size { habit = Habit.all[rng.below(4)] }
+    late = match habit {
+      :on_time => 0
+      :always_late => 320
+      :at_random => rng.below(321)
+      :in_bunches => even.round_up(321) - even
+    }
+
+    times.push(max(even + late, times.last() else start))
+  }
+
+  times
+}
+
+type BufferSize = Int where 16 <= it <= 2048
+type PartsPerMillion = Int where -500 <= it <= 500
+
+test "no card that asks up to 20 ms late has a buffer cut or padded, as the clocks drift" (
+  seed: u64,
+  buffer_size: BufferSize,
+  drift: PartsPerMillion,
+) {
+  var rng = random.new(seed)
+  var call = Call(5, buffer_size, stamp => usual_lag + stamp * drift / 1_000_000)
+  for now in ask_times(edit rng, 5, buffer_size) { call.play(now) }
+  expect call.faults.cut.is_empty() and call.faults.are_over_by(usual_lag + second)
+}
