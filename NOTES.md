@@ -17,6 +17,7 @@
 11. No report narrows the spread to less than the floor.
 12. Packets are hurried only where the delay limit needs it.
 13. Late copies of earlier packets, however many, change nothing that I hear.
+14. On a perfect network, a call that's run as README.md says loses no speech.
 
 ## Other rules
 - The delay limit covers gathering a group and sending its packets one to a frame. It ends when a packet leaves, so it covers neither the network nor the listener's buffer. Where the limit and that pace conflict, `due_packet` keeps the limit.

@@ -69,7 +69,8 @@ The other end gives each packet to a listener as it arrives, and asks whenever t
     _ = listener.receive(bytes, now) catch e { Log.line("ignored a packet: {e}") }
 
     // When the sound card wants a buffer:
-    fit(listener.ask(now, 16_000).audio.samples, edit buffer)
+    due = listener.ask(now, 0).more_due
+    fit(listener.ask(now, count_to_take(due, buffer.size)).audio.samples, edit buffer)
 
 Send `listener.report()` back a few times a second. `live_call` in demo/main.stet does all this.
 
@@ -77,9 +78,20 @@ A packet's *lag* is its arrival time less its stamp. A sample comes due once the
 
 **Catching up is slow.** When a long hold-up ends, each second of it takes 100 seconds to catch up. Each ask rounds its 1% up to a whole sample, so it can be sooner: 80 seconds if you ask every 160 samples.
 
-**Fitting an answer to the sound card is your job.** An answer is short or long as the clocks drift. It's empty before the call and during an outage, and then the whole outage comes due at once. So ask for much more than a buffer, or you'll never catch up. demo/card.stet stretches or squeezes an answer that's nearly right, pads a shorter one with silence, and keeps the end of a longer one. A real resampler would sound better.
+**Fitting what's due to the sound card is your job,** so copy `count_to_take` and `fit`, which are below and in demo/card.stet. More or less than a buffer comes due between asks, as the clocks drift and the card asks unevenly. Nothing does before the call or during an outage, and then the whole outage comes due at once.
+
+`count_to_take` leaves a reserve in the listener, and steers it by taking up to an eighth more or less than a buffer. It skips a large backlog, or you'd never catch up. `fit` stretches or squeezes an answer that's nearly right, pads a shorter one with silence, and keeps the end of a longer one. A real resampler would sound better.
 
 ```stet
+const unevenness = 320  // How far behind an even pace the card may ask.
+
+fn count_to_take(due: Int, size: Size) -> Size {
+  spare = due - size
+  if spare > 4 * unevenness { return size + min(spare - unevenness, 16_000) }
+  reserve = spare.clamp(unevenness, 2 * unevenness)
+  (due - reserve).clamp(size - size / 8, size + size / 8)
+}
+
 fn fit(samples: [i16], edit buffer: [i16]) {
   slack = buffer.size / 8
   newest = samples.last_items(buffer.size + slack)
@@ -91,6 +103,8 @@ fn fit(samples: [i16], edit buffer: [i16]) {
   }
 }
 ```
+
+**The card may ask up to 20 ms behind an even pace,** which is `unevenness` at 16 kHz, for buffers of 16 samples or more. Two 10 ms buffers that it wants together count as 10 ms, since the first is that late. **The reserve adds 20 to 40 ms of delay,** or up to 80 ms for a moment while it's being steered back. It builds up in about the first 160 ms of sound, which are stretched by an eighth. For another card or sample rate, change `unevenness`, and those times change in proportion.
 
 **If both ends share a clock,** plain packets and a `Receiver` will do. A *frame* is one packet's worth of time. Start playing once `delay_limit` and the network's worst usual delay have passed since the first sample was spoken, and then play a frame each frame. `play` needs all its samples at once, and the limit doesn't cover that. So if you play in other sizes than a frame, or a group may end partway through a frame (by a flush, or a push of nearly half the limit or more), start later by the length of one `play`.
 
@@ -126,14 +140,18 @@ Build the demo with `stet build demo/main.stet -o tmp/demo`, and run `tmp/demo`.
      70 ms       4       7.1%         2    30 dB
     150 ms       8       7.1%         2    31 dB
 
-It then runs a ten-minute live call, with the listener's clock slow or fast, up to 10 ms of jitter, a 20 ms margin and no loss. It counts the samples that were heard and estimated, and the answers that were shorter or longer than the sound card's buffer.
+It then runs a ten-minute live call, with the listener's clock slow or fast, up to 10 ms of jitter, a 20 ms margin and no loss. The sound card asks evenly, or for two buffers together, or up to 3 ms late. The demo counts the samples that were heard and estimated, and the buffers that were cut or padded after the first second.
 
-       drift    heard  estimated  short  long
-    -500 ppm  9598558          0     38  2867
-    -100 ppm  9598559          0    274  1039
-       0 ppm  9598560          0    433   636
-     100 ppm  9598561          0    700   413
-     500 ppm  9598562          0   1535    85
+      card     drift    heard  estimated  cut  padded
+      even  -500 ppm  9597918          0    0       0
+      even     0 ppm  9598226          0    0       0
+      even   500 ppm  9598242          0    0       0
+    paired  -500 ppm  9598078          0    0       0
+    paired     0 ppm  9598227          0    0       0
+    paired   500 ppm  9598242          0    0       0
+      late  -500 ppm  9597804          0    0       0
+      late     0 ppm  9598067          0    0       0
+      late   500 ppm  9598087          0    0       0
 
 bench/main.stet is built the same way, and times an hour of 48 kHz voice at each spread. On one core with AVX2, sending takes 0.2 to 0.3 ns a sample, and receiving 0.2 to 0.5 ns, with up to a fifth of the packets lost.
 
@@ -182,6 +200,7 @@ The proofs rely on Stet's compiler and its standard library. They speak of what 
 - That the parts of frames in several pushes add up, so that short pushes also give a packet a frame.
 - That a receiver which shares the speaker's clock, and waits as described above, misses nothing on a perfect network.
 - That a listener misses nothing as the clocks drift by 500 parts per million, and that a call comes back after an outage.
+- That the code above for a sound card skips no speech on a perfect network, cuts or pads no buffer after the first second as the clocks drift, adds only the delay that's given, and is back in step within a second of an outage's end.
 - That a second copy of a stored packet is answered `:repeated` until it's late, and so doesn't move a listener's lag.
 - That a reported burst is no longer than a run of packets that were really lost.
 - That losing up to half a group's packets in a row never takes three neighbors, among full groups of one spread.

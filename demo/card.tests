@@ -127,3 +127,44 @@ test "no card that asks up to 20 ms late has a buffer cut or padded, as the cloc
   for now in ask_times(edit rng, 5, buffer_size) { call.play(now) }
   expect call.faults.cut.is_empty() and call.faults.are_over_by(usual_lag + second)
 }
+
+test "on a perfect network every sample is played, at most 40 ms later for the card's sake" (
+  seed: u64,
+  buffer_size: BufferSize,
+) {
+  var rng = random.new(seed), call = Call(3, buffer_size, _ => usual_lag)
+  var played: List<i16> = [0]
+  for now in ask_times(edit rng, 3, buffer_size) {
+    call.play(now)
+    played.extend(call.buffer.filter(sample => sample != 0))
+    expect call.listener.position() >= clock_point(now) - 640
+  }
+
+  played.dedup()
+  expect played[1..] == List.filled_by(call.listener.position(), i => i16(1 + i % highest))
+}
+
+// What should be playing, by the usual lag, the delay limit and the margin.
+fn clock_point(now: Int) -> Int { now - usual_lag - 2400 - 320 }
+
+test "an uneven card is back in step within a second of an outage's end" {
+  set_time_limit(120s)
+  end = 2 * second + each(160, 800, 1600, 2400, 4000, second, 12 * second)
+  (seconds, recovered) = (end / second + 3, usual_lag + end + second)
+  var rng = random.new(each(1, 2, 3))
+  var call = Call(seconds, 160, stamp => if 2 * second <= stamp < end { none } else { usual_lag })
+  for now in ask_times(edit rng, seconds, 160) {
+    call.play(now)
+    expect now < recovered or call.listener.position() >= clock_point(now) - 960
+  }
+
+  expect call.faults.are_over_by(recovered)
+}
+
+test "an uneven card has no buffer cut or padded while the listener catches up by 1%" {
+  var rng = random.new(each(1, 2, 3))
+  var call = Call(10, 160, stamp => if stamp < 2 * second { usual_lag + 1000 } else { usual_lag })
+  for now in ask_times(edit rng, 10, 160) { call.play(now) }
+  expect call.faults.cut.is_empty() and call.faults.are_over_by(usual_lag + second)
+  expect call.listener.position() >= clock_point(10 * second) - 160 - 960
+}

@@ -1,6 +1,6 @@
 // Sends a minute of a synthetic vowel over a network that loses packets in bursts, and compares
 // what the listener hears under several delay limits. Then it runs a live call, in which the two
-// ends have clocks of their own.
+// ends have clocks of their own, and the sound card may ask unevenly.
 
 import math { tau }
 import random
@@ -80,32 +80,48 @@ fn dropouts(estimated: [Bool]) -> Int {
   count
 }
 
-// How many samples the listener got in a live call, and how many of its answers had to be fitted.
-data Tally { heard: Int = 0, estimated: Int = 0, short: Int = 0, long: Int = 0 }
+// How many samples the listener got in a live call, and how many of the sound card's buffers were
+// cut or padded after the first second.
+data Tally { heard: Int = 0, estimated: Int = 0, cut: Int = 0, padded: Int = 0 }
+
+// A sound card wants a buffer each frame, or two together, or one up to 3 ms late.
+type Card = even | paired | late
+
+// How long after the call began a card asks for one of its buffers.
+fn Card.ask_time(self, number: Int, edit rng: random.Rng) -> Int {
+  match self {
+    :even => number * frame
+    :paired => number.round_up(2) * frame
+    :late => number * frame + rng.below(3 * samples_per_ms + 1)
+  }
+}
 
 // A packet on its way, and when it will arrive by the listener's clock.
 data Flight { arrival: Int, packet: List<u8> }
 
 // The listener's clock started at another time, and gains `drift` parts per million. The network
 // loses nothing, but holds each packet up by as much as a frame.
-fn live_call(voice: [i16], drift: Int) -> Tally {
+fn live_call(voice: [i16], drift: Int, sound_card: Card) -> Tally {
   settings = Settings(frame, 70 * samples_per_ms)
   var sender = Sender(settings)
   var listener = Listener(settings, margin: 20 * samples_per_ms, max_lead: 160_000, joins: true)
   var rng = random.new(7), in_flight = Deque<Flight>(), tally = Tally {}
-  var buffer = [i16(0); frame], card_time = 123_456
+  began = 123_456
+  var buffer = [i16(0); frame], buffers = 0, card_time = began
 
   for spoken in frame..=voice.size by frame {
-    // The listener's sound card wants a buffer each frame, by its own clock.
-    now = 123_456 + spoken + spoken * drift / 1_000_000
+    // The listener's sound card goes by its own clock.
+    now = began + spoken + spoken * drift / 1_000_000
     while card_time <= now {
       while in_flight.first() is some(flight) and flight.arrival <= card_time {
         listener.receive(flight.packet, flight.arrival)
         in_flight.pop_front()
       }
 
-      tally.add(card.fill(edit listener, card_time, edit buffer).audio)
-      card_time += frame
+      audio = card.fill(edit listener, card_time, edit buffer).audio
+      tally.add(audio, is_settled: card_time - began >= 1000 * samples_per_ms)
+      buffers += 1
+      card_time = began + sound_card.ask_time(buffers, edit rng)
     }
 
     // The speaker's microphone gives one each frame, by the speaker's.
@@ -120,27 +136,30 @@ fn live_call(voice: [i16], drift: Int) -> Tally {
   tally
 }
 
-fn Tally.add(edit self, audio: Audio) {
-  if @heard > 0 and audio.samples.size < frame { @short += 1 }
-  if audio.samples.size > frame { @long += 1 }
+fn Tally.add(edit self, audio: Audio, is_settled: Bool) {
+  if is_settled and audio.samples.size > frame + frame / 8 { @cut += 1 }
+  if is_settled and audio.samples.size < frame - frame / 8 { @padded += 1 }
   @heard += audio.samples.size
   @estimated += audio.estimated.count(is_estimate => is_estimate)
 }
 
 fn compare_clocks() {
   voice = List.filled_by(10 * frames * frame, vowel)
-  Console.print("   drift    heard  estimated  short  long")
-  for drift in [-500, -100, 0, 100, 500] {
-    tally = live_call(voice, drift)
-    Console.print(
-      [
-        "{drift} ppm".pad_start(8),
-        "{tally.heard}".pad_start(9),
-        "{tally.estimated}".pad_start(11),
-        "{tally.short}".pad_start(7),
-        "{tally.long}".pad_start(6),
-      ].join("")
-    )
+  Console.print("  card     drift    heard  estimated  cut  padded")
+  for sound_card in Card.all {
+    for drift in [-500, 0, 500] {
+      tally = live_call(voice, drift, sound_card)
+      Console.print(
+        [
+          sound_card.name.pad_start(6),
+          "{drift} ppm".pad_start(10),
+          "{tally.heard}".pad_start(9),
+          "{tally.estimated}".pad_start(11),
+          "{tally.cut}".pad_start(5),
+          "{tally.padded}".pad_start(8),
+        ].join("")
+      )
+    }
   }
 }
 
