@@ -4,10 +4,10 @@ import random
 import spreader { Receiver, Sender, Settings }
 
 // A live call's sender, used as README.md says. It pushes up to `buffer` samples at a time.
-type Speaker { buffer: Size, sender: Sender, longest_wait: Int = 0 }
+type Speaker { settings: Settings, buffer: Size, sender: Sender, longest_wait: Int = 0 }
 
 fn Speaker.new(settings: Settings, buffer: Size) -> Speaker {
-  Speaker { buffer, sender: Sender(settings) }
+  Speaker { settings, buffer, sender: Sender(settings) }
 }
 
 fn group_start_of(bytes: [u8]) -> Int { Int(bytes.load_le64(5)) }
@@ -194,9 +194,15 @@ test "a group ends early only if it can't wait for the next push" {
 
 // Runs a call over a perfect network, on a clock that ticks once a sample. The listener starts at
 // `start`, and plays `play_size` samples at a time. It returns how many were estimated.
-fn estimates_in_call(take speaker: Speaker, start: Int, play_size: Size, flush_at: Int = 0) -> Int {
-  var receiver = Receiver(Settings(10, 70)), estimates = 0
-  for now in 1..=500 {
+fn estimates_in_call(
+  take speaker: Speaker,
+  start: Int,
+  play_size: Size,
+  flush_at: Int = 0,
+  end: Int = 500,
+) -> Int {
+  var receiver = Receiver(speaker.settings), estimates = 0
+  for now in 1..=end {
     if now % speaker.buffer == 0 {
       for bytes in speaker.speak(speaker.buffer) { receiver.receive(bytes) }
     }
@@ -218,4 +224,26 @@ test "any other listener misses nothing if it waits for one more of its own buff
   speaker = Speaker(Settings(10, 70), each(1, 7, 10, 16, 45, 70))
   play_size = each(1, 7, 10, 16)
   expect estimates_in_call(speaker, 70 + play_size, play_size, flush_at: each(0, 95, 123)) == 0
+}
+
+// When README.md says to start playing, if the ends share a clock and the network has no delay.
+fn advised_start(speaker: Speaker, play_size: Size, flushes: Bool) -> Int {
+  limit = speaker.settings.delay_limit
+  is_push_long = 100 * speaker.buffer >= 45 * limit
+  waits_longer = play_size != speaker.settings.samples_per_packet or flushes or is_push_long
+  limit + if waits_longer { play_size } else { 0 }
+}
+
+test "a receiver that starts when README.md says to misses nothing at short limits" {
+  set_time_limit(120s)
+  (frame, limit, push, samples_per_second) = each(
+    (480, 480, 64, 48_000),
+    (480, 480, 128, 48_000),
+    (160, 160, 7, 16_000),
+    (441, 1323, 512, 44_100),
+  )
+
+  speaker = Speaker(Settings(frame, limit), push)
+  start = advised_start(speaker, play_size: frame, flushes: false)
+  expect estimates_in_call(speaker, start, frame, end: 60 * samples_per_second) == 0
 }
