@@ -247,3 +247,37 @@ test "a receiver that starts when README.md says to misses nothing at short limi
   start = advised_start(speaker, play_size: frame, flushes: false)
   expect estimates_in_call(speaker, start, frame, end: 60 * samples_per_second) == 0
 }
+
+test "a receiver that starts when README.md says to misses nothing, whatever the speaker does" (
+  seed: u64,
+  packet_size: PacketSize,
+  flushes: Bool,
+  plays_frames: Bool,
+) {
+  var rng = random.new(seed)
+
+  // Groups end early most often where the limit only just allows a narrow spread.
+  frames = (2 << rng.below(1 + rng.below(5))) - 1
+  limit = frames * packet_size + rng.below(2) * rng.below((frames + 1) * packet_size)
+  settings = Settings(packet_size, limit)
+  var speaker = Speaker(settings, 1 + rng.below(limit)), receiver = Receiver(settings)
+  longest_play = if plays_frames { packet_size } else { 1 + rng.below(2 * limit) }
+  start = advised_start(speaker, longest_play, flushes)
+
+  var push = speaker.buffer
+  for now in 1..=start + 5 * limit {
+    if now == speaker.sender.position() + push {
+      for bytes in speaker.speak(push) { receiver.receive(bytes) }
+      if flushes and rng.below(8) == 0 { speaker.sender.flush() }
+      if rng.below(4) == 0 { speaker.hear_of_burst(rng.below(7)) }
+      if rng.below(8) == 0 { speaker.sender.set_floor(1 << rng.below(5)) }
+      push = if rng.below(4) > 0 { speaker.buffer } else { 1 + rng.below(speaker.buffer) }
+    }
+
+    if now == start + receiver.position {
+      is_longest = plays_frames or rng.below(2) == 0
+      count = if is_longest { longest_play } else { 1 + rng.below(longest_play) }
+      expect not receiver.play(count).estimated.has(true)
+    }
+  }
+}
