@@ -1,7 +1,7 @@
 # spreader
 A package that scatters neighboring voice samples across several packets, so a lost packet leaves small holes that can be filled from either side.
 
-A `Sender` deals 16-bit mono samples like cards across a group of 1, 2, 4, 8 or 16 packets. That number is the *spread*. A `Receiver` weaves them back together, estimates what's missing, and reports its losses, which set the spread of later groups. A `Listener` does the same, and also works out when to play, by its own clock.
+A `Sender` deals 16-bit mono samples like cards across a group of 1, 2, 4, 8 or 16 packets. That number is the *spread*, and a *frame* is one packet's worth of time. A `Receiver` weaves them back together, estimates what's missing, and reports its losses, which set the spread of later groups. A `Listener` does the same, and also works out when to play, by its own clock.
 
     spoken    a b c d e f g h i j k l
     packets   [a e i]  [c g k]  [b f j]  [d h l]    and the second is lost
@@ -106,7 +106,7 @@ fn fit(samples: [i16], edit buffer: [i16]) {
 
 **The card may ask up to 20 ms behind an even pace,** which is `unevenness` at 16 kHz, for buffers of 16 samples or more. Two 10 ms buffers that it wants together count as 10 ms, since the first is that late. **The reserve adds 20 to 40 ms of delay,** or up to 80 ms for a moment while it's being steered back. It builds up in about the first 160 ms of sound, which are stretched by an eighth. For another card or sample rate, change `unevenness`, and those times change in proportion.
 
-**If both ends share a clock,** plain packets and a `Receiver` will do. A *frame* is one packet's worth of time. Start playing once `delay_limit` and the network's worst usual delay have passed since the first sample was spoken, and then play a frame each frame. `play` needs all its samples at once, and the limit doesn't cover that. So if you play in other sizes than a frame, or a group may end partway through a frame (by a flush, or a push of nearly half the limit or more), start later by the length of one `play`.
+**If both ends share a clock,** plain packets and a `Receiver` will do. Start playing once `delay_limit`, the network's worst usual delay and the length of your longest `play` have all passed since the first sample was spoken, and then play as fast as the clock runs. The last of those is there because `play` needs all its samples at once.
 
 ### A floor under the spread
 After a few calm seconds the spread narrows to 2, so the next burst can take a piece out of a word. If you know that the connection has turned weak, as when a phone leaves Wi-Fi, give the sender a *floor*:
@@ -178,6 +178,7 @@ A wait is counted in samples pushed. So it leaves out the network, and any time 
 - A sender takes every report that's newer than the last and about samples that were pushed, and no other. The report asks for the narrowest spread that's at least twice its burst, and at least 2, as far as the limit allows.
 - Groups that haven't begun get what the last report taken asked for, or the floor if that's wider, as far as the limit allows. Before any report, they get the widest allowed. No report narrows the spread to less than the floor.
 - The floor starts at 1, and changes only when you set it to 1, 2, 4, 8 or 16. Any other number is refused, and changes nothing. Setting it changes nothing else but the spread of groups that haven't begun.
+- On a network that loses and delays nothing, a receiver that shares the speaker's clock and starts as described above plays every sample as it was pushed. That holds for any settings, pushes, flushes, reports, floors and sizes of `play`, if it has no `max_lead`, and the speaker pushes on time, keeps `next_push` within the limit, and takes all that's due after each push or flush.
 
 **Reports**
 - A report counts each played sample once: as arrived if its packet was stored, and otherwise as lost. It counts nothing before the point where a listener joined. A stored group is left out until it has finished playing.
@@ -198,7 +199,6 @@ The proofs rely on Stet's compiler and its standard library. They speak of what 
 
 ## What's only tested
 - That the parts of frames in several pushes add up, so that short pushes also give a packet a frame.
-- That a receiver which shares the speaker's clock, and waits as described above, misses nothing on a perfect network.
 - That a listener misses nothing as the clocks drift by 500 parts per million, and that a call comes back after an outage.
 - That the code above for a sound card skips no speech on a perfect network, cuts or pads no buffer after the first second as the clocks drift, adds only the delay that's given, and is back in step within a second of an outage's end.
 - That a second copy of a stored packet is answered `:repeated` until it's late, and so doesn't move a listener's lag.

@@ -96,6 +96,66 @@ pub fn Call.report(self) -> List<u8> {
   @receiver.report()
 }
 
+// A call whose ends share a clock, on a network that loses and delays nothing. The speaker sends
+// all that's due after each push.
+pub type PerfectCall { sender: Sender, receiver: Receiver, next_push: Size = 0 }
+  claim @receiver.lead_limit() == Int.max_value() and @receiver.start == 0
+  claim @sender.has_sent_all_older_than(@sender.delay_limit() - @next_push + 1)
+  claim every bytes in @receiver.stored { @sender.sent().has(bytes) }
+  claim every position: Int {
+    if position >= @receiver.position and are_covering(@sender.sent(), position) {
+      are_covering(@receiver.stored, position)
+    }
+  }
+
+pub fn PerfectCall.new(settings: Settings) -> PerfectCall {
+  PerfectCall { sender: Sender(settings), receiver: Receiver(settings) }
+}
+
+pub fn PerfectCall.go_on(edit self, event: Event, next_push: Size) {
+  claim never fails
+
+  match event {
+    :speak(samples) => @sender.push(samples)
+    :hear(bytes) => _ = @sender.hear(bytes) catch _ { false }
+    :set_floor(floor) => @sender.set_floor(floor) catch _ {}
+    :pause => @sender.flush()
+  }
+
+  @next_push = next_push
+  while @sender.due_packet(next_push) is some(bytes) {
+    invariant @receiver.lead_limit() == Int.max_value() and @receiver.start == 0
+    invariant every stored in @receiver.stored { @sender.sent().has(stored) }
+    invariant every position: Int {
+      if position >= @receiver.position and are_covering(@sender.sent(), position) {
+        are_covering(@receiver.stored, position)
+      }
+    }
+
+    proof sent_is_spoken(@sender)
+    @receiver.receive(bytes)
+  }
+}
+
+pub fn PerfectCall.play(edit self, count: Size) -> Audio {
+  spec limit = (old @sender).delay_limit()
+
+  // The clock can't be past the end of the next push, or the speaker would have made it.
+  spec latest_time = old @sender.spoken.size + old @next_push
+
+  // A receiver that's behind the clock by the limit and this play's length misses nothing.
+  claim if @next_push <= limit and old @receiver.position + limit + count <= latest_time {
+    result.samples.size == count and every i, sample in result.samples {
+      not result.estimated[i] and @sender.spoken.get(old @receiver.position + i) == sample
+    }
+  }
+
+  proof sent_is_spoken(@sender)
+  audio = @receiver.play(count)
+  proof played_from_stored(old @receiver, audio.samples, audio.estimated)
+  audio
+}
+
 // A call to a listener. Its packets may also arrive at any times, and it may be asked at any.
 pub type TimedCall { sender: Sender, listener: Listener, network: List<List<u8>> }
   claim every bytes in @network {

@@ -42,8 +42,8 @@ fn call(settings: Settings, voice: [i16]) -> Audio {
     sender.push(voice[(tick - 1) * frame..tick * frame])
     while sender.due_packet(frame) is some(packet) { network.carry(packet, edit receiver) }
 
-    // The listener starts once the delay limit has passed, and then keeps up with the speaker.
-    if tick * frame >= settings.delay_limit { append(edit heard, receiver.play(frame)) }
+    // The receiver starts once the delay limit and one play have passed, and then keeps up.
+    if tick * frame >= settings.delay_limit + frame { append(edit heard, receiver.play(frame)) }
     if tick % 25 == 0 { sender.hear(receiver.report()) }
   }
 

@@ -227,11 +227,8 @@ test "any other listener misses nothing if it waits for one more of its own buff
 }
 
 // When README.md says to start playing, if the ends share a clock and the network has no delay.
-fn advised_start(speaker: Speaker, play_size: Size, flushes: Bool) -> Int {
-  limit = speaker.settings.delay_limit
-  is_push_long = 100 * speaker.buffer >= 45 * limit
-  waits_longer = play_size != speaker.settings.samples_per_packet or flushes or is_push_long
-  limit + if waits_longer { play_size } else { 0 }
+fn advised_start(settings: Settings, longest_play: Size) -> Int {
+  settings.delay_limit + longest_play
 }
 
 test "a receiver that starts when README.md says to misses nothing at short limits" {
@@ -244,7 +241,7 @@ test "a receiver that starts when README.md says to misses nothing at short limi
   )
 
   speaker = Speaker(Settings(frame, limit), push)
-  start = advised_start(speaker, play_size: frame, flushes: false)
+  start = advised_start(speaker.settings, longest_play: frame)
   expect estimates_in_call(speaker, start, frame, end: 60 * samples_per_second) == 0
 }
 
@@ -262,7 +259,7 @@ test "a receiver that starts when README.md says to misses nothing, whatever the
   settings = Settings(packet_size, limit)
   var speaker = Speaker(settings, 1 + rng.below(limit)), receiver = Receiver(settings)
   longest_play = if plays_frames { packet_size } else { 1 + rng.below(2 * limit) }
-  start = advised_start(speaker, longest_play, flushes)
+  start = advised_start(settings, longest_play)
 
   var push = speaker.buffer
   for now in 1..=start + 5 * limit {
