@@ -61,7 +61,7 @@ The two ends have their own clocks, which needn't agree or run at quite the same
     sender.push(buffer)
     while sender.due_packet(largest_buffer_size) is some(packet) { send(sender.stamp(packet)) }
 
-The other end gives each packet to a listener as it arrives, and asks whenever the sound card wants a buffer. `now` is that end's own time in samples, counted from anywhere.
+The other end gives each packet to a listener as it arrives, and asks whenever the sound card wants a buffer. `now` is that end's own time in samples, counted from anywhere, by a clock that never jumps.
 
     var listener = Listener(settings, margin: 320, max_lead: 160_000, joins: true)
 
@@ -77,6 +77,13 @@ Send `listener.report()` back a few times a second. `live_call` in demo/main.ste
 A packet's *lag* is its arrival time less its stamp. A sample comes due once the least recent lag, the delay limit and the `margin` have passed, so set the margin to the jitter that you want to ride out. The listener follows a lag that falls by playing 1% faster, and one that has risen for 100 packets by waiting. It ignores a late packet that's stamped earlier than one it has already used, so old copies can't hold it back. Nothing comes due beyond the last group that it knows of. With `joins: true` it starts at the group of its first packet, and otherwise at sample 0. NOTES.md has the exact rules.
 
 **Catching up is slow.** When a long hold-up ends, each second of it takes 100 seconds to catch up. Each ask rounds its 1% up to a whole sample, so it can be sooner: 80 seconds if you ask every 160 samples.
+
+**Times have to come from a clock that never jumps,** such as a monotonic one, and never the time of day. A listener can't know which time was wrong, so a jump either way has a cost:
+- **A jump back** silences the listener for as long as the jump. It's then that far behind, and catches up as slowly as ever. If the jump is about `max_lead` or more, then from `max_lead` after it every new packet is `:too_early`, for minutes or for good.
+- **A jump ahead** makes samples come due before they can arrive. Up to about 100 packets' worth of speech is estimated, until the listener follows the new lag.
+- **One time that's too far ahead** is a jump ahead and then a jump back. One that's an hour ahead silences the listener for good.
+
+The cure is to make a new listener that joins, and go on with the clock as it now is.
 
 **Fitting what's due to the sound card is your job,** so copy `count_to_take` and `fit`, which are below and in demo/card.stet. More or less than a buffer comes due between asks, as the clocks drift and the card asks unevenly. Nothing does before the call or during an outage, and then the whole outage comes due at once.
 
@@ -200,6 +207,7 @@ The proofs rely on Stet's compiler and its standard library. They speak of what 
 ## What's only tested
 - That the parts of frames in several pushes add up, so that short pushes also give a packet a frame.
 - That a listener misses nothing as the clocks drift by 500 parts per million, and that a call comes back after an outage.
+- What a clock that jumps costs, and that a new listener cures it.
 - That the code above for a sound card skips no speech on a perfect network, cuts or pads no buffer after the first second as the clocks drift, adds only the delay that's given, and is back in step within a second of an outage's end.
 - That a second copy of a stored packet is answered `:repeated` until it's late, and so doesn't move a listener's lag.
 - That a reported burst is no longer than a run of packets that were really lost.

@@ -1,7 +1,8 @@
 // A receiving end that keeps time by itself. It decides how much is due, and a receiver plays that.
 //
 // Times are in samples, by the caller's own clock. They change only how much each answer holds, so
-// the answers always join up into the stream.
+// the answers always join up into the stream. That clock mustn't jump, since nothing here can tell
+// which of two times was the wrong one.
 
 import ./packet { Position, are_carrying, are_covering, header_of }
 import ./receiver { Arrival, Audio, BadPacket, Receiver, is_estimate_from, played_from_stored }

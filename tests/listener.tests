@@ -43,8 +43,9 @@ fn speak(
   packets
 }
 
-// A listener, and the packets that are on their way to it, by their arrival times.
-type Call { listener: Listener, in_flight: Deque<(Int, List<u8>)> }
+// A listener, and the packets that are on their way to it, by their arrival times. `jump` is added
+// to each time that the listener is given.
+type Call { listener: Listener, in_flight: Deque<(Int, List<u8>)>, jump: Int = 0 }
 
 // `lag_of` gives the lag for a stamp, or none if those packets are lost.
 fn Call.new(packets: [List<u8>], lag_of: fn(Int) -> Int?) -> Call {
@@ -60,7 +61,7 @@ fn Call.new(packets: [List<u8>], lag_of: fn(Int) -> Int?) -> Call {
 // Gives the listener each packet that has arrived by a time, all of which it has to store.
 fn Call.deliver(edit self, now: Int) {
   while @in_flight.first() is some((time, bytes)) and time <= now {
-    expect @listener.receive(bytes, time) == :stored
+    expect @listener.receive(bytes, time + @jump) == :stored
     @in_flight.pop_front()
   }
 }
@@ -68,14 +69,14 @@ fn Call.deliver(edit self, now: Int) {
 // Does the same for packets that may be late.
 fn Call.offer(edit self, now: Int) {
   while @in_flight.first() is some((time, bytes)) and time <= now {
-    @listener.receive(bytes, time)
+    @listener.receive(bytes, time + @jump)
     @in_flight.pop_front()
   }
 }
 
 fn Call.ask(edit self, now: Int, most: Size = plenty) -> Answer {
   @deliver(now)
-  @listener.ask(now, most)
+  @listener.ask(now + @jump, most)
 }
 
 // Expects an ask to give all that's due, which is the next `count` samples just as they were
@@ -343,4 +344,55 @@ test "new packets that are late still count, so the listener follows a lag that 
 
   expect estimated == 14_560
   for now in 346_440..400_000 by 160 { call.hears(now, 160) }
+}
+
+// A healthy call, just after its ask at 325,000.
+fn call_in_progress() -> Call {
+  var call = healthy_call(speak(640_000, limit: 2400), _ => 5000)
+  for now in 5160..=325_000 by 160 {
+    call.hears(now, if now < 7880 { 0 } else { 160 })
+  }
+
+  call
+}
+
+test "a clock that's set back by 5 s costs 5 s of silence, and leaves the listener that far behind" {
+  var call = call_in_progress()
+  call.jump = -80_000
+  for now in 325_160..=405_000 by 160 { call.hears(now, 0) }
+  for now in 405_160..485_000 by 160 { call.hears(now, 162) }
+}
+
+test "a clock that jumps ahead for good costs most of a second's speech" {
+  var call = call_in_progress(), estimated = 0
+  call.jump = each(16_000, 57_600_000)
+  for now in 325_160..=343_080 by 160 {
+    call.offer(now)
+    estimated += call.ask(now).audio.estimated.count(is_estimate => is_estimate)
+  }
+
+  expect estimated == 14_400
+  for now in 343_240..400_000 by 160 { call.hears(now, 160) }
+}
+
+test "after a clock is set back 15 s, or one time is an hour ahead, a new listener is the cure" {
+  var call = call_in_progress()
+  if each(true, false) { call.jump = -240_000 } else { _ = call.listener.ask(57_925_000, 16_000) }
+
+  // One packet arrives at the time of each ask.
+  for now in 325_160..=565_000 by 160 {
+    (_, bytes) = call.in_flight.pop_front() else never
+    if now < 505_000 {
+      _ = call.listener.receive(bytes, now + call.jump) catch :too_early { continue }
+    } else {
+      expect call.listener.receive(bytes, now + call.jump) fails :too_early
+    }
+
+    answer = call.listener.ask(now + call.jump, 16_000)
+    expect now < 345_000 or answer.audio.samples.is_empty()
+  }
+
+  call.listener = healthy_listener()
+  for now in 565_160..=581_000 by 160 { _ = call.ask(now) }
+  for now in 581_160..640_000 by 160 { call.hears(now, 160) }
 }
