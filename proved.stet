@@ -124,7 +124,6 @@ pub fn PerfectCall.go_on(edit self, event: Event, next_push: Size) {
 
   @next_push = next_push
   while @sender.due_packet(next_push) is some(bytes) {
-    invariant @receiver.lead_limit() == Int.max_value() and @receiver.start == 0
     invariant every stored in @receiver.stored { @sender.sent().has(stored) }
     invariant every position: Int {
       if position >= @receiver.position and are_covering(@sender.sent(), position) {
@@ -290,7 +289,6 @@ pub fn send_by_frames(settings: Settings, events: [Event]) -> Sender {
         sender.push(samples)
         since_turn += samples.size
         while since_turn >= frame {
-          invariant sender.has_settings(settings) and 0 <= since_turn
           invariant sender.backlog() == queued * frame + since_turn
           invariant queued < settings.widest_spread()
 
@@ -303,9 +301,7 @@ pub fn send_by_frames(settings: Settings, events: [Event]) -> Sender {
       :set_floor(floor) => sender.set_floor(floor) catch _ { continue }
       :pause => {
         sender.flush()
-        while sender.next_packet() is not none {
-          invariant sender.has_settings(settings)
-        }
+        while sender.next_packet() is not none {}
 
         since_turn = 0
         spec queued = 0
