@@ -178,7 +178,7 @@ The rules that compare what's played with what was pushed assume that both ends 
 
 A wait is counted in samples pushed. So it leaves out the network, and any time in which you push nothing. Before you stop pushing, flush and send every packet that's waiting.
 - If all that's due is taken after each push, no sample waits longer than `delay_limit`, counting its time in the microphone's buffer. That holds for any limit, flushes, reports and floors, as long as no push is longer than the `next_push` given before it, and `next_push` is within the limit.
-- If all that's due is taken after each push, a packet leaves for each whole frame in the push, as long as one is waiting. After a push of a frame or less, any packet beyond the first leaves only if keeping it through the next push would make its group's first sample wait longer than the limit. So does any beyond one for each frame or part of a frame, after a longer push.
+- If all that's due is taken straight after each push, a packet leaves for each whole frame in the push, as long as one is waiting. After a push of a frame or less, any packet beyond the first leaves only if keeping it through the next push would make its group's first sample wait longer than the limit. So does any beyond one for each frame or part of a frame, after a longer push.
 - If you pace `next_packet` yourself, a sample leaves by the end of the push in which it reaches the limit. For that, call it once for each frame that you push. After a flush, take every waiting packet, and start counting frames again from there.
 - However packets are taken, none has a spread whose 2N - 1 frames exceed the limit.
 - Two packets that leave are of the same group, with the same spread, or their groups don't overlap. A group's packets have the spread that was set when its first sample was pushed, and leave in bit-reversed order.
