@@ -356,7 +356,7 @@ fn call_in_progress() -> Call {
   call
 }
 
-test "a clock that's set back by 5 s costs 5 s of silence, and leaves the listener that far behind" {
+test "a clock that's set back 5 s costs 5 s of silence, and leaves the listener that far behind" {
   var call = call_in_progress()
   call.jump = -80_000
   for now in 325_160..=405_000 by 160 { call.hears(now, 0) }
