@@ -1,8 +1,5 @@
 # Notes
 
-## Open questions
-- Should a late copy of the newest packet count? The ticket says that late copies of earlier packets change nothing, and that a late packet counts unless it's stamped earlier than one that has counted. I read "earlier" by the stamp, so a copy with the newest stamp still counts. It's late only when nothing newer has come in time, as in an outage, but 100 such copies in a row would then put the listener behind by as long as they were held up.
-
 ## Rules that must always hold
 1. Every sample that arrives in time is played unchanged, in its original position.
 2. `play` gives exactly as many samples as I ask for, whatever was lost, repeated or reordered.
@@ -36,7 +33,7 @@
 - A burst stays in the reports for 250 to 500 frames, from the end of the group or the empty stretch that it ended in.
 - A report about more samples than were pushed is ignored. So is one made with nothing more played since the last that was heard, even if its burst is shorter.
 - A listener takes only timed packets, and a receiver only plain ones. A timed packet is malformed if it's stamped before its group's end, or after 2^61. That leaves room to play by hand wherever a packet makes a listener join.
-- A stored packet counts. So does a late one, unless it's stamped earlier than one that has counted. Any other packet changes nothing, so its time isn't taken either. A copy that comes after its samples were played is answered as late.
+- A stored packet counts. So does a late one, unless it's stamped earlier than one that has counted. So a late copy with the newest stamp counts, and 100 of them in an outage put a listener behind. Any other packet changes nothing, so its time isn't taken either. A copy that comes after its samples were played is answered as late.
 - A time earlier than one already taken, from an ask or a packet that counted, is treated as that one.
 - Until an ask has given a sample, the lag in use is the least lag of the last 100 packets that counted. After that it moves only at an ask, even one that gives nothing. It rises to that least lag at once, or falls toward it by 1% of the time since the last ask, rounded up.
 - The clock's point is the time less the lag in use, the delay limit and the margin. Unplayed samples before it are due, up to the furthest end of a counted packet's group.
