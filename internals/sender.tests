@@ -1,3 +1,5 @@
+import ../tests/wire { forged_report, samples_of, spread_of }
+
 fn counting(size: Size) -> List<i16> { List.filled_by(size, i => i16.wrap(i)) }
 
 fn drain(edit sender: Sender) -> List<List<u8>> {
@@ -6,15 +8,13 @@ fn drain(edit sender: Sender) -> List<List<u8>> {
   packets
 }
 
-fn samples_in(bytes: [u8]) -> List<i16> { bytes[13..].load_le16s(bits => i16.wrap(bits)) }
-
 test "a group is sent once it's full, with neighbors in different packets" {
   var sender = Sender(Settings(3, 21))
   sender.push(counting(11))
   expect sender.next_packet() is none
 
   sender.push([11, 12])
-  expect drain(edit sender).map(samples_in) == [[0, 4, 8], [2, 6, 10], [1, 5, 9], [3, 7, 11]]
+  expect drain(edit sender).map(samples_of) == [[0, 4, 8], [2, 6, 10], [1, 5, 9], [3, 7, 11]]
   expect sender.position() == 13
 }
 
@@ -22,7 +22,7 @@ test "a flush sends a short group, and no empty packets" {
   var sender = Sender(Settings(3, 21))
   sender.push(counting(6))
   sender.flush()
-  expect drain(edit sender).map(samples_in) == [[0, 4], [2], [1, 5], [3]]
+  expect drain(edit sender).map(samples_of) == [[0, 4], [2], [1, 5], [3]]
 
   sender.flush()
   sender.push([6, 7])
@@ -68,33 +68,29 @@ test "a packet is stamped with all that was pushed, even into the next group" {
   expect timed.decode(bytes) is some(it) and it.stamp == 14 and it.plain == plain
 }
 
-fn report_of(position: Position, longest_burst: u8) -> List<u8> {
-  report.Report { position, longest_burst }.encode()
-}
-
 test "longer bursts get wider spreads, up to the limit" {
   (burst, wanted) = each((0, 2), (1, 2), (2, 4), (3, 8), (4, 8), (5, 16), (255, 16))
   (limit, widest) = each((1, 1), (3, 2), (14, 4), (15, 8), (1000, 16))
   var sender = Sender(Settings(1, limit))
   sender.push(counting(16))
-  expect sender.hear(report_of(16, u8(burst)))
+  expect sender.hear(forged_report(burst, position: 16))
   expect sender.spread == min(wanted, widest)
 }
 
 test "a report waits for the end of the group that has begun" {
   var sender = Sender(Settings(3, 21))
   sender.push([0])
-  expect sender.hear(report_of(1, 0))
+  expect sender.hear(forged_report(burst: 0, position: 1))
   sender.push(counting(11 + 6))
-  expect drain(edit sender).map(bytes => bytes[1]) == [4, 4, 4, 4, 2, 2]
+  expect drain(edit sender).map(spread_of) == [4, 4, 4, 4, 2, 2]
 }
 
 test "old, repeated, impossible and damaged reports are ignored" {
   var sender = Sender(Settings(1, 100))
   sender.push(counting(16))
-  expect sender.hear(report_of(10, 2))
-  expect not sender.hear(report_of(each(9, 10, 17, 1 << 62), 0))
+  expect sender.hear(forged_report(burst: 2, position: 10))
+  expect not sender.hear(forged_report(burst: 0, position: each(9, 10, 17, 1 << 62)))
   expect sender.hear("R") fails BadReport {}
   expect sender.spread == 4
-  expect sender.hear(report_of(11, 0)) and sender.spread == 2
+  expect sender.hear(forged_report(burst: 0, position: 11)) and sender.spread == 2
 }

@@ -3,14 +3,14 @@
 import random
 import spreader { Receiver, Sender, Settings }
 
+import ./wire { forged_report, header_of, positions_of }
+
 // A live call's sender, used as README.md says. It pushes up to `buffer` samples at a time.
 type Speaker { settings: Settings, buffer: Size, sender: Sender, longest_wait: Int = 0 }
 
 fn Speaker.new(settings: Settings, buffer: Size) -> Speaker {
   Speaker { settings, buffer, sender: Sender(settings) }
 }
-
-fn group_start_of(bytes: [u8]) -> Int { Int(bytes.load_le64(5)) }
 
 // Pushes some samples, and returns the packets that leave then.
 fn Speaker.speak(edit self, count: Size) -> ignorable List<List<u8>> {
@@ -19,8 +19,7 @@ fn Speaker.speak(edit self, count: Size) -> ignorable List<List<u8>> {
   @sender.push(List.filled(count, i16(1)))
   var packets = List<List<u8>>()
   while @sender.due_packet(@buffer) is some(bytes) {
-    first_sample = group_start_of(bytes) + bytes[2]
-    @longest_wait = max(@longest_wait, @sender.position() - first_sample)
+    @longest_wait = max(@longest_wait, @sender.position() - positions_of(bytes)[0])
     packets.push(bytes)
   }
 
@@ -47,14 +46,8 @@ test "the limit holds for a speaker who goes on after each flush" {
 type PacketSize = Int where 1 <= it <= 40
 type Frames = Int where 1 <= it <= 40
 
-fn report_of(burst: Int, position: Int) -> List<u8> {
-  var bytes: List<u8> = ['R', u8(burst)]
-  bytes.put_le64(u64(position))
-  bytes
-}
-
 fn Speaker.hear_of_burst(edit self, burst: Int) {
-  @sender.hear(report_of(burst, @sender.position()))
+  @sender.hear(forged_report(burst, @sender.position()))
 }
 
 test "no sample waits past the limit, whatever the pushes, flushes, reports and floors" (
@@ -123,7 +116,7 @@ test "packets are hurried where the limit needs it" {
 test "after a group is hurried, narrower ones leave a packet a frame" {
   var speaker = Speaker(Settings(160, 2400), 1280)
   expect speaker.packets_per_push(8) == [0, 0, 0, 0, 0, 0, 0, 8]
-  expect speaker.sender.hear(report_of(burst: 0, position: 160)) and speaker.sender.spread == 2
+  expect speaker.sender.hear(forged_report(burst: 0, position: 160)) and speaker.sender.spread == 2
   expect speaker.packets_per_push(101) == [0] + List.filled(100, 1)
 }
 
@@ -163,7 +156,7 @@ test "a packet leaves for each frame pushed, and more only if the limit needs it
     pushed = if rng.below(8) > 0 { usual_push } else { rng.below(speaker.buffer + 1) }
     packets = speaker.speak(pushed)
     next_end = speaker.sender.position() + speaker.buffer
-    could_have_waited = packets.count(bytes => next_end - group_start_of(bytes) <= limit)
+    could_have_waited = packets.count(bytes => next_end - header_of(bytes).start <= limit)
     var rest = copy speaker.sender
     has_kept = rest.next_packet() is not none
     turns.push(Turn { pushed, sent: packets.size, could_have_waited, has_kept })

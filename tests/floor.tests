@@ -3,6 +3,8 @@
 import random
 import spreader { BadFloor, Receiver, Sender, Settings }
 
+import ./wire { forged_report, samples_of, spread_of }
+
 const settings = Settings(160, 4960)
 
 // One group of the widest spread.
@@ -17,21 +19,14 @@ fn speak(edit sender: Sender, count: Size) -> ignorable List<List<u8>> {
   packets
 }
 
-fn report_of(burst: u8, position: Int) -> List<u8> {
-  var bytes: List<u8> = ['R', burst]
-  bytes.put_le64(u64(position))
-  bytes
-}
-
-fn spread_of(bytes: [u8]) -> Int { bytes[1] }
-fn first_sample_of(bytes: [u8]) -> Int { bytes.load_le16(13) }
+fn first_value_of(plain: [u8]) -> Int { samples_of(plain)[0] }
 
 // A sender that was given a floor before the opening, and has since heard of no losses.
 fn calm_sender(floor: Int) -> Sender {
   var sender = Sender(settings)
   sender.set_floor(floor)
   expect speak(edit sender, opening).size == 16 and sender.spread == 16
-  expect sender.hear(report_of(burst: 0, position: 160))
+  expect sender.hear(forged_report(burst: 0, position: 160))
   sender
 }
 
@@ -39,7 +34,7 @@ test "the floor starts at 1, and raising or lowering it doesn't wait for a repor
   var sender = Sender(settings)
   speak(edit sender, opening)
   expect sender.floor == 1 and sender.spread == 16
-  expect sender.hear(report_of(burst: 0, position: 160)) and sender.spread == 2
+  expect sender.hear(forged_report(burst: 0, position: 160)) and sender.spread == 2
 
   sender.set_floor(8)
   expect sender.floor == 8 and sender.spread == 8
@@ -53,9 +48,9 @@ test "the floor starts at 1, and raising or lowering it doesn't wait for a repor
 test "reports widen the spread above the floor, and narrow it only as far as the floor" {
   var sender = calm_sender(floor: 4)
   expect sender.spread == 4
-  expect speak(edit sender, 640).map(first_sample_of) == [2560, 2562, 2561, 2563]
-  expect sender.hear(report_of(burst: 3, position: 320)) and sender.spread == 8
-  expect sender.hear(report_of(burst: 1, position: 480)) and sender.spread == 4
+  expect speak(edit sender, 640).map(first_value_of) == [2560, 2562, 2561, 2563]
+  expect sender.hear(forged_report(burst: 3, position: 320)) and sender.spread == 8
+  expect sender.hear(forged_report(burst: 1, position: 480)) and sender.spread == 4
 }
 
 test "a floor that isn't a spread is refused" {
@@ -69,12 +64,12 @@ test "lowering the floor goes back to the last report that was used" {
   var sender = Sender(settings)
   sender.set_floor(16)
   speak(edit sender, opening)
-  expect sender.hear(report_of(burst: 3, position: 320)) and sender.spread == 16
-  expect not sender.hear(report_of(burst: 0, position: 160))
+  expect sender.hear(forged_report(burst: 3, position: 320)) and sender.spread == 16
+  expect not sender.hear(forged_report(burst: 0, position: 160))
 
   sender.set_floor(2)
   expect sender.spread == 8
-  expect not sender.hear(report_of(burst: 0, position: 320)) and sender.spread == 8
+  expect not sender.hear(forged_report(burst: 0, position: 320)) and sender.spread == 8
 }
 
 test "a floor turns a burst's dropout into holes of one sample" {
@@ -82,7 +77,7 @@ test "a floor turns a burst's dropout into holes of one sample" {
   var sender = Sender(settings), receiver = Receiver(settings)
   if has_floor { sender.set_floor(8) }
   for bytes in speak(edit sender, opening) { receiver.receive(bytes) }
-  sender.hear(report_of(burst: 0, position: 160))
+  sender.hear(forged_report(burst: 0, position: 160))
   packets = speak(edit sender, 1280)
   for bytes in packets[4..] { receiver.receive(bytes) }
 
@@ -96,7 +91,7 @@ test "a floor that the delay limit doesn't allow reads back, and gives the wides
   var sender = Sender(Settings(160, limit))
   sender.set_floor(16)
   expect speak(edit sender, opening).map(spread_of) == List.filled(16, widest)
-  expect sender.hear(report_of(burst: 0, position: 160))
+  expect sender.hear(forged_report(burst: 0, position: 160))
   expect sender.floor == 16 and sender.spread == widest
 }
 
@@ -114,7 +109,7 @@ test "a flush makes a new floor apply from the next sample" {
   speak(edit sender, 160)
   sender.set_floor(4)
   sender.flush()
-  expect speak(edit sender, 640).map(first_sample_of) == [2560, 2561, 2720, 2722, 2721, 2723]
+  expect speak(edit sender, 640).map(first_value_of) == [2560, 2561, 2720, 2722, 2721, 2723]
 }
 
 test "a floor of 8 takes the six dropouts out of a minute's call with a burst every ten seconds" {
@@ -191,7 +186,7 @@ test "the spread agrees with the model, whatever the order of pushes, reports an
       }
       1 => {
         (burst, position) = (rng.below(7), max(sender.position() + 2 - rng.below(20), 0))
-        expect sender.hear(report_of(u8(burst), position)) == model.hear(burst, position)
+        expect sender.hear(forged_report(burst, position)) == model.hear(burst, position)
       }
       else => {
         floor = rng.below(19) - 1

@@ -3,6 +3,8 @@
 import random
 import spreader { Answer, Listener, Sender, Settings }
 
+import ./wire { burst_of, forged_packet, plain_of, restamped, stamp_of, stamped }
+
 const settings = Settings(160, 1120)
 
 // More than is ever due in these calls.
@@ -15,13 +17,6 @@ fn new_listener(joins: Bool = false) -> Listener {
 // What's spoken from one position up to another.
 fn voice(from: Int, to: Int) -> List<i16> {
   List.filled_by(to - from, i => i16((from + i) % 30_011))
-}
-
-fn stamp_of(bytes: [u8]) -> Int { Int(bytes.load_le64(1)) }
-
-fn restamped(take bytes: List<u8>, stamp: u64) -> List<u8> {
-  bytes.store_le64(1, stamp)
-  bytes
 }
 
 // The timed packets of a speaker who sends all that's due after each push, and the rest at the end.
@@ -154,13 +149,13 @@ test "a call comes back after an outage that's longer than the lead limit" {
   }
 
   for now in 341_960..350_000 by 160 { call.hears(now, 160) }
-  expect call.listener.report()[1] == 255
+  expect burst_of(call.listener.report()) == 255
 }
 
 test "a plain packet, a report and a packet that's stamped too soon are malformed" {
   first = speak(640)[0]
   var listener = new_listener()
-  for bytes in [copy first[9..], listener.report(), restamped(first, 639)] {
+  for bytes in [copy plain_of(first), listener.report(), restamped(first, 639)] {
     expect listener.receive(bytes, 5640) fails :malformed
   }
 
@@ -223,7 +218,7 @@ test "a late packet counts unless it's stamped earlier than one that has counted
   expect listener.receive(packets[4], 6280) == :stored  // It's stamped 1,280.
 
   // Only its time can make anything due.
-  expect listener.receive(restamped(packets[0], u64(stamp)), 6360 + stamp) == :late
+  expect listener.receive(restamped(packets[0], stamp), 6360 + stamp) == :late
   expect listener.ask(0, plenty).audio.samples.size == due
 }
 
@@ -247,7 +242,7 @@ test "a listener that joins starts at its first packet's group, and reports noth
   expect call.listener.position() == 320_000
   call.hears(326_600, 160)
   call.hears(327_080, 480)
-  expect call.listener.report()[1] == 0
+  expect burst_of(call.listener.report()) == 0
 }
 
 test "a listener joins just once, and earlier groups are then late" {
@@ -261,7 +256,8 @@ test "a listener joins just once, and earlier groups are then late" {
 
   // It missed the first packet of its first group, and the last two.
   audio = listener.ask(7720, plenty).audio
-  expect audio.estimated == List.filled_by(640, i => i % 4 != 2) and listener.report()[1] == 2
+  expect audio.estimated == List.filled_by(640, i => i % 4 != 2)
+    and burst_of(listener.report()) == 2
 }
 
 test "a listener that joined at sample 0 doesn't join again" {
@@ -280,12 +276,10 @@ test "a listener doesn't join once a sample has been played by hand" {
 }
 
 test "wherever a forged packet makes a listener join, it can still play by hand" {
-  var forged = speak(1)[0], listener = new_listener(joins: true)
-  forged.store_le64(14, (1 << 62) - 1)
-  expect listener.receive(restamped(forged, 1 << 62), 0) fails :malformed
-  forged.store_le64(14, (1 << 61) - 1)
-  expect listener.receive(restamped(forged, 1 << 61), 0) == :stored
-  expect listener.play(1000).samples.size == 1000 and listener.report()[1] == 7
+  var listener = new_listener(joins: true)
+  expect listener.receive(stamped(forged_packet((1 << 62) - 1), 1 << 62), 0) fails :malformed
+  expect listener.receive(stamped(forged_packet((1 << 61) - 1), 1 << 61), 0) == :stored
+  expect listener.play(1000).samples.size == 1000 and burst_of(listener.report()) == 7
 }
 
 test "a listener whose lag is out by more than the lead limit has to be replaced" {

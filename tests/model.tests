@@ -3,22 +3,13 @@
 import random
 import spreader { Receiver, Sender, Settings }
 
-// The positions of a packet's samples, read from its header without the package's help.
-fn positions_in(bytes: [u8]) -> List<Int> {
-  (spread, lane) = (Int(bytes[1]), Int(bytes[2]))
-  var positions = List<Int>()
-  for offset in 0..Int(bytes.load_le16(3)) {
-    if offset % spread == lane { positions.push(Int(bytes.load_le64(5)) + offset) }
-  }
-
-  positions
-}
+import ./wire { burst_of, forged_packet, forged_report, header_of, positions_of, spread_of }
 
 // What a listener should hear, given the samples that were spoken and those that got through.
 type Model { input: List<i16>, arrived: Set<Int> = Set(), played: Int = 0 }
 
 fn Model.receive(edit self, bytes: [u8]) -> spreader.Arrival {
-  positions = positions_in(bytes)
+  positions = positions_of(bytes)
   if positions.all(position => position < @played) { return :late }
   if @arrived.has(positions[0]) { return :repeated }
   @arrived.extend(positions)
@@ -65,13 +56,6 @@ fn noise(edit rng: random.Rng, size: Size) -> List<i16> {
   List.filled_by(size, _ => i16(rng.below(65_536) - 32_768))
 }
 
-// Any report at all, about the samples that have been pushed so far.
-fn forged_report(edit rng: random.Rng, sender: Sender) -> List<u8> {
-  var bytes: List<u8> = ['R', u8(rng.below(7))]
-  bytes.put_le64(u64(sender.position()))
-  bytes
-}
-
 type PacketSize = Int where 1 <= it <= 40
 type Frames = Int where 1 <= it <= 40
 type Percent = Int where 0 <= it <= 100
@@ -96,7 +80,7 @@ test "a call over a network that loses, repeats and reorders agrees with the mod
     is_over = sender.position() == model.input.size
     if is_over or rng.below(50) == 0 { sender.flush() }
     if rng.below(8) == 0 { sender.hear(receiver.report()) }
-    if rng.below(8) == 0 { sender.hear(forged_report(edit rng, sender)) }
+    if rng.below(8) == 0 { sender.hear(forged_report(rng.below(7), sender.position())) }
     if sets_floors and rng.below(8) == 0 { sender.set_floor(1 << rng.below(5)) }
 
     while sender.next_packet() is some(bytes) {
@@ -131,7 +115,7 @@ test "a listener who waits just the delay limit misses nothing, whatever the rep
   // On each tick a frame has just been spoken, and one packet crosses the network at once.
   for tick in 1..=100 {
     sender.push(input[(tick - 1) * packet_size..tick * packet_size])
-    if rng.below(4) == 0 { sender.hear(forged_report(edit rng, sender)) }
+    if rng.below(4) == 0 { sender.hear(forged_report(rng.below(7), sender.position())) }
     if sender.next_packet() is some(bytes) { expect receiver.receive(bytes) == :stored }
     if tick >= limit {
       audio = receiver.play(packet_size)
@@ -155,7 +139,7 @@ test "a listener who waits the delay limit misses nothing, though nothing comes 
   while sender.position() < input.size {
     pushed = sender.position()
     sender.push(input[pushed..min(pushed + rng.below(3 * packet_size), input.size)])
-    if rng.below(4) == 0 { sender.hear(forged_report(edit rng, sender)) }
+    if rng.below(4) == 0 { sender.hear(forged_report(rng.below(7), sender.position())) }
     while turns < sender.position() / packet_size {
       if sender.next_packet() is some(bytes) { expect receiver.receive(bytes) == :stored }
       turns += 1
@@ -175,7 +159,7 @@ test "the spread widens for a burst, and narrows once the network has been calm"
     sender.push([1, 2])
     if sender.next_packet() is some(bytes) {
       expect not spreader.is_report(bytes)
-      spreads.push(bytes[1])
+      spreads.push(spread_of(bytes))
       if not (100 <= tick < 103) { receiver.receive(bytes) }
     }
 
@@ -197,11 +181,10 @@ fn send_call(edit rng: random.Rng, settings: Settings, frames: Int) -> List<Sent
   for frame in 1..=frames {
     sender.push(noise(edit rng, settings.samples_per_packet + rng.below(2)))
     if frame == frames or rng.below(50) == 0 { sender.flush() }
-    if rng.below(8) == 0 { sender.hear(forged_report(edit rng, sender)) }
+    if rng.below(8) == 0 { sender.hear(forged_report(rng.below(7), sender.position())) }
     while sender.next_packet() is some(bytes) {
-      group_start = Int(bytes.load_le64(5))
-      group_end = group_start + Int(bytes.load_le16(3))
-      sent.push(Sent { bytes, group_start, group_end })
+      header = header_of(bytes)
+      sent.push(Sent { bytes, group_start: header.start, group_end: header.end })
     }
   }
 
@@ -248,7 +231,7 @@ fn longest_known_burst(sent: [Sent], played: Int) -> Int {
 }
 
 fn check_report(receiver: Receiver, sent: [Sent], packet_size: Int) {
-  burst = Int(receiver.report()[1])
+  burst = burst_of(receiver.report())
 
   // Whatever the rule, that many packets in a row have to be really missing.
   expect burst == 0 or sent.split_where(packet => packet.is_stored).any(run => run.size >= burst)
@@ -302,14 +285,6 @@ test "reports count just the missing packets, however long the others were held 
 
 // Random bytes are almost never a packet, so these have a possible header, and collide often.
 type Attack = forge(u8, u8, u8, u8) | garbage(List<u8>) | play(u8)
-
-fn forged_packet(start: u8, size: u8, spread: Int, lane: Int) -> List<u8> {
-  var bytes: List<u8> = ['V', u8(spread), u8(lane)]
-  bytes.put_le16(size)
-  bytes.put_le64(start)
-  for _ in positions_in(bytes) { bytes.put_le16(0x8000) }
-  bytes
-}
 
 test "hostile packets can't crash a receiver, and refused ones change nothing" (
   attacks: List<Attack>,

@@ -2,6 +2,8 @@
 
 import spreader { Arrival, Receiver, Sender, Settings }
 
+import ./wire { burst_of }
+
 // Both ends of a call at 160 samples to a packet, and all the packets that were sent.
 type Call { sender: Sender, receiver: Receiver, packets: List<List<u8>> }
 
@@ -21,7 +23,7 @@ fn Call.receive(edit self, first: Int, last: Int, arrival: Arrival = :stored) {
   for number in first..=last { expect @receiver.receive(@packets[number - 1]) == arrival }
 }
 
-fn Call.burst(self) -> u8 { @receiver.report()[1] }
+fn Call.burst(self) -> Int { burst_of(@receiver.report()) }
 
 fn Call.spread_after_report(edit self) -> Int {
   expect @sender.hear(@receiver.report())
@@ -108,7 +110,7 @@ test "a burst before a held-up group is remembered from where it ended" {
 }
 
 test "an outage that's too long to report still ends where a held-up group starts" {
-  (first, burst) = each<(Int, u8)>((253, 252), (257, 255))
+  (first, burst) = each((253, 252), (257, 255))
   var call = Call(260 * 160)
   call.play((first + 2) * 160 + 1)
   expect call.burst() == 255
@@ -118,7 +120,7 @@ test "an outage that's too long to report still ends where a held-up group start
 
 test "each missing packet of a flushed group counts, however short it is" {
   // A spread of 16 makes 16 packets, or one for each sample if there are fewer.
-  (size, burst, spread) = each<(Size, u8, Int)>((160, 15, 16), (4, 3, 8), (1, 0, 2))
+  (size, burst, spread) = each((160, 15, 16), (4, 3, 8), (1, 0, 2))
   var call = Call(size, delay_limit: 4960)
   call.receive(1, 1)
   call.play(size)

@@ -3,18 +3,16 @@
 import random
 import spreader { Audio, Listener, Receiver, Sender, Settings }
 
+import ./wire {
+  forged_packet, forged_report, header_of, plain_of, positions_of, restamped, stamp_of, stamped,
+}
+
 type Outcome = stored | repeated | late | malformed | conflicting | too_early
 
 fn outcome_of(receive: fn() -> spreader.Arrival fails spreader.BadPacket) -> Outcome {
   arrival = receive() catch problem { return Outcome.from_name(problem.name) else never }
   Outcome.from_name(arrival.name) else never
 }
-
-// A packet, read without the package's help.
-fn stamp_of(bytes: [u8]) -> Int { Int(bytes.load_le64(1)) }
-fn start_of(bytes: [u8]) -> Int { Int(bytes.load_le64(14)) }
-fn end_of(bytes: [u8]) -> Int { start_of(bytes) + bytes.load_le16(12) }
-fn first_sample_of(bytes: [u8]) -> Int { start_of(bytes) + bytes[11] }
 
 // The rules for keeping time, with a plain receiver to play what they say is due.
 type Model {
@@ -39,18 +37,18 @@ fn Model.point(self, time: Int) -> Int? {
 }
 
 fn Model.receive(edit self, bytes: [u8], time: Int) -> Outcome {
-  if stamp_of(bytes) < end_of(bytes) { return :malformed }
-  if @may_join { _ = @receiver.play(start_of(bytes)) }
+  if stamp_of(bytes) < header_of(bytes).end { return :malformed }
+  if @may_join { _ = @receiver.play(header_of(bytes).start) }
   @may_join = false
 
   origin = max(@receiver.position, @point(time) else 0)
-  if start_of(bytes) > origin + @max_lead { return :too_early }
-  outcome = outcome_of(() => @receiver.receive(bytes[9..]))
+  if header_of(bytes).start > origin + @max_lead { return :too_early }
+  outcome = outcome_of(() => @receiver.receive(plain_of(bytes)))
   if outcome == :late and @stamps.any(stamp => stamp_of(bytes) < stamp) { return :late }
   if outcome is :stored | :late {
     @stamps.push(stamp_of(bytes))
     @lags.push(@taken(time) - stamp_of(bytes))
-    @ends.push(end_of(bytes))
+    @ends.push(header_of(bytes).end)
     @times.push(time)
   }
 
@@ -90,12 +88,7 @@ fn speech(edit rng: random.Rng, settings: Settings, frames: Int) -> Speech {
   while sender.position() < voice.size {
     sender.push(voice[sender.position()..].first_items(rng.below(buffer + 1)))
     if rng.below(20) == 0 { sender.flush() }
-    if rng.below(8) == 0 {
-      var report: List<u8> = ['R', u8(rng.below(7))]
-      report.put_le64(u64(sender.position()))
-      sender.hear(report)
-    }
-
+    if rng.below(8) == 0 { sender.hear(forged_report(rng.below(7), sender.position())) }
     while sender.due_packet(buffer) is some(plain) { packets.push(sender.stamp(plain)) }
   }
 
@@ -145,7 +138,10 @@ test "a listener agrees with the model, whatever the network and the caller do" 
         // Most packets come in order. Some come again, and some have the wrong stamp.
         var bytes =
           copy packets[if rng.below(8) == 0 { max(next - rng.below(50), 0) } else { next }]
-        if rng.below(50) == 0 { bytes.store_le64(1, u64(end_of(bytes) - 1 + rng.below(3))) }
+        if rng.below(50) == 0 {
+          bytes = restamped(bytes, header_of(bytes).end - 1 + rng.below(3))
+        }
+
         expect outcome_of(() => listener.receive(bytes, time)) == model.receive(bytes, time)
         if rng.below(8) > 0 { next += 1 }
       }
@@ -175,19 +171,17 @@ test "with lags within the margin, all that arrives is heard, and nothing that w
   }
 
   flights.sort_by_int(flight => flight.0)
-  start = if joins and flights.first() is some((_, first)) { start_of(first) } else { 0 }
+  start = if joins and flights.first() is some((_, first)) { header_of(first).start } else { 0 }
   var listener = Listener(settings, margin, joins: joins)
   var heard = Audio { samples: [], estimated: [] }, has_arrived = List.filled(voice.size, false)
   var end = start
   for (time, bytes) in flights {
     // The worst time for an ask is just before a packet.
     if rng.below(4) > 0 { append(edit heard, listener.ask(time, rng.below(100)).audio) }
-    expect listener.receive(bytes, time) == (if start_of(bytes) < start { :late } else { :stored })
-    for position in first_sample_of(bytes)..end_of(bytes) by Int(bytes[10]) {
-      has_arrived[position] = true
-    }
-
-    end = max(end, end_of(bytes))
+    expect listener.receive(bytes, time)
+      == (if header_of(bytes).start < start { :late } else { :stored })
+    for position in positions_of(bytes) { has_arrived[position] = true }
+    end = max(end, header_of(bytes).end)
   }
 
   append(edit heard, listener.ask(Int.max_value(), 1 << 32).audio)
@@ -239,14 +233,7 @@ data Forgery { start: Int, wait: Int, time: Int }
 type Attack = forge(Forgery) | garbage(List<u8>, Int) | ask(Int, u8) | play(u8)
 type NotNegative = Int where it >= 0
 
-fn Forgery.bytes(self) -> List<u8> {
-  var bytes: List<u8> = ['T']
-  bytes.put_le64(u64.wrap(@start +% @wait))
-  bytes.extend(['V', 1, 0, 1, 0])
-  bytes.put_le64(u64.wrap(@start))
-  bytes.put_le16(0x8000)
-  bytes
-}
+fn Forgery.bytes(self) -> List<u8> { stamped(forged_packet(@start), @start +% @wait) }
 
 test "no bytes or times crash a listener, and a packet that doesn't count changes nothing" (
   attacks: List<Attack>,
