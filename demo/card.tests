@@ -1,5 +1,8 @@
 import random
-import spreader { Sender, Settings }
+import spreader { Settings }
+
+import ../tests/speaker { steady_speech, voice, voice_period }
+import ../tests/wire { stamp_of }
 
 // Fits the samples 1, 2, 3 and so on to a buffer of eight.
 fn fitted(count: Size) -> List<i16> {
@@ -21,10 +24,6 @@ const settings = Settings(160, 2400)
 const second = 16_000
 const usual_lag = 5000
 
-// The voice counts up to this and starts again, so what's played shows what was skipped. It's never
-// 0, which is silence.
-const highest = 30_000
-
 // When the card was given buffers that skip speech, and buffers that have silence.
 data Faults { cut: List<Int> = [], padded: List<Int> = [] }
 
@@ -41,13 +40,9 @@ type Call {
 
 // `lag_of` gives the lag for a stamp, or none if those packets are lost.
 fn Call.new(seconds: Int, buffer_size: Size, lag_of: fn(Int) -> Int?) -> Call {
-  var sender = Sender(settings), flights = List<(Int, List<u8>)>()
-  for from in 0..seconds * second by 160 {
-    sender.push(List.filled_by(160, i => i16(1 + (from + i) % highest)))
-    while sender.due_packet(160) is some(plain) {
-      stamp = sender.position()
-      if lag_of(stamp) is some(lag) { flights.push((stamp + lag, sender.stamp(plain))) }
-    }
+  var flights = List<(Int, List<u8>)>()
+  for bytes in steady_speech(settings, seconds * second) {
+    if lag_of(stamp_of(bytes)) is some(lag) { flights.push((stamp_of(bytes) + lag, bytes)) }
   }
 
   flights.sort_by_int(flight => flight.0)
@@ -71,7 +66,7 @@ fn Call.play(edit self, now: Int) {
     if sample == 0 { continue }
 
     // Squeezing skips single samples.
-    if (sample - @last_played).floor_mod(highest) > 2 { @faults.cut.push_unique(now) }
+    if (sample - @last_played).floor_mod(voice_period) > 2 { @faults.cut.push_unique(now) }
     @last_played = sample
   }
 }
@@ -141,7 +136,7 @@ test "on a perfect network every sample is played, at most 40 ms later for the c
   }
 
   played.dedup()
-  expect played[1..] == List.filled_by(call.listener.position(), i => i16(1 + i % highest))
+  expect played[1..] == voice(0, call.listener.position())
 }
 
 // What should be playing, by the usual lag, the delay limit and the margin.

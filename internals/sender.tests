@@ -1,12 +1,7 @@
+import ../tests/speaker { take_waiting }
 import ../tests/wire { forged_report, samples_of, spread_of }
 
 fn counting(size: Size) -> List<i16> { List.filled_by(size, i => i16.wrap(i)) }
-
-fn drain(edit sender: Sender) -> List<List<u8>> {
-  var packets = List<List<u8>>()
-  while sender.next_packet() is some(bytes) { packets.push(bytes) }
-  packets
-}
 
 test "a group is sent once it's full, with neighbors in different packets" {
   var sender = Sender(Settings(3, 21))
@@ -14,7 +9,7 @@ test "a group is sent once it's full, with neighbors in different packets" {
   expect sender.next_packet() is none
 
   sender.push([11, 12])
-  expect drain(edit sender).map(samples_of) == [[0, 4, 8], [2, 6, 10], [1, 5, 9], [3, 7, 11]]
+  expect take_waiting(edit sender).map(samples_of) == [[0, 4, 8], [2, 6, 10], [1, 5, 9], [3, 7, 11]]
   expect sender.position() == 13
 }
 
@@ -22,12 +17,12 @@ test "a flush sends a short group, and no empty packets" {
   var sender = Sender(Settings(3, 21))
   sender.push(counting(6))
   sender.flush()
-  expect drain(edit sender).map(samples_of) == [[0, 4], [2], [1, 5], [3]]
+  expect take_waiting(edit sender).map(samples_of) == [[0, 4], [2], [1, 5], [3]]
 
   sender.flush()
   sender.push([6, 7])
   sender.flush()
-  expect drain(edit sender) == [
+  expect take_waiting(edit sender) == [
     packet.encode(Shape { start: 6, size: 2, spread: 4 }, 0, [6]),
     packet.encode(Shape { start: 6, size: 2, spread: 4 }, 1, [7]),
   ]
@@ -44,7 +39,7 @@ test "the packets don't depend on how the input is cut up" (cuts: List<u8>, limi
 
   whole.flush()
   pieces.flush()
-  expect drain(edit pieces) == drain(edit whole)
+  expect take_waiting(edit pieces) == take_waiting(edit whole)
 }
 
 test "taking just a packet a frame keeps the limit only if a push ends where each frame does" {
@@ -63,7 +58,7 @@ test "taking just a packet a frame keeps the limit only if a push ends where eac
 test "a packet is stamped with all that was pushed, even into the next group" {
   var sender = Sender(Settings(3, 21))
   sender.push(counting(14))
-  plain = drain(edit sender)[0]
+  plain = take_waiting(edit sender)[0]
   bytes = sender.stamp(plain)
   expect timed.decode(bytes) is some(it) and it.stamp == 14 and it.plain == plain
 }
@@ -82,7 +77,7 @@ test "a report waits for the end of the group that has begun" {
   sender.push([0])
   expect sender.hear(forged_report(burst: 0, position: 1))
   sender.push(counting(11 + 6))
-  expect drain(edit sender).map(spread_of) == [4, 4, 4, 4, 2, 2]
+  expect take_waiting(edit sender).map(spread_of) == [4, 4, 4, 4, 2, 2]
 }
 
 test "old, repeated, impossible and damaged reports are ignored" {

@@ -1,35 +1,16 @@
 // How long samples wait at the sender, up to the moment that their packet leaves.
 
 import random
-import spreader { Receiver, Sender, Settings }
+import spreader { Receiver, Settings }
 
-import ./wire { forged_report, header_of, positions_of }
-
-// A live call's sender, used as README.md says. It pushes up to `buffer` samples at a time.
-type Speaker { settings: Settings, buffer: Size, sender: Sender, longest_wait: Int = 0 }
-
-fn Speaker.new(settings: Settings, buffer: Size) -> Speaker {
-  Speaker { settings, buffer, sender: Sender(settings) }
-}
-
-// Pushes some samples, and returns the packets that leave then.
-fn Speaker.speak(edit self, count: Size) -> ignorable List<List<u8>> {
-  require count <= @buffer
-
-  @sender.push(List.filled(count, i16(1)))
-  var packets = List<List<u8>>()
-  while @sender.due_packet(@buffer) is some(bytes) {
-    @longest_wait = max(@longest_wait, @sender.position() - positions_of(bytes)[0])
-    packets.push(bytes)
-  }
-
-  packets
-}
+import ./drawn { Frames, PacketSize, drawn_settings, hear_drawn_report, set_drawn_floor }
+import ./speaker { Speaker, push_voice }
+import ./wire { forged_report, header_of }
 
 test "the limit holds for a microphone whose buffer isn't a frame" {
-  buffer = each(256, 100, 128, 441, 1024)
-  var speaker = Speaker(Settings(160, 1120), buffer)
-  for _ in 0..50 { speaker.speak(buffer) }
+  push = each(256, 100, 128, 441, 1024)
+  var speaker = Speaker(Settings(160, 1120), push)
+  for _ in 0..50 { speaker.speak(push) }
   expect 0 < speaker.longest_wait <= 1120
 }
 
@@ -43,13 +24,6 @@ test "the limit holds for a speaker who goes on after each flush" {
   expect 0 < speaker.longest_wait <= 1120
 }
 
-type PacketSize = Int where 1 <= it <= 40
-type Frames = Int where 1 <= it <= 40
-
-fn Speaker.hear_of_burst(edit self, burst: Int) {
-  @sender.hear(forged_report(burst, @sender.position()))
-}
-
 test "no sample waits past the limit, whatever the pushes, flushes, reports and floors" (
   seed: u64,
   packet_size: PacketSize,
@@ -57,13 +31,16 @@ test "no sample waits past the limit, whatever the pushes, flushes, reports and 
   sets_floors: Bool,
 ) {
   var rng = random.new(seed)
-  limit = frames * packet_size + rng.below(packet_size)
-  var speaker = Speaker(Settings(packet_size, limit), 1 + rng.below(1 + rng.below(limit)))
+  settings = drawn_settings(edit rng, packet_size, frames)
+  limit = settings.delay_limit
+  var speaker = Speaker(settings, 1 + rng.below(1 + rng.below(limit)))
   while speaker.sender.position() < 5 * limit {
-    speaker.speak(if rng.below(2) == 0 { speaker.buffer } else { rng.below(speaker.buffer) })
+    speaker.speak(
+      if rng.below(2) == 0 { speaker.largest_push } else { rng.below(speaker.largest_push) }
+    )
     if rng.below(20) == 0 { speaker.sender.flush() }
-    if rng.below(4) == 0 { speaker.hear_of_burst(rng.below(7)) }
-    if sets_floors and rng.below(4) == 0 { speaker.sender.set_floor(1 << rng.below(5)) }
+    if rng.below(4) == 0 { hear_drawn_report(edit rng, edit speaker.sender) }
+    if sets_floors and rng.below(4) == 0 { set_drawn_floor(edit rng, edit speaker.sender) }
   }
 
   expect 0 < speaker.longest_wait <= limit
@@ -79,12 +56,12 @@ test "with pushes of a frame, packets come due one to a frame, as soon as they'r
   var speaker = Speaker(Settings(packet_size, frames * packet_size), packet_size)
   for _ in 0..100 {
     var paced = copy speaker.sender
-    paced.push(List.filled(packet_size, i16(1)))
+    push_voice(edit paced, packet_size)
     expected = paced.next_packet()
     due = speaker.speak(packet_size)
     expect if expected is some(bytes) { due == [bytes] } else { due.is_empty() }
-    if rng.below(4) == 0 { speaker.hear_of_burst(rng.below(7)) }
-    if sets_floors and rng.below(4) == 0 { speaker.sender.set_floor(1 << rng.below(5)) }
+    if rng.below(4) == 0 { hear_drawn_report(edit rng, edit speaker.sender) }
+    if sets_floors and rng.below(4) == 0 { set_drawn_floor(edit rng, edit speaker.sender) }
   }
 }
 
@@ -96,8 +73,8 @@ fn Speaker.packets_per_push(edit self, pushes: Size) -> List<Int> {
 }
 
 test "allowing for a large push doesn't hurry packets that can wait" {
-  (limit, buffer, spread) = each((1600, 512, 4), (2240, 1024, 4), (4800, 1280, 8))
-  var speaker = Speaker(Settings(160, limit), buffer)
+  (limit, push, spread) = each((1600, 512, 4), (2240, 1024, 4), (4800, 1280, 8))
+  var speaker = Speaker(Settings(160, limit), push)
   expect speaker.packets_per_push(spread - 1) == List.filled(spread - 1, 0)
   expect speaker.packets_per_push(100) == List.filled(100, 1)
 }
@@ -122,10 +99,10 @@ test "after a group is hurried, narrower ones leave a packet a frame" {
 
 test "each frame that's pushed between two asks brings a turn, unless nothing was waiting" {
   var speaker = Speaker(Settings(160, 4800), 480)
-  for _ in 0..7 { speaker.sender.push([1; 160]) }
+  for _ in 0..7 { push_voice(edit speaker.sender, 160) }
   expect speaker.speak(160).size == 1
   for _ in 0..20 {
-    speaker.sender.push([1; 320])
+    push_voice(edit speaker.sender, 320)
     expect speaker.speak(160).size == 3
   }
 }
@@ -133,7 +110,7 @@ test "each frame that's pushed between two asks brings a turn, unless nothing wa
 test "a packet that's taken with next_packet uses its frame's turn" {
   var speaker = Speaker(Settings(160, 4800), 160)
   for _ in 0..20 {
-    speaker.sender.push([1; 160])
+    push_voice(edit speaker.sender, 160)
     _ = speaker.sender.next_packet()
   }
 
@@ -149,21 +126,22 @@ test "a packet leaves for each frame pushed, and more only if the limit needs it
   frames: Frames,
 ) {
   var rng = random.new(seed), turns = List<Turn>()
-  limit = frames * packet_size + rng.below(packet_size)
-  var speaker = Speaker(Settings(packet_size, limit), 1 + rng.below(limit))
-  usual_push = min(speaker.buffer, 1 + rng.below(3 * packet_size))
+  settings = drawn_settings(edit rng, packet_size, frames)
+  limit = settings.delay_limit
+  var speaker = Speaker(settings, 1 + rng.below(limit))
+  usual_push = min(speaker.largest_push, 1 + rng.below(3 * packet_size))
   for _ in 0..100 {
-    pushed = if rng.below(8) > 0 { usual_push } else { rng.below(speaker.buffer + 1) }
+    pushed = if rng.below(8) > 0 { usual_push } else { rng.below(speaker.largest_push + 1) }
     packets = speaker.speak(pushed)
-    next_end = speaker.sender.position() + speaker.buffer
+    next_end = speaker.sender.position() + speaker.largest_push
     could_have_waited = packets.count(bytes => next_end - header_of(bytes).start <= limit)
     var rest = copy speaker.sender
     has_kept = rest.next_packet() is not none
     turns.push(Turn { pushed, sent: packets.size, could_have_waited, has_kept })
 
     if rng.below(20) == 0 { speaker.sender.flush() }
-    if rng.below(4) == 0 { speaker.hear_of_burst(rng.below(7)) }
-    if rng.below(8) == 0 { speaker.sender.set_floor(1 << rng.below(5)) }
+    if rng.below(4) == 0 { hear_drawn_report(edit rng, edit speaker.sender) }
+    if rng.below(8) == 0 { set_drawn_floor(edit rng, edit speaker.sender) }
   }
 
   // No run of pushes sends too many, nor too few while packets are waiting.
@@ -180,8 +158,8 @@ test "a packet leaves for each frame pushed, and more only if the limit needs it
 }
 
 test "a group ends early only if it can't wait for the next push" {
-  (buffer, packets) = each((40, 0), (41, 4))
-  var speaker = Speaker(Settings(10, 70), buffer)
+  (push, packets) = each((40, 0), (41, 4))
+  var speaker = Speaker(Settings(10, 70), push)
   expect speaker.speak(30).size == packets
 }
 
@@ -196,8 +174,8 @@ fn estimates_in_call(
 ) -> Int {
   var receiver = Receiver(speaker.settings), estimates = 0
   for now in 1..=end {
-    if now % speaker.buffer == 0 {
-      for bytes in speaker.speak(speaker.buffer) { receiver.receive(bytes) }
+    if now % speaker.largest_push == 0 {
+      for bytes in speaker.speak(speaker.largest_push) { receiver.receive(bytes) }
     }
 
     if now == flush_at { speaker.sender.flush() }
@@ -254,14 +232,18 @@ test "a receiver that starts when README.md says to misses nothing, whatever the
   longest_play = if plays_frames { packet_size } else { 1 + rng.below(2 * limit) }
   start = advised_start(settings, longest_play)
 
-  var push = speaker.buffer
+  var push = speaker.largest_push
   for now in 1..=start + 5 * limit {
     if now == speaker.sender.position() + push {
       for bytes in speaker.speak(push) { receiver.receive(bytes) }
       if flushes and rng.below(8) == 0 { speaker.sender.flush() }
-      if rng.below(4) == 0 { speaker.hear_of_burst(rng.below(7)) }
-      if rng.below(8) == 0 { speaker.sender.set_floor(1 << rng.below(5)) }
-      push = if rng.below(4) > 0 { speaker.buffer } else { 1 + rng.below(speaker.buffer) }
+      if rng.below(4) == 0 { hear_drawn_report(edit rng, edit speaker.sender) }
+      if rng.below(8) == 0 { set_drawn_floor(edit rng, edit speaker.sender) }
+      push = if rng.below(4) > 0 {
+        speaker.largest_push
+      } else {
+        1 + rng.below(speaker.largest_push)
+      }
     }
 
     if now == start + receiver.position {

@@ -1,8 +1,9 @@
 // Calls to a listener, which keeps time by itself.
 
 import random
-import spreader { Answer, Listener, Sender, Settings }
+import spreader { Answer, Listener, Settings }
 
+import ./speaker { steady_speech, voice }
 import ./wire { burst_of, forged_packet, plain_of, restamped, stamp_of, stamped }
 
 const settings = Settings(160, 1120)
@@ -12,30 +13,6 @@ const plenty = 1 << 32
 
 fn new_listener(joins: Bool = false) -> Listener {
   Listener(settings, margin: 320, max_lead: 160_000, joins)
-}
-
-// What's spoken from one position up to another.
-fn voice(from: Int, to: Int) -> List<i16> {
-  List.filled_by(to - from, i => i16((from + i) % 30_011))
-}
-
-// The timed packets of a speaker who sends all that's due after each push, and the rest at the end.
-fn speak(
-  total: Int,
-  push: Size = 160,
-  flush_every: Int = Int.max_value(),
-  limit: Int = 1120,
-) -> List<List<u8>> {
-  var sender = Sender(Settings(160, limit)), packets = List<List<u8>>()
-  for pushes in 1..=total.ceil_div(push) {
-    sender.push(voice(sender.position(), min(pushes * push, total)))
-    if pushes % flush_every == 0 { sender.flush() }
-    while sender.due_packet(push) is some(plain) { packets.push(sender.stamp(plain)) }
-  }
-
-  sender.flush()
-  while sender.next_packet() is some(plain) { packets.push(sender.stamp(plain)) }
-  packets
 }
 
 // A listener, and the packets that are on their way to it, by their arrival times. `jump` is added
@@ -86,14 +63,14 @@ fn Call.hears(edit self, now: Int, count: Size) {
 }
 
 test "samples come due once the lag, the delay limit and the margin have passed" {
-  var call = Call(speak(3200), _ => 5000)
+  var call = Call(steady_speech(settings, 3200), _ => 5000)
   for (now, count) in [(5000, 0), (6440, 0), (6600, 160), (6700, 100), (6700, 0), (6000, 0)] {
     call.hears(now, count)
   }
 }
 
 test "nothing is due beyond the last group, and an ask takes no more than it can" {
-  packets = speak(1000)
+  packets = steady_speech(settings, 1000)
   expect packets.map(stamp_of) == [640, 800, 960, 1000, 1000, 1000, 1000, 1000]
   expect not packets.any(spreader.is_report)
 
@@ -105,7 +82,8 @@ test "nothing is due beyond the last group, and an ask takes no more than it can
 }
 
 test "when the lag falls, the listener catches up by 1%" {
-  var call = Call(speak(48_000), stamp => if stamp < 16_000 { 5000 } else { 4900 })
+  var call =
+    Call(steady_speech(settings, 48_000), stamp => if stamp < 16_000 { 5000 } else { 4900 })
   for now in 6600..50_000 by 160 {
     call.hears(now, if 21_000 <= now <= 28_840 { 162 } else { 160 })
   }
@@ -117,7 +95,7 @@ test "a hold-up of a second takes 100 seconds to catch up, or less if each ask r
 
   // At 16 kHz, packets are a second late until the hold-up ends, and lets them all through.
   ended = 69_000
-  var call = Call(speak(1_700_000), stamp => (ended - stamp).clamp(5000, 21_000))
+  var call = Call(steady_speech(settings, 1_700_000), stamp => (ended - stamp).clamp(5000, 21_000))
   var now = ended - 200 * ask_every
   while call.listener.position() < now - 6440 {
     now += ask_every
@@ -129,14 +107,20 @@ test "a hold-up of a second takes 100 seconds to catch up, or less if each ask r
 }
 
 test "when the lag has risen for 100 packets, the listener falls back at once" {
-  var call = Call(speak(48_000), stamp => if stamp < 16_000 { 5000 } else { 5100 })
+  var call =
+    Call(steady_speech(settings, 48_000), stamp => if stamp < 16_000 { 5000 } else { 5100 })
   for now in 6600..50_000 by 160 {
     call.hears(now, if now == 37_000 { 60 } else { 160 })
   }
 }
 
 test "a call comes back after an outage that's longer than the lead limit" {
-  var call = Call(speak(348_000), stamp => if 16_000 <= stamp <= 335_840 { none } else { 5000 })
+  var call = Call(steady_speech(settings, 348_000), stamp => if 16_000 <= stamp <= 335_840 {
+    none
+  } else {
+    5000
+  })
+
   for now in 6600..=340_840 by 160 {
     answer = call.ask(now)
     expect answer.audio.samples.size == (if now <= 21_800 { 160 } else { 0 })
@@ -153,7 +137,7 @@ test "a call comes back after an outage that's longer than the lead limit" {
 }
 
 test "a plain packet, a report and a packet that's stamped too soon are malformed" {
-  first = speak(640)[0]
+  first = steady_speech(settings, 640)[0]
   var listener = new_listener()
   for bytes in [copy plain_of(first), listener.report(), restamped(first, 639)] {
     expect listener.receive(bytes, 5640) fails :malformed
@@ -168,7 +152,7 @@ test "two minutes with a drifting clock and jitter are heard exactly" {
   parts_per_million = each(500, -500)
   var rng = random.new(1), heard = List<i16>()
   var call = Call(
-    speak(1_920_000, push: 256, flush_every: 37),
+    steady_speech(settings, 1_920_000, push: 256, flush_every: 37),
     stamp => 5000 + (stamp * parts_per_million).floor_div(1_000_000) + rng.below(161),
   )
 
@@ -182,7 +166,7 @@ test "two minutes with a drifting clock and jitter are heard exactly" {
 }
 
 test "a call whose last group was lost is finished by hand" {
-  var call = Call(speak(1280), stamp => if stamp < 1280 { 5000 } else { none })
+  var call = Call(steady_speech(settings, 1280), stamp => if stamp < 1280 { 5000 } else { none })
   call.hears(100_000, 640)
   expect call.listener.play(600).estimated == List.filled(600, true)
 
@@ -193,26 +177,29 @@ test "a call whose last group was lost is finished by hand" {
 }
 
 test "a repeat or a refused packet moves neither the lag nor the time" {
-  packets = speak(200_000)
+  packets = steady_speech(settings, 200_000)
   var call = Call(packets[..4], _ => 5000)
   call.deliver(6120)
   expect call.listener.receive(restamped(packets[0], 9000), 7000) == :repeated
   expect call.listener.receive(packets[packets.size - 1], 7000) fails :too_early
-  expect call.listener.receive(restamped(speak(600)[0], 9000), 7000) fails :conflicting
+  expect call.listener.receive(
+    restamped(steady_speech(settings, 600)[0], 9000),
+    7000,
+  ) fails :conflicting
   call.hears(6600, 160)
 }
 
 test "a late packet counts, and makes the rest of its group due" {
   var listener = new_listener()
   _ = listener.play(638)
-  expect listener.receive(speak(640)[0], 5640) == :late
+  expect listener.receive(steady_speech(settings, 640)[0], 5640) == :late
   expect listener.ask(7079, plenty).audio.estimated == [true]
   expect listener.ask(100_000, plenty).audio.estimated == [true]
 }
 
 test "a late packet counts unless it's stamped earlier than one that has counted" {
   (stamp, due) = each((1279, 0), (1280, 560), (1281, 561))
-  packets = speak(1280)
+  packets = steady_speech(settings, 1280)
   var listener = new_listener()
   _ = listener.play(640)
   expect listener.receive(packets[4], 6280) == :stored  // It's stamped 1,280.
@@ -223,7 +210,7 @@ test "a late packet counts unless it's stamped earlier than one that has counted
 }
 
 test "the lead limit counts from the position, or from the clock's point if that's further on" {
-  packets = speak(3200)
+  packets = steady_speech(settings, 3200)
   var listener = Listener(settings, margin: 320, max_lead: 1000)
   expect listener.receive(packets[8], 100_000) fails :too_early  // Its group starts at 1,280.
   _ = listener.play(280)
@@ -233,7 +220,7 @@ test "the lead limit counts from the position, or from the clock's point if that
 }
 
 test "a listener that joins starts at its first packet's group, and reports nothing before it" {
-  packets = speak(324_000).filter(bytes => stamp_of(bytes) >= 320_640)
+  packets = steady_speech(settings, 324_000).filter(bytes => stamp_of(bytes) >= 320_640)
   var call = Call(packets, _ => 5000)
   expect call.listener.receive(packets[0], 325_640) fails :too_early
 
@@ -246,7 +233,7 @@ test "a listener that joins starts at its first packet's group, and reports noth
 }
 
 test "a listener joins just once, and earlier groups are then late" {
-  packets = speak(1920)
+  packets = steady_speech(settings, 1920)
   var listener = new_listener(joins: true)
   expect listener.receive(restamped(packets[8], 0), 6000) fails :malformed
   expect listener.receive(packets[5], 6440) == :stored
@@ -261,7 +248,7 @@ test "a listener joins just once, and earlier groups are then late" {
 }
 
 test "a listener that joined at sample 0 doesn't join again" {
-  packets = speak(1280)
+  packets = steady_speech(settings, 1280)
   var listener = new_listener(joins: true)
   for number in [0, 4] { expect listener.receive(packets[number], 7000) == :stored }
   expect listener.position() == 0
@@ -271,7 +258,7 @@ test "a listener doesn't join once a sample has been played by hand" {
   (played, position) = each((0, 640), (1, 1))
   var listener = new_listener(joins: true)
   _ = listener.play(played)
-  expect listener.receive(speak(1280)[4], 6280) == :stored
+  expect listener.receive(steady_speech(settings, 1280)[4], 6280) == :stored
   expect listener.position() == position
 }
 
@@ -283,7 +270,7 @@ test "wherever a forged packet makes a listener join, it can still play by hand"
 }
 
 test "a listener whose lag is out by more than the lead limit has to be replaced" {
-  packets = speak(240_000)
+  packets = steady_speech(settings, 240_000)
   var listener = new_listener()
   expect listener.receive(packets[0], 205_640) == :stored  // It was held up for 200,000.
   for bytes in packets.filter(bytes => stamp_of(bytes) > 200_640) {
@@ -310,7 +297,7 @@ fn healthy_call(packets: [List<u8>], lag_of: fn(Int) -> Int?) -> Call {
 test "a hundred old copies change nothing in a healthy call" {
   (first_stamp, time) =
     each((256_000, 325_000), (112_000, 325_000), (256_000, 1_325_000), (112_000, 1_325_000))
-  packets = speak(400_000, limit: 2400)
+  packets = steady_speech(healthy, 400_000)
   copies = packets.filter(bytes => first_stamp <= stamp_of(bytes) <= first_stamp + 15_840)
   expect copies.size == 100
 
@@ -326,8 +313,12 @@ test "a hundred old copies change nothing in a healthy call" {
 }
 
 test "new packets that are late still count, so the listener follows a lag that has risen" {
-  var call =
-    healthy_call(speak(400_000, limit: 2400), stamp => if stamp < 320_000 { 5000 } else { 8200 })
+  var call = healthy_call(steady_speech(healthy, 400_000), stamp => if stamp < 320_000 {
+    5000
+  } else {
+    8200
+  })
+
   var estimated = 0
   for now in 5160..=346_280 by 160 {
     call.offer(now)
@@ -342,7 +333,7 @@ test "new packets that are late still count, so the listener follows a lag that 
 
 // A healthy call, just after its ask at 325,000.
 fn call_in_progress() -> Call {
-  var call = healthy_call(speak(640_000, limit: 2400), _ => 5000)
+  var call = healthy_call(steady_speech(healthy, 640_000), _ => 5000)
   for now in 5160..=325_000 by 160 {
     call.hears(now, if now < 7880 { 0 } else { 160 })
   }

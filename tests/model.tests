@@ -3,7 +3,11 @@
 import random
 import spreader { Receiver, Sender, Settings }
 
-import ./wire { burst_of, forged_packet, forged_report, header_of, positions_of, spread_of }
+import ./drawn {
+  Frames, PacketSize, Percent, drawn_settings, hear_drawn_report, noise, set_drawn_floor,
+}
+import ./speaker { take_waiting }
+import ./wire { burst_of, forged_packet, header_of, positions_of, spread_of }
 
 // What a listener should hear, given the samples that were spoken and those that got through.
 type Model { input: List<i16>, arrived: Set<Int> = Set(), played: Int = 0 }
@@ -52,14 +56,6 @@ fn Model.check(edit self, audio: spreader.Audio, count: Int) {
   }
 }
 
-fn noise(edit rng: random.Rng, size: Size) -> List<i16> {
-  List.filled_by(size, _ => i16(rng.below(65_536) - 32_768))
-}
-
-type PacketSize = Int where 1 <= it <= 40
-type Frames = Int where 1 <= it <= 40
-type Percent = Int where 0 <= it <= 100
-
 test "a call over a network that loses, repeats and reorders agrees with the model" (
   seed: u64,
   packet_size: PacketSize,
@@ -80,10 +76,10 @@ test "a call over a network that loses, repeats and reorders agrees with the mod
     is_over = sender.position() == model.input.size
     if is_over or rng.below(50) == 0 { sender.flush() }
     if rng.below(8) == 0 { sender.hear(receiver.report()) }
-    if rng.below(8) == 0 { sender.hear(forged_report(rng.below(7), sender.position())) }
-    if sets_floors and rng.below(8) == 0 { sender.set_floor(1 << rng.below(5)) }
+    if rng.below(8) == 0 { hear_drawn_report(edit rng, edit sender) }
+    if sets_floors and rng.below(8) == 0 { set_drawn_floor(edit rng, edit sender) }
 
-    while sender.next_packet() is some(bytes) {
+    for bytes in take_waiting(edit sender) {
       if rng.below(100) >= loss { in_flight.push(bytes) }
     }
 
@@ -115,7 +111,7 @@ test "a listener who waits just the delay limit misses nothing, whatever the rep
   // On each tick a frame has just been spoken, and one packet crosses the network at once.
   for tick in 1..=100 {
     sender.push(input[(tick - 1) * packet_size..tick * packet_size])
-    if rng.below(4) == 0 { sender.hear(forged_report(rng.below(7), sender.position())) }
+    if rng.below(4) == 0 { hear_drawn_report(edit rng, edit sender) }
     if sender.next_packet() is some(bytes) { expect receiver.receive(bytes) == :stored }
     if tick >= limit {
       audio = receiver.play(packet_size)
@@ -131,7 +127,7 @@ test "a listener who waits the delay limit misses nothing, though nothing comes 
   frames: Frames,
 ) {
   var rng = random.new(seed)
-  settings = Settings(packet_size, frames * packet_size + rng.below(packet_size))
+  settings = drawn_settings(edit rng, packet_size, frames)
   var sender = Sender(settings), receiver = Receiver(settings)
   input = noise(edit rng, 100 * packet_size)
   var turns = 0
@@ -139,7 +135,7 @@ test "a listener who waits the delay limit misses nothing, though nothing comes 
   while sender.position() < input.size {
     pushed = sender.position()
     sender.push(input[pushed..min(pushed + rng.below(3 * packet_size), input.size)])
-    if rng.below(4) == 0 { sender.hear(forged_report(rng.below(7), sender.position())) }
+    if rng.below(4) == 0 { hear_drawn_report(edit rng, edit sender) }
     while turns < sender.position() / packet_size {
       if sender.next_packet() is some(bytes) { expect receiver.receive(bytes) == :stored }
       turns += 1
@@ -181,8 +177,8 @@ fn send_call(edit rng: random.Rng, settings: Settings, frames: Int) -> List<Sent
   for frame in 1..=frames {
     sender.push(noise(edit rng, settings.samples_per_packet + rng.below(2)))
     if frame == frames or rng.below(50) == 0 { sender.flush() }
-    if rng.below(8) == 0 { sender.hear(forged_report(rng.below(7), sender.position())) }
-    while sender.next_packet() is some(bytes) {
+    if rng.below(8) == 0 { hear_drawn_report(edit rng, edit sender) }
+    for bytes in take_waiting(edit sender) {
       header = header_of(bytes)
       sent.push(Sent { bytes, group_start: header.start, group_end: header.end })
     }
@@ -318,9 +314,7 @@ test "the largest group comes back whole, less a lost packet" {
   var model = Model { input: noise(edit rng, 16 * 4095) }
   sender.push(model.input)
   _ = sender.next_packet()
-  while sender.next_packet() is some(bytes) {
-    expect receiver.receive(bytes) == model.receive(bytes)
-  }
+  for bytes in take_waiting(edit sender) { expect receiver.receive(bytes) == model.receive(bytes) }
 
   model.check(receiver.play(model.input.size), model.input.size)
 }

@@ -2,6 +2,7 @@
 
 import spreader { Arrival, Receiver, Sender, Settings }
 
+import ./speaker { push_voice, take_waiting }
 import ./wire { burst_of }
 
 // Both ends of a call at 160 samples to a packet, and all the packets that were sent.
@@ -9,10 +10,10 @@ type Call { sender: Sender, receiver: Receiver, packets: List<List<u8>> }
 
 fn Call.new(pushed: Size, delay_limit: Int = 1120) -> Call {
   settings = Settings(160, delay_limit)
-  var sender = Sender(settings), packets = List<List<u8>>()
-  sender.push(List.filled(pushed, i16(1)))
+  var sender = Sender(settings)
+  push_voice(edit sender, pushed)
   sender.flush()
-  while sender.next_packet() is some(bytes) { packets.push(bytes) }
+  packets = take_waiting(edit sender)
   Call { sender, receiver: Receiver(settings), packets }
 }
 

@@ -1,11 +1,11 @@
 // Runs listeners beside a slow model of the timing rules, and through calls that mustn't be late.
 
 import random
-import spreader { Audio, Listener, Receiver, Sender, Settings }
+import spreader { Audio, Listener, Receiver, Settings }
 
-import ./wire {
-  forged_packet, forged_report, header_of, plain_of, positions_of, restamped, stamp_of, stamped,
-}
+import ./drawn { Frames, Percent, drawn_settings, hear_drawn_report, noise }
+import ./speaker { Speaker }
+import ./wire { forged_packet, header_of, plain_of, positions_of, restamped, stamp_of, stamped }
 
 type Outcome = stored | repeated | late | malformed | conflicting | too_early
 
@@ -81,37 +81,34 @@ fn Model.play(edit self, count: Size) -> Audio {
 // A whole call's samples and timed packets, from a speaker who keeps the delay limit.
 data Speech { voice: List<i16>, packets: List<List<u8>> }
 
-fn speech(edit rng: random.Rng, settings: Settings, frames: Int) -> Speech {
-  voice = List.filled_by(frames * settings.samples_per_packet, _ => i16(rng.below(20_000)))
-  var sender = Sender(settings), packets = List<List<u8>>()
-  buffer = 1 + rng.below(1 + rng.below(settings.delay_limit))
-  while sender.position() < voice.size {
-    sender.push(voice[sender.position()..].first_items(rng.below(buffer + 1)))
-    if rng.below(20) == 0 { sender.flush() }
-    if rng.below(8) == 0 { sender.hear(forged_report(rng.below(7), sender.position())) }
-    while sender.due_packet(buffer) is some(plain) { packets.push(sender.stamp(plain)) }
+fn drawn_speech(edit rng: random.Rng, settings: Settings, frames: Int) -> Speech {
+  voice = noise(edit rng, frames * settings.samples_per_packet)
+  var speaker = Speaker(settings, 1 + rng.below(1 + rng.below(settings.delay_limit)))
+  while speaker.sender.position() < voice.size {
+    rest = voice[speaker.sender.position()..]
+    speaker.sender.push(rest.first_items(rng.below(speaker.largest_push + 1)))
+    if rng.below(20) == 0 { speaker.sender.flush() }
+    if rng.below(8) == 0 { hear_drawn_report(edit rng, edit speaker.sender) }
+    speaker.send_due()
   }
 
-  sender.flush()
-  while sender.next_packet() is some(plain) { packets.push(sender.stamp(plain)) }
-  Speech { voice, packets }
+  Speech { voice, packets: speaker.hang_up() }
 }
 
-type PacketSize = Int where 1 <= it <= 20
-type Frames = Int where 1 <= it <= 40
-type Percent = Int where 0 <= it <= 100
+// Packets are short here, so that a margin of up to 255 spans many of them.
+type ShortPacketSize = Int where 1 <= it <= 20
 
 test "a listener agrees with the model, whatever the network and the caller do" (
   seed: u64,
-  packet_size: PacketSize,
+  packet_size: ShortPacketSize,
   limit: Frames,
   margin: u8,
   max_lead: u16,
   joins: Bool,
 ) {
   var rng = random.new(seed)
-  settings = Settings(packet_size, limit * packet_size + rng.below(packet_size))
-  packets = speech(edit rng, settings, 400).packets
+  settings = drawn_settings(edit rng, packet_size, limit)
+  packets = drawn_speech(edit rng, settings, 400).packets
   var listener = Listener(settings, margin, max_lead, joins)
   var model = Model {
     wait: settings.delay_limit + margin,
@@ -153,15 +150,15 @@ test "a listener agrees with the model, whatever the network and the caller do" 
 
 test "with lags within the margin, all that arrives is heard, and nothing that wasn't spoken" (
   seed: u64,
-  packet_size: PacketSize,
+  packet_size: ShortPacketSize,
   limit: Frames,
   margin: u8,
   loss: Percent,
   joins: Bool,
 ) {
   var rng = random.new(seed)
-  settings = Settings(packet_size, limit * packet_size + rng.below(packet_size))
-  Speech { voice, packets } = speech(edit rng, settings, 200)
+  settings = drawn_settings(edit rng, packet_size, limit)
+  Speech { voice, packets } = drawn_speech(edit rng, settings, 200)
 
   // The lags keep to the two ends of the margin, where a mistake would show.
   var flights = List<(Int, List<u8>)>()
@@ -194,16 +191,16 @@ test "with lags within the margin, all that arrives is heard, and nothing that w
 
 test "copies of earlier packets change nothing that's heard, however many and whenever they come" (
   seed: u64,
-  packet_size: PacketSize,
+  packet_size: ShortPacketSize,
   limit: Frames,
   margin: u8,
   joins: Bool,
 ) {
   var rng = random.new(seed)
-  settings = Settings(packet_size, limit * packet_size + rng.below(packet_size))
+  settings = drawn_settings(edit rng, packet_size, limit)
   var listener = Listener(settings, margin, joins: joins), spared = copy listener
   var given = List<List<u8>>(), lag = rng.below(10_000) - 5000
-  for bytes in speech(edit rng, settings, 200).packets {
+  for bytes in drawn_speech(edit rng, settings, 200).packets {
     if rng.below(50) == 0 { lag += rng.below(200) - 80 }
     time = stamp_of(bytes) + lag + rng.below(4 * packet_size)
     expect listener.ask(time, 1000) == spared.ask(time, 1000)
