@@ -1,8 +1,7 @@
 import random
-import spreader { Settings }
 
+import ../tests/call { Call, healthy, healthy_call }
 import ../tests/speaker { steady_speech, voice, voice_period }
-import ../tests/wire { stamp_of }
 
 // Fits the samples 1, 2, 3 and so on to a buffer of eight.
 fn fitted(count: Size) -> List<i16> {
@@ -20,7 +19,6 @@ test fitted {
   99 => [91, 92, 93, 94, 95, 96, 97, 98]
 }
 
-const settings = Settings(160, 2400)
 const second = 16_000
 const usual_lag = 5000
 
@@ -29,38 +27,19 @@ data Faults { cut: List<Int> = [], padded: List<Int> = [] }
 
 fn Faults.are_over_by(self, time: Int) -> Bool { (@cut + @padded).all(fault => fault < time) }
 
-// A speaker, a network and a listener, which feeds a sound card.
-type Call {
-  listener: Listener,
-  in_flight: Deque<(Int, List<u8>)>,
-  buffer: List<i16>,
-  last_played: Int = 0,
-  faults: Faults = Faults {},
-}
+// A sound card that's fed by the listener of a healthy call.
+type Card { call: Call, buffer: List<i16>, last_played: Int = 0, faults: Faults = Faults {} }
 
 // `lag_of` gives the lag for a stamp, or none if those packets are lost.
-fn Call.new(seconds: Int, buffer_size: Size, lag_of: fn(Int) -> Int?) -> Call {
-  var flights = List<(Int, List<u8>)>()
-  for bytes in steady_speech(settings, seconds * second) {
-    if lag_of(stamp_of(bytes)) is some(lag) { flights.push((stamp_of(bytes) + lag, bytes)) }
-  }
-
-  flights.sort_by_int(flight => flight.0)
-  Call {
-    listener: Listener(settings, margin: 320, max_lead: 160_000, joins: true),
-    in_flight: Deque.of(flights),
-    buffer: List.filled(buffer_size, i16(0)),
-  }
+fn Card.new(seconds: Int, buffer_size: Size, lag_of: fn(Int) -> Int?) -> Card {
+  call = healthy_call(steady_speech(healthy, seconds * second), lag_of)
+  Card { call, buffer: List.filled(buffer_size, i16(0)) }
 }
 
 // The card asks for a buffer.
-fn Call.play(edit self, now: Int) {
-  while @in_flight.first() is some((time, bytes)) and time <= now {
-    @listener.receive(bytes, time)
-    @in_flight.pop_front()
-  }
-
-  _ = fill(edit @listener, now, edit @buffer)
+fn Card.play(edit self, now: Int) {
+  @call.deliver(now)
+  _ = fill(edit @call.listener, now, edit @buffer)
   if @buffer.has(0) { @faults.padded.push(now) }
   for sample in @buffer {
     if sample == 0 { continue }
@@ -72,19 +51,19 @@ fn Call.play(edit self, now: Int) {
 }
 
 test "a card that wants two buffers together has none cut or padded after the first second" {
-  var call = Call(60, 160, _ => usual_lag)
+  var card = Card(60, 160, _ => usual_lag)
   for now in usual_lag + 160..60 * second by 320 {
-    call.play(now)
-    call.play(now)
+    card.play(now)
+    card.play(now)
   }
 
-  expect call.faults.are_over_by(usual_lag + second)
+  expect card.faults.are_over_by(usual_lag + second)
 }
 
 test "a card that asks up to 3 ms late has no buffer cut or padded after the first second" {
-  var call = Call(60, 160, _ => usual_lag), rng = random.new(1)
-  for time in usual_lag + 160..60 * second by 160 { call.play(time + rng.below(49)) }
-  expect call.faults.are_over_by(usual_lag + second)
+  var card = Card(60, 160, _ => usual_lag), rng = random.new(1)
+  for time in usual_lag + 160..60 * second by 160 { card.play(time + rng.below(49)) }
+  expect card.faults.are_over_by(usual_lag + second)
 }
 
 // How a card's asks fall behind an even pace, which is never by more than 20 ms.
@@ -118,25 +97,25 @@ test "no card that asks up to 20 ms late has a buffer cut or padded, as the cloc
   drift: PartsPerMillion,
 ) {
   var rng = random.new(seed)
-  var call = Call(5, buffer_size, stamp => usual_lag + stamp * drift / 1_000_000)
-  for now in ask_times(edit rng, 5, buffer_size) { call.play(now) }
-  expect call.faults.cut.is_empty() and call.faults.are_over_by(usual_lag + second)
+  var card = Card(5, buffer_size, stamp => usual_lag + stamp * drift / 1_000_000)
+  for now in ask_times(edit rng, 5, buffer_size) { card.play(now) }
+  expect card.faults.cut.is_empty() and card.faults.are_over_by(usual_lag + second)
 }
 
 test "on a perfect network every sample is played, at most 40 ms later for the card's sake" (
   seed: u64,
   buffer_size: BufferSize,
 ) {
-  var rng = random.new(seed), call = Call(3, buffer_size, _ => usual_lag)
+  var rng = random.new(seed), card = Card(3, buffer_size, _ => usual_lag)
   var played: List<i16> = [0]
   for now in ask_times(edit rng, 3, buffer_size) {
-    call.play(now)
-    played.extend(call.buffer.filter(sample => sample != 0))
-    expect call.listener.position() >= clock_point(now) - 640
+    card.play(now)
+    played.extend(card.buffer.filter(sample => sample != 0))
+    expect card.call.listener.position() >= clock_point(now) - 640
   }
 
   played.dedup()
-  expect played[1..] == voice(0, call.listener.position())
+  expect played[1..] == voice(0, card.call.listener.position())
 }
 
 // What should be playing, by the usual lag, the delay limit and the margin.
@@ -147,19 +126,19 @@ test "an uneven card is back in step within a second of an outage's end" {
   end = 2 * second + each(160, 800, 1600, 2400, 4000, second, 12 * second)
   (seconds, recovered) = (end / second + 3, usual_lag + end + second)
   var rng = random.new(each(1, 2, 3))
-  var call = Call(seconds, 160, stamp => if 2 * second <= stamp < end { none } else { usual_lag })
+  var card = Card(seconds, 160, stamp => if 2 * second <= stamp < end { none } else { usual_lag })
   for now in ask_times(edit rng, seconds, 160) {
-    call.play(now)
-    expect now < recovered or call.listener.position() >= clock_point(now) - 960
+    card.play(now)
+    expect now < recovered or card.call.listener.position() >= clock_point(now) - 960
   }
 
-  expect call.faults.are_over_by(recovered)
+  expect card.faults.are_over_by(recovered)
 }
 
 test "an uneven card has no buffer cut or padded while the listener catches up by 1%" {
   var rng = random.new(each(1, 2, 3))
-  var call = Call(10, 160, stamp => if stamp < 2 * second { usual_lag + 1000 } else { usual_lag })
-  for now in ask_times(edit rng, 10, 160) { call.play(now) }
-  expect call.faults.cut.is_empty() and call.faults.are_over_by(usual_lag + second)
-  expect call.listener.position() >= clock_point(10 * second) - 160 - 960
+  var card = Card(10, 160, stamp => if stamp < 2 * second { usual_lag + 1000 } else { usual_lag })
+  for now in ask_times(edit rng, 10, 160) { card.play(now) }
+  expect card.faults.cut.is_empty() and card.faults.are_over_by(usual_lag + second)
+  expect card.call.listener.position() >= clock_point(10 * second) - 160 - 960
 }

@@ -1,69 +1,21 @@
 // Calls to a listener, which keeps time by itself.
 
 import random
-import spreader { Answer, Listener, Settings }
+import spreader { Listener, Settings }
 
+import ./call { Call, healthy, healthy_call, new_listener, plenty }
 import ./speaker { steady_speech, voice }
 import ./wire { burst_of, forged_packet, plain_of, restamped, stamp_of, stamped }
 
 const settings = Settings(160, 1120)
 
-// More than is ever due in these calls.
-const plenty = 1 << 32
-
-fn new_listener(joins: Bool = false) -> Listener {
-  Listener(settings, margin: 320, max_lead: 160_000, joins)
-}
-
-// A listener, and the packets that are on their way to it, by their arrival times. `jump` is added
-// to each time that the listener is given.
-type Call { listener: Listener, in_flight: Deque<(Int, List<u8>)>, jump: Int = 0 }
-
-// `lag_of` gives the lag for a stamp, or none if those packets are lost.
-fn Call.new(packets: [List<u8>], lag_of: fn(Int) -> Int?) -> Call {
-  var flights = List<(Int, List<u8>)>()
-  for bytes in packets {
-    if lag_of(stamp_of(bytes)) is some(lag) { flights.push((stamp_of(bytes) + lag, bytes)) }
-  }
-
-  flights.sort_by_int(flight => flight.0)
-  Call { listener: new_listener(), in_flight: Deque.of(flights) }
-}
-
-// Gives the listener each packet that has arrived by a time, all of which it has to store.
-fn Call.deliver(edit self, now: Int) {
-  while @in_flight.first() is some((time, bytes)) and time <= now {
-    expect @listener.receive(bytes, time + @jump) == :stored
-    @in_flight.pop_front()
-  }
-}
-
-// Does the same for packets that may be late.
-fn Call.offer(edit self, now: Int) {
-  while @in_flight.first() is some((time, bytes)) and time <= now {
-    @listener.receive(bytes, time + @jump)
-    @in_flight.pop_front()
-  }
-}
-
-fn Call.ask(edit self, now: Int, most: Size = plenty) -> Answer {
-  @deliver(now)
-  @listener.ask(now + @jump, most)
-}
-
-// Expects an ask to give all that's due, which is the next `count` samples just as they were
-// spoken.
-fn Call.hears(edit self, now: Int, count: Size) {
-  @deliver(now)  // A packet may make the listener join.
-  from = @listener.position()
-  answer = @ask(now)
-  expect answer.audio.samples == voice(from, from + count) and answer.more_due == 0
-  expect answer.audio.estimated == List.filled(count, false)
-  expect @listener.position() == from + count
+// A call with these settings, to a listener that doesn't join.
+fn call_of(packets: [List<u8>], lag_of: fn(Int) -> Int?) -> Call {
+  Call(new_listener(settings), packets, lag_of)
 }
 
 test "samples come due once the lag, the delay limit and the margin have passed" {
-  var call = Call(steady_speech(settings, 3200), _ => 5000)
+  var call = call_of(steady_speech(settings, 3200), _ => 5000)
   for (now, count) in [(5000, 0), (6440, 0), (6600, 160), (6700, 100), (6700, 0), (6000, 0)] {
     call.hears(now, count)
   }
@@ -74,7 +26,7 @@ test "nothing is due beyond the last group, and an ask takes no more than it can
   expect packets.map(stamp_of) == [640, 800, 960, 1000, 1000, 1000, 1000, 1000]
   expect not packets.any(spreader.is_report)
 
-  var call = Call(packets, _ => 5000)
+  var call = call_of(packets, _ => 5000)
   for (from, to, more_due) in [(0, 600, 400), (600, 1000, 0), (1000, 1000, 0)] {
     answer = call.ask(100_000, most: 600)
     expect answer.audio.samples == voice(from, to) and answer.more_due == more_due
@@ -83,7 +35,7 @@ test "nothing is due beyond the last group, and an ask takes no more than it can
 
 test "when the lag falls, the listener catches up by 1%" {
   var call =
-    Call(steady_speech(settings, 48_000), stamp => if stamp < 16_000 { 5000 } else { 4900 })
+    call_of(steady_speech(settings, 48_000), stamp => if stamp < 16_000 { 5000 } else { 4900 })
   for now in 6600..50_000 by 160 {
     call.hears(now, if 21_000 <= now <= 28_840 { 162 } else { 160 })
   }
@@ -95,7 +47,8 @@ test "a hold-up of a second takes 100 seconds to catch up, or less if each ask r
 
   // At 16 kHz, packets are a second late until the hold-up ends, and lets them all through.
   ended = 69_000
-  var call = Call(steady_speech(settings, 1_700_000), stamp => (ended - stamp).clamp(5000, 21_000))
+  var call =
+    call_of(steady_speech(settings, 1_700_000), stamp => (ended - stamp).clamp(5000, 21_000))
   var now = ended - 200 * ask_every
   while call.listener.position() < now - 6440 {
     now += ask_every
@@ -108,14 +61,14 @@ test "a hold-up of a second takes 100 seconds to catch up, or less if each ask r
 
 test "when the lag has risen for 100 packets, the listener falls back at once" {
   var call =
-    Call(steady_speech(settings, 48_000), stamp => if stamp < 16_000 { 5000 } else { 5100 })
+    call_of(steady_speech(settings, 48_000), stamp => if stamp < 16_000 { 5000 } else { 5100 })
   for now in 6600..50_000 by 160 {
     call.hears(now, if now == 37_000 { 60 } else { 160 })
   }
 }
 
 test "a call comes back after an outage that's longer than the lead limit" {
-  var call = Call(steady_speech(settings, 348_000), stamp => if 16_000 <= stamp <= 335_840 {
+  var call = call_of(steady_speech(settings, 348_000), stamp => if 16_000 <= stamp <= 335_840 {
     none
   } else {
     5000
@@ -138,7 +91,7 @@ test "a call comes back after an outage that's longer than the lead limit" {
 
 test "a plain packet, a report and a packet that's stamped too soon are malformed" {
   first = steady_speech(settings, 640)[0]
-  var listener = new_listener()
+  var listener = new_listener(settings)
   for bytes in [copy plain_of(first), listener.report(), restamped(first, 639)] {
     expect listener.receive(bytes, 5640) fails :malformed
   }
@@ -151,7 +104,7 @@ test "two minutes with a drifting clock and jitter are heard exactly" {
   set_time_limit(120s)
   parts_per_million = each(500, -500)
   var rng = random.new(1), heard = List<i16>()
-  var call = Call(
+  var call = call_of(
     steady_speech(settings, 1_920_000, push: 256, flush_every: 37),
     stamp => 5000 + (stamp * parts_per_million).floor_div(1_000_000) + rng.below(161),
   )
@@ -166,7 +119,7 @@ test "two minutes with a drifting clock and jitter are heard exactly" {
 }
 
 test "a call whose last group was lost is finished by hand" {
-  var call = Call(steady_speech(settings, 1280), stamp => if stamp < 1280 { 5000 } else { none })
+  var call = call_of(steady_speech(settings, 1280), stamp => if stamp < 1280 { 5000 } else { none })
   call.hears(100_000, 640)
   expect call.listener.play(600).estimated == List.filled(600, true)
 
@@ -178,7 +131,7 @@ test "a call whose last group was lost is finished by hand" {
 
 test "a repeat or a refused packet moves neither the lag nor the time" {
   packets = steady_speech(settings, 200_000)
-  var call = Call(packets[..4], _ => 5000)
+  var call = call_of(packets[..4], _ => 5000)
   call.deliver(6120)
   expect call.listener.receive(restamped(packets[0], 9000), 7000) == :repeated
   expect call.listener.receive(packets[packets.size - 1], 7000) fails :too_early
@@ -190,7 +143,7 @@ test "a repeat or a refused packet moves neither the lag nor the time" {
 }
 
 test "a late packet counts, and makes the rest of its group due" {
-  var listener = new_listener()
+  var listener = new_listener(settings)
   _ = listener.play(638)
   expect listener.receive(steady_speech(settings, 640)[0], 5640) == :late
   expect listener.ask(7079, plenty).audio.estimated == [true]
@@ -200,7 +153,7 @@ test "a late packet counts, and makes the rest of its group due" {
 test "a late packet counts unless it's stamped earlier than one that has counted" {
   (stamp, due) = each((1279, 0), (1280, 560), (1281, 561))
   packets = steady_speech(settings, 1280)
-  var listener = new_listener()
+  var listener = new_listener(settings)
   _ = listener.play(640)
   expect listener.receive(packets[4], 6280) == :stored  // It's stamped 1,280.
 
@@ -221,10 +174,10 @@ test "the lead limit counts from the position, or from the clock's point if that
 
 test "a listener that joins starts at its first packet's group, and reports nothing before it" {
   packets = steady_speech(settings, 324_000).filter(bytes => stamp_of(bytes) >= 320_640)
-  var call = Call(packets, _ => 5000)
+  var call = call_of(packets, _ => 5000)
   expect call.listener.receive(packets[0], 325_640) fails :too_early
 
-  call.listener = new_listener(joins: true)
+  call.listener = new_listener(settings, joins: true)
   call.hears(326_440, 0)
   expect call.listener.position() == 320_000
   call.hears(326_600, 160)
@@ -234,7 +187,7 @@ test "a listener that joins starts at its first packet's group, and reports noth
 
 test "a listener joins just once, and earlier groups are then late" {
   packets = steady_speech(settings, 1920)
-  var listener = new_listener(joins: true)
+  var listener = new_listener(settings, joins: true)
   expect listener.receive(restamped(packets[8], 0), 6000) fails :malformed
   expect listener.receive(packets[5], 6440) == :stored
   expect listener.receive(packets[0], 6440) == :late
@@ -249,21 +202,21 @@ test "a listener joins just once, and earlier groups are then late" {
 
 test "a listener that joined at sample 0 doesn't join again" {
   packets = steady_speech(settings, 1280)
-  var listener = new_listener(joins: true)
+  var listener = new_listener(settings, joins: true)
   for number in [0, 4] { expect listener.receive(packets[number], 7000) == :stored }
   expect listener.position() == 0
 }
 
 test "a listener doesn't join once a sample has been played by hand" {
   (played, position) = each((0, 640), (1, 1))
-  var listener = new_listener(joins: true)
+  var listener = new_listener(settings, joins: true)
   _ = listener.play(played)
   expect listener.receive(steady_speech(settings, 1280)[4], 6280) == :stored
   expect listener.position() == position
 }
 
 test "wherever a forged packet makes a listener join, it can still play by hand" {
-  var listener = new_listener(joins: true)
+  var listener = new_listener(settings, joins: true)
   expect listener.receive(stamped(forged_packet((1 << 62) - 1), 1 << 62), 0) fails :malformed
   expect listener.receive(stamped(forged_packet((1 << 61) - 1), 1 << 61), 0) == :stored
   expect listener.play(1000).samples.size == 1000 and burst_of(listener.report()) == 7
@@ -271,27 +224,16 @@ test "wherever a forged packet makes a listener join, it can still play by hand"
 
 test "a listener whose lag is out by more than the lead limit has to be replaced" {
   packets = steady_speech(settings, 240_000)
-  var listener = new_listener()
+  var listener = new_listener(settings)
   expect listener.receive(packets[0], 205_640) == :stored  // It was held up for 200,000.
   for bytes in packets.filter(bytes => stamp_of(bytes) > 200_640) {
     _ = listener.ask(stamp_of(bytes) + 5000, plenty)
     expect listener.receive(bytes, stamp_of(bytes) + 5000) fails :too_early
   }
 
-  var call = Call(packets.filter(bytes => stamp_of(bytes) >= 230_400), _ => 5000)
-  call.listener = new_listener(joins: true)
+  var call = call_of(packets.filter(bytes => stamp_of(bytes) >= 230_400), _ => 5000)
+  call.listener = new_listener(settings, joins: true)
   call.hears(237_000, 800)
-}
-
-// A healthy call has a limit of 150 ms, and a listener that joins.
-const healthy = Settings(160, 2400)
-
-fn healthy_listener() -> Listener {
-  Listener(healthy, margin: 320, max_lead: 160_000, joins: true)
-}
-
-fn healthy_call(packets: [List<u8>], lag_of: fn(Int) -> Int?) -> Call {
-  Call { ..Call(packets, lag_of), listener: healthy_listener() }
 }
 
 test "a hundred old copies change nothing in a healthy call" {
@@ -321,7 +263,7 @@ test "new packets that are late still count, so the listener follows a lag that 
 
   var estimated = 0
   for now in 5160..=346_280 by 160 {
-    call.offer(now)
+    call.deliver(now, expected: [:stored, :late])
     audio = call.listener.ask(now, 16_000).audio
     estimated += audio.estimated.count(is_estimate => is_estimate)
     if now == 346_280 { expect audio.samples.is_empty() }
@@ -352,7 +294,7 @@ test "a clock that jumps ahead for good costs most of a second's speech" {
   var call = call_in_progress(), estimated = 0
   call.jump = each(16_000, 57_600_000)
   for now in 325_160..=343_080 by 160 {
-    call.offer(now)
+    call.deliver(now, expected: [:stored, :late])
     estimated += call.ask(now).audio.estimated.count(is_estimate => is_estimate)
   }
 
@@ -366,7 +308,7 @@ test "after a clock is set back 15 s, or one time is an hour ahead, a new listen
 
   // One packet arrives at the time of each ask.
   for now in 325_160..=565_000 by 160 {
-    (_, bytes) = call.in_flight.pop_front() else never
+    bytes = (call.in_flight.pop_front() else never).bytes
     if now < 505_000 {
       _ = call.listener.receive(bytes, now + call.jump) catch :too_early { continue }
     } else {
@@ -377,7 +319,7 @@ test "after a clock is set back 15 s, or one time is an hour ahead, a new listen
     expect now < 345_000 or answer.audio.samples.is_empty()
   }
 
-  call.listener = healthy_listener()
+  call.listener = new_listener(healthy, joins: true)
   for now in 565_160..=581_000 by 160 { _ = call.ask(now) }
   for now in 581_160..640_000 by 160 { call.hears(now, 160) }
 }

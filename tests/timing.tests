@@ -3,16 +3,10 @@
 import random
 import spreader { Audio, Listener, Receiver, Settings }
 
+import ./call { Flight, Outcome, flights_of, outcome_of, plenty }
 import ./drawn { Frames, Percent, drawn_settings, hear_drawn_report, noise }
 import ./speaker { Speaker }
 import ./wire { forged_packet, header_of, plain_of, positions_of, restamped, stamp_of, stamped }
-
-type Outcome = stored | repeated | late | malformed | conflicting | too_early
-
-fn outcome_of(receive: fn() -> spreader.Arrival fails spreader.BadPacket) -> Outcome {
-  arrival = receive() catch problem { return Outcome.from_name(problem.name) else never }
-  Outcome.from_name(arrival.name) else never
-}
 
 // The rules for keeping time, with a plain receiver to play what they say is due.
 type Model {
@@ -161,18 +155,16 @@ test "with lags within the margin, all that arrives is heard, and nothing that w
   Speech { voice, packets } = drawn_speech(edit rng, settings, 200)
 
   // The lags keep to the two ends of the margin, where a mistake would show.
-  var flights = List<(Int, List<u8>)>()
-  for bytes in packets[rng.below(10)..] {
+  flights = flights_of(packets[rng.below(10)..], _ => {
     lag = rng.below(2) * margin - 300
-    if rng.below(100) >= loss { flights.push((stamp_of(bytes) + lag, bytes)) }
-  }
+    if rng.below(100) >= loss { lag } else { none }
+  })
 
-  flights.sort_by_int(flight => flight.0)
-  start = if joins and flights.first() is some((_, first)) { header_of(first).start } else { 0 }
+  start = if joins and flights.first() is some(first) { header_of(first.bytes).start } else { 0 }
   var listener = Listener(settings, margin, joins: joins)
   var heard = Audio { samples: [], estimated: [] }, has_arrived = List.filled(voice.size, false)
   var end = start
-  for (time, bytes) in flights {
+  for Flight { time, bytes } in flights {
     // The worst time for an ask is just before a packet.
     if rng.below(4) > 0 { append(edit heard, listener.ask(time, rng.below(100)).audio) }
     expect listener.receive(bytes, time)
@@ -181,7 +173,7 @@ test "with lags within the margin, all that arrives is heard, and nothing that w
     end = max(end, header_of(bytes).end)
   }
 
-  append(edit heard, listener.ask(Int.max_value(), 1 << 32).audio)
+  append(edit heard, listener.ask(Int.max_value(), plenty).audio)
   expect heard.samples.size == end - start
   for i, sample in heard.samples {
     expect heard.estimated[i] == not has_arrived[start + i]
