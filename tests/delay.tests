@@ -163,14 +163,14 @@ test "a group ends early only if it can't wait for the next push" {
   expect speaker.speak(30).size == packets
 }
 
-// Runs a call over a perfect network, on a clock that ticks once a sample. The listener starts at
+// Runs a call over a perfect network, on a clock that ticks once a sample. The receiver starts at
 // `start`, and plays `play_size` samples at a time. It returns how many were estimated.
 fn estimates_in_call(
   take speaker: Speaker,
   start: Int,
   play_size: Size,
+  end: Int,
   flush_at: Int = 0,
-  end: Int = 500,
 ) -> Int {
   var receiver = Receiver(speaker.settings), estimates = 0
   for now in 1..=end {
@@ -187,14 +187,9 @@ fn estimates_in_call(
   estimates
 }
 
-test "a listener who waits the limit misses nothing, if it plays frames and all groups are full" {
-  expect estimates_in_call(Speaker(Settings(10, 70), each(1..=31)), start: 70, play_size: 10) == 0
-}
-
-test "any other listener misses nothing if it waits for one more of its own buffers" {
-  speaker = Speaker(Settings(10, 70), each(1, 7, 10, 16, 45, 70))
-  play_size = each(1, 7, 10, 16)
-  expect estimates_in_call(speaker, 70 + play_size, play_size, flush_at: each(0, 95, 123)) == 0
+test "full groups are in time for a receiver that plays frames, and waits only the delay limit" {
+  speaker = Speaker(Settings(10, 70), each(1..=31))
+  expect estimates_in_call(speaker, start: 70, play_size: 10, end: 500) == 0
 }
 
 // When README.md says to start playing, if the ends share a clock and the network has no delay.
@@ -202,18 +197,21 @@ fn advised_start(settings: Settings, longest_play: Size) -> Int {
   settings.delay_limit + longest_play
 }
 
-test "a receiver that starts when README.md says to misses nothing at short limits" {
+test "a receiver that starts when README.md says to misses nothing, at odd sizes and short limits" {
   set_time_limit(120s)
-  (frame, limit, push, samples_per_second) = each(
-    (480, 480, 64, 48_000),
-    (480, 480, 128, 48_000),
-    (160, 160, 7, 16_000),
-    (441, 1323, 512, 44_100),
+
+  // The first row's pushes, plays and flushes don't line up. The others each last a minute.
+  (settings, pushes, play_sizes, flush_times, end) = each<(Settings, [Int], [Int], [Int], Int)>(
+    (Settings(10, 70), [1, 7, 10, 16, 45, 70], [1, 7, 10, 16], [0, 95, 123], 500),
+    (Settings(480, 480), [64, 128], [480], [0], 60 * 48_000),
+    (Settings(160, 160), [7], [160], [0], 60 * 16_000),
+    (Settings(441, 1323), [512], [441], [0], 60 * 44_100),
   )
 
-  speaker = Speaker(Settings(frame, limit), push)
-  start = advised_start(speaker.settings, longest_play: frame)
-  expect estimates_in_call(speaker, start, frame, end: 60 * samples_per_second) == 0
+  speaker = Speaker(settings, each(pushes))
+  play_size = each(play_sizes)
+  start = advised_start(settings, longest_play: play_size)
+  expect estimates_in_call(speaker, start, play_size, end, flush_at: each(flush_times)) == 0
 }
 
 test "a receiver that starts when README.md says to misses nothing, whatever the speaker does" (

@@ -9,7 +9,7 @@ import ./drawn {
 import ./speaker { take_waiting }
 import ./wire { burst_of, forged_packet, header_of, positions_of, spread_of }
 
-// What a listener should hear, given the samples that were spoken and those that got through.
+// What a receiver should play, given the samples that were spoken and those that got through.
 type Model { input: List<i16>, arrived: Set<Int> = Set(), played: Int = 0 }
 
 fn Model.receive(edit self, bytes: [u8]) -> spreader.Arrival {
@@ -98,7 +98,7 @@ test "a call over a network that loses, repeats and reorders agrees with the mod
   expect receiver.position == model.input.size
 }
 
-test "a listener who waits just the delay limit misses nothing, whatever the reports say" (
+test "a packet a frame is in time for a receiver that waits just the limit, whatever the reports" (
   seed: u64,
   packet_size: PacketSize,
   limit: Frames,
@@ -121,7 +121,7 @@ test "a listener who waits just the delay limit misses nothing, whatever the rep
   }
 }
 
-test "a listener who waits the delay limit misses nothing, though nothing comes in whole frames" (
+test "a receiver that plays only what has reached the limit misses nothing, with any pushes" (
   seed: u64,
   packet_size: PacketSize,
   frames: Frames,

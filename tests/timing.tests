@@ -219,7 +219,9 @@ fn append(edit audio: Audio, more: Audio) {
 
 // A forged packet is a group of one sample, stamped `wait` after that sample's position.
 data Forgery { start: Int, wait: Int, time: Int }
-type Attack = forge(Forgery) | garbage(List<u8>, Int) | ask(Int, u8) | play(u8)
+
+// `resend` picks one of the packets that counted, and gives it again at a time.
+type Attack = forge(Forgery) | resend(u8, Int) | garbage(List<u8>, Int) | ask(Int, u8) | play(u8)
 type NotNegative = Int where it >= 0
 
 fn Forgery.bytes(self) -> List<u8> { stamped(forged_packet(@start), @start +% @wait) }
@@ -231,10 +233,14 @@ test "no bytes or times crash a listener, and a packet that doesn't count change
   joins: Bool,
 ) {
   var listener = Listener(Settings(4, each(4, Int.max_value())), margin, max_lead, joins)
-  var spared = copy listener
+  var spared = copy listener, counted = List<List<u8>>()
   for attack in attacks + [:ask(Int.max_value(), 255), :play(255)] {
     (bytes, time) = match attack {
       :forge(forgery) => (forgery.bytes(), forgery.time)
+      :resend(pick, at) => {
+        if counted.is_empty() { continue }
+        (copy counted[Int(pick) % counted.size], at)
+      }
       :garbage(garbage, at) => (copy garbage, at)
       :ask(at, most) => {
         answer = listener.ask(at, most)
@@ -247,8 +253,12 @@ test "no bytes or times crash a listener, and a packet that doesn't count change
       }
     }
 
-    if outcome_of(() => listener.receive(bytes, time)) is :stored | :late {
+    outcome = outcome_of(() => listener.receive(bytes, time))
+    counts = outcome == :stored
+      or (outcome == :late and counted.all(other => stamp_of(other) <= stamp_of(bytes)))
+    if counts {
       spared.receive(bytes, time)
+      counted.push(bytes)
     }
   }
 
