@@ -19,6 +19,17 @@ test fitted {
   99 => [91, 92, 93, 94, 95, 96, 97, 98]
 }
 
+test count_to_take {
+  0, 160       => 140
+  470, 160     => 150
+  480, 160     => 160
+  800, 160     => 160
+  810, 160     => 170
+  1440, 160    => 180
+  1441, 160    => 1121
+  100_000, 160 => 16_160
+}
+
 const second = 16_000
 const usual_lag = 5000
 

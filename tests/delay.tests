@@ -3,6 +3,7 @@
 import random
 import spreader { Receiver, Settings }
 
+import ./call { healthy }
 import ./drawn { Frames, PacketSize, drawn_settings, hear_drawn_report, set_drawn_floor }
 import ./speaker { Speaker, push_voice }
 import ./wire { forged_report, header_of }
@@ -65,11 +66,26 @@ test "with pushes of a frame, packets come due one to a frame, as soon as they'r
   }
 }
 
-// How many packets leave after each of some pushes of 160.
-fn Speaker.packets_per_push(edit self, pushes: Size) -> List<Int> {
+// How many packets leave after each of some pushes.
+fn Speaker.packets_per_push(edit self, pushes: Size, size: Size = 160) -> List<Int> {
   var counts = List<Int>()
-  for _ in 0..pushes { counts.push(@speak(160).size) }
+  for _ in 0..pushes { counts.push(@speak(size).size) }
   counts
+}
+
+test "pushes that are shorter or longer than a frame add up to a packet a frame" {
+  var short = Speaker(healthy, 64), long = Speaker(healthy, 400)
+  sending = [20, 22, 25, 27, 30, 32, 35, 37, 40]
+  expect short.packets_per_push(40, size: 64)
+    == List.filled_by(40, i => if sending.has(i + 1) { 1 } else { 0 })
+  expect long.packets_per_push(10, size: 400) == [0, 0, 0, 3, 2, 3, 2, 3, 3, 3]
+}
+
+test "a flushed group leaves at the same pace, and the next catches up when the limit needs it" {
+  var speaker = Speaker(healthy, 160)
+  expect speaker.speak(160).is_empty()
+  speaker.sender.flush()
+  expect speaker.packets_per_push(19) == List.filled(14, 1) + [2] + List.filled(4, 1)
 }
 
 test "allowing for a large push doesn't hurry packets that can wait" {
