@@ -18,7 +18,7 @@
 
 ## Other rules
 - The delay limit covers gathering a group and sending its packets one to a frame. It ends when a packet leaves, so it covers neither the network nor the listener's buffer. Where the limit and that pace conflict, `due_packet` keeps the limit.
-- Each frame that's pushed brings a turn, which a packet uses whether `due_packet` or `next_packet` gives it. One that leaves ahead of its turn doesn't hold up the next. A turn that isn't used is kept until `due_packet` returns none, or a push begins with no packet waiting. So two pushes of a frame between asks can give two packets.
+- Each frame that's pushed makes one packet due, and a packet from `next_packet` counts as that one too. A packet that leaves before it's due doesn't hold up the next. Frames add up until `due_packet` returns none, or a push begins with no packet waiting. So two pushes of a frame between calls can give two packets.
 - A sample is in time if its packet is received before that sample is played, even if the packet's earlier samples were missed.
 - If a packet comes twice with different samples, or two groups overlap, the first to arrive is kept. A group that overlaps is refused even after the first has been played.
 - A packet has 1 to 4,095 samples. The delay limit has to be at least one packet.

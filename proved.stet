@@ -220,7 +220,7 @@ pub fn TimedCall.ask(edit self, time: Int, most: Size) -> Answer {
 
 pub fn TimedCall.play(edit self, count: Size) -> Audio { @listener.play(count) }
 
-// One turn of a live call, as README.md describes it, whatever the sender has been through.
+// One push of a live call, as README.md describes it, whatever the sender has been through.
 pub fn send_and_speak(edit sender: Sender, next_push: Size, samples: [i16]) {
   // This is measured before any more packets leave, so the push's own time counts.
   claim if samples.size <= next_push <= sender.delay_limit() {
@@ -254,8 +254,8 @@ pub fn packets_after_push(
 
   var packets = List<List<u8>>()
   while sender.due_packet(next_push) is some(bytes) {
-    invariant sender.overdue() + sender.frames(packets.size + 1) >= samples.size
-    invariant sender.overdue() < 0 or sender.overdue() + sender.frames(packets.size) < samples.size
+    invariant sender.unpaid() + sender.frames(packets.size + 1) > samples.size
+    invariant sender.unpaid() <= 0 or sender.unpaid() + sender.frames(packets.size) <= samples.size
     invariant every i, earlier in packets {
       sender.frames(i) < samples.size or not sender.could_keep(earlier, next_push)
     }
@@ -278,22 +278,22 @@ pub fn send_by_frames(settings: Settings, events: [Event]) -> Sender {
   claim result.has_sent_all_older_than(settings.delay_limit)
 
   frame = settings.samples_per_packet
-  var sender = Sender(settings), since_turn = 0
+  var sender = Sender(settings), part_frame = 0
   spec var queued = 0
   for event in events {
-    invariant sender.has_settings(settings) and 0 <= since_turn < frame
-    invariant sender.backlog() == queued * frame + since_turn and queued < settings.widest_spread()
+    invariant sender.has_settings(settings) and 0 <= part_frame < frame
+    invariant sender.backlog() == queued * frame + part_frame and queued < settings.widest_spread()
 
     match event {
       :speak(samples) => {
         sender.push(samples)
-        since_turn += samples.size
-        while since_turn >= frame {
-          invariant sender.backlog() == queued * frame + since_turn
+        part_frame += samples.size
+        while part_frame >= frame {
+          invariant sender.backlog() == queued * frame + part_frame
           invariant queued < settings.widest_spread()
 
           taken = sender.next_packet()
-          since_turn -= frame
+          part_frame -= frame
           spec queued += if taken is none { 1 } else { 0 }
         }
       }
@@ -303,7 +303,7 @@ pub fn send_by_frames(settings: Settings, events: [Event]) -> Sender {
         sender.flush()
         while sender.next_packet() is not none {}
 
-        since_turn = 0
+        part_frame = 0
         spec queued = 0
       }
     }

@@ -2,6 +2,7 @@
 
 part lemmas/sender
 
+import ./outbox { Outbox }
 import ./packet { Position, Shape, are_covering, header_of, is_packet, sample_in }
 import ./report { report_in }
 import ./shuffle { Stride }
@@ -18,28 +19,30 @@ pub type Sender {
   group_start: Position = 0,
   gathered: List<i16> = [],
   lanes: List<i16> = [],  // Scratch space, kept so that each group needn't allocate it.
-  outbox: Deque<List<u8>> = Deque(),
-  next_turn: Int = 1,  // The position at which the next packet is due, unless it's hurried.
+  outbox: Outbox,
 
   // For proofs: every sample that was pushed, and every packet that was made, in order.
   pub readonly spoken: ProofOnly<List<i16>> = proof_only([]),
   made: ProofOnly<List<List<u8>>> = proof_only([]),
 }
   claim @spoken.size == @group_start + @gathered.size and @spoken[@group_start..] == @gathered
-  claim @outbox.size <= @made.size and @outbox.items() == @made[@made.size - @outbox.size..]
+  claim @outbox.packets.size <= @made.size
+    and @outbox.packets == @made[@made.size - @outbox.packets.size..]
   claim are_dealt_from(@made, 0, @spoken[..@group_start])
 
   claim @gathered.size < @spread * @settings.samples_per_packet
   claim is_within_limit(@settings, @spread) and is_within_limit(@settings, @next_spread)
-  claim every bytes in @outbox.items() { is_packet_within_limit(@settings, bytes) }
+  claim every bytes in @outbox.packets { is_packet_within_limit(@settings, bytes) }
 
   // No waiting packet is older than its own group, and a frame for each packet that's behind it.
-  claim every i, bytes in @outbox.items() {
-    @group_start - header_of(bytes).start <= @longest_group() + @frames(@outbox.size - 1 - i)
+  claim every i, bytes in @outbox.packets {
+    @group_start - header_of(bytes).start
+      <= @longest_group() + @frames(@outbox.packets.size - 1 - i)
   }
 
-  // A packet never has to wait more than a frame for its turn.
-  claim @next_turn <= @spoken.size + @settings.samples_per_packet
+  // The pace never holds a packet back for more than a frame.
+  claim @outbox.frame == @settings.samples_per_packet
+  claim @outbox.paid_for < @spoken.size + @settings.samples_per_packet
 
   // The next spread is the floor or what the reports ask for, whichever is wider, within the limit.
   claim is_within_limit(@settings, @reported_spread)
@@ -62,18 +65,17 @@ pub type Sender {
   }
 
 // The packets that have left, in order.
-pub spec fn Sender.sent(self) -> [List<u8>] { @made[..@made.size - @outbox.size] }
+pub spec fn Sender.sent(self) -> [List<u8>] { @made[..@made.size - @outbox.packets.size] }
 
 // How many packets have been made, and haven't left.
-pub spec fn Sender.waiting(self) -> Int { @outbox.size }
+pub spec fn Sender.waiting(self) -> Int { @outbox.packets.size }
 
-// How far the pushes have gone past the next packet's turn. It's negative until that turn comes.
-pub spec fn Sender.overdue(self) -> Int { @spoken.size - @next_turn }
+// How many pushed samples no packet has paid for. The pace calls for a packet if it's above 0.
+pub spec fn Sender.unpaid(self) -> Int { @spoken.size - @outbox.paid_for }
 
-// Whether a packet that has left since an earlier time used up a turn, if one had come. One that
-// leaves ahead of its turn doesn't hold up those behind it.
-spec fn Sender.has_used_turn_of(self, earlier: Sender) -> Bool {
-  @next_turn == earlier.next_turn + if earlier.overdue() >= 0 { @frames(1) } else { 0 }
+// Whether a packet that has left since an earlier time paid for a frame, if anything was unpaid.
+spec fn Sender.has_paid_since(self, earlier: Sender) -> Bool {
+  @outbox.paid_for == earlier.outbox.paid_for + if earlier.unpaid() > 0 { @frames(1) } else { 0 }
 }
 
 // Whether a packet could be kept through a push, with its group's first sample within the limit.
@@ -94,7 +96,10 @@ pub spec fn Sender.has_settings(self, settings: Settings) -> Bool { @settings ==
 pub spec fn Sender.delay_limit(self) -> Int { @settings.delay_limit }
 
 // How much is waiting to be sent, in samples. Each packet takes a frame, even if it isn't full.
-pub spec fn Sender.backlog(self) -> Int { @frames(@outbox.size) + @gathered.size }
+//
+// This is no part of the pace that `due_packet` keeps. It, and the claims that use it, serve only
+// the proof in proved.stet for a caller who paces `next_packet`.
+pub spec fn Sender.backlog(self) -> Int { @frames(@outbox.packets.size) + @gathered.size }
 
 // Whether every sample that was spoken at least this long ago has left in a packet.
 pub spec fn Sender.has_sent_all_older_than(self, age: Int) -> Bool {
@@ -178,7 +183,8 @@ pub fn Sender.new(settings: Settings) -> Sender {
   claim result.floor == 1 and result.reported_spread == result.spread
 
   widest = settings.widest_spread()
-  Sender { settings, spread: widest, next_spread: widest, reported_spread: widest }
+  outbox = Outbox(settings.samples_per_packet)
+  Sender { settings, spread: widest, next_spread: widest, reported_spread: widest, outbox }
 }
 
 // How many samples have been pushed.
@@ -193,17 +199,17 @@ pub fn Sender.push(edit self, samples: [i16]) {
   claim @position() == (old self).position() + samples.size
   claim @spoken == old @spoken + samples and @sent() == (old self).sent()
   claim @backlog() == (old self).backlog() + samples.size
-  claim @next_turn
-    == if old @outbox.size == 0 {
-      max(old @next_turn, old @spoken.size + 1)
+  claim @outbox.paid_for
+    == if (old self).waiting() == 0 {
+      max(old @outbox.paid_for, old @spoken.size)
     } else {
-      old @next_turn
+      old @outbox.paid_for
     }
 
   claim never panics except [packet.advance]
   claim terminates
 
-  if @outbox.is_empty() { @drop_unused_turns() }
+  @outbox.write_off_if_empty(@position())
   var done: Size = 0
   while done < samples.size {
     // The samples so far have joined the stream, and nothing has left.
@@ -226,14 +232,12 @@ pub fn Sender.push(edit self, samples: [i16]) {
   }
 }
 
-// Turns that came with nothing to send aren't saved up, or the next group would leave all at once.
-fn Sender.drop_unused_turns(edit self) { @next_turn = max(@next_turn, @position() + 1) }
-
 // Ends the current group early, so that all that was pushed is in packets. At the end of the
 // stream, call it and then send every packet that's waiting.
 pub fn Sender.flush(edit self) {
   claim @position() == (old self).position() and @gathered.is_empty()
-  claim @spoken == old @spoken and @sent() == (old self).sent() and @next_turn == old @next_turn
+  claim @spoken == old @spoken and @sent() == (old self).sent()
+  claim @outbox.paid_for == old @outbox.paid_for
   claim never panics except [packet.advance]
 
   if not @gathered.is_empty() { @close_group([]) }
@@ -244,12 +248,13 @@ fn Sender.close_group(edit self, last: [i16]) {
   proved require 1 <= @gathered.size + last.size <= @spread * @settings.samples_per_packet
   claim @group_start == old @group_start + old @gathered.size + last.size and @gathered.is_empty()
   claim @spoken == old @spoken + last and @sent() == (old self).sent()
-  claim @outbox.size == old @outbox.size + min(old @spread, old @gathered.size + last.size)
+  claim @outbox.packets.size
+    == old @outbox.packets.size + min(old @spread, old @gathered.size + last.size)
   claim (old @made).is_prefix_of(@made) and every bytes in @made[old @made.size..] {
     header_of(bytes).start == old @group_start and header_of(bytes).spread == old @spread
   }
 
-  claim @settings == old @settings and @next_turn == old @next_turn
+  claim @settings == old @settings and @outbox.paid_for == old @outbox.paid_for
   claim @floor == old @floor and @reported_spread == old @reported_spread
   claim @next_spread == old @next_spread and @latest_report == old @latest_report
 
@@ -262,10 +267,10 @@ fn Sender.close_group(edit self, last: [i16]) {
   @lanes.grow_to(padded_size, 0)
   shuffle.deal(shape.spread, stride, @gathered, edit @lanes[..padded_size])
 
-  spec waiting = @outbox.size
+  spec waiting = @outbox.packets.size
   spec samples = @gathered[..shape.size]
   pack(shape, stride, @lanes[..padded_size], proof_only(samples), edit @outbox)
-  @made = proof_only(@made + @outbox.items()[waiting..])
+  @made = proof_only(@made + @outbox.packets[waiting..])
   @spoken = proof_only(@spoken + last)
   prove @spoken[..end] == (old @spoken)[..@group_start] + samples
 
@@ -280,7 +285,7 @@ fn pack(
   stride: Stride,
   lanes: [i16],
   samples: ProofOnly<List<i16>>,
-  edit outbox: Deque<List<u8>>,
+  edit outbox: Outbox,
 ) {
   require lanes.size == shape.spread * stride, shape.size <= lanes.size
   proved require samples.size == shape.size
@@ -288,15 +293,16 @@ fn pack(
     lanes[i % shape.spread * stride + i / shape.spread] == sample
   }
 
-  claim (old outbox.items()).is_prefix_of(outbox.items())
-  claim outbox.size == old outbox.size + min(shape.spread, shape.size)
-  claim are_dealt_from(outbox.items()[old outbox.size..], shape.start, samples)
-  claim every bytes in outbox.items()[old outbox.size..] {
+  claim outbox.frame == old outbox.frame and outbox.paid_for == old outbox.paid_for
+  claim (old outbox.packets).is_prefix_of(outbox.packets)
+  claim outbox.packets.size == old outbox.packets.size + min(shape.spread, shape.size)
+  claim are_dealt_from(outbox.packets[old outbox.packets.size..], shape.start, samples)
+  claim every bytes in outbox.packets[old outbox.packets.size..] {
     header_of(bytes).has_same_group(shape.header(0))
   }
 
   for turn in 0..shape.spread {
-    spec added = outbox.items()[old outbox.size..]
+    spec added = outbox.packets[old outbox.packets.size..]
 
     invariant are_in_sending_order(added)
     invariant added.size == lanes_before(shape.spread, min(shape.spread, shape.size), turn)
@@ -317,15 +323,15 @@ fn pack(
     row = lanes[lane * stride..lane * stride + shape.lane_size(lane)]
     if row.is_empty() { continue }
     bytes = packet.encode(shape, lane, row)
-    outbox.push_back(bytes)
+    outbox.add(bytes, shape.start)
   }
 }
 
 // Takes the next packet, if it's time to send it. In a live call, take all that are due after each
 // push. `next_push` is the most samples that you'll push before you ask again.
 //
-// A packet comes due for each frame that's pushed, so that a short outage can't catch a whole
-// group. One that can't wait for the next push comes due sooner, and a group that can't ends early.
+// A packet comes due for each frame that's pushed. One that can't wait for the next push comes due
+// sooner, and a group that can't ends early.
 pub fn Sender.due_packet(edit self, next_push: Size) -> List<u8>? {
   claim never panics except [packet.advance]
   claim @spoken == old @spoken
@@ -339,25 +345,24 @@ pub fn Sender.due_packet(edit self, next_push: Size) -> List<u8>? {
     @has_sent_all_older_than(@settings.delay_limit - next_push + 1)
   }
 
-  // A group that can wait is left open, and a packet that can wait leaves only on its turn.
+  // A group that can wait is left open, and a packet that can wait leaves only at the pace.
   claim if old @gathered.size + next_push <= @settings.delay_limit { @gathered == old @gathered }
   claim match result {
-    some(bytes) => (old self).overdue() >= 0 or not @could_keep(bytes, next_push)
-    none => @overdue() < 0 and ((old self).overdue() < 0 or @waiting() == 0)
+    some(bytes) => (old self).unpaid() > 0 or not @could_keep(bytes, next_push)
+    none => @unpaid() <= 0 and ((old self).unpaid() <= 0 or @waiting() == 0)
   }
 
-  claim if result is not none { @has_used_turn_of(old self) }
+  claim if result is not none { @has_paid_since(old self) }
 
-  if @gathered.size + next_push > @settings.delay_limit { @flush() }
-  if @outbox.first() is some(bytes) {
-    group_start = (packet.decode(bytes) else never).shape.start
-    can_wait = @position() + next_push - group_start <= @settings.delay_limit
-    if @position() >= @next_turn or not can_wait { return @next_packet() }
+  // The samples before this position would be over the delay limit by the end of the next push.
+  hurry_before = @position() + next_push - @settings.delay_limit
+  if @group_start < hurry_before { @flush() }
+  due = @outbox.take_due(@position(), hurry_before)
+  if due is none {
     proof earlier_groups_have_left(self)
   }
 
-  @drop_unused_turns()
-  none
+  due
 }
 
 // Takes the next packet, if one is waiting, whether or not it's due.
@@ -376,11 +381,9 @@ pub fn Sender.next_packet(edit self) -> List<u8>? {
     none => identical(self, old self) and are_dealt_from(@sent(), 0, @spoken[..@group_start])
   }
 
-  claim if result is not none { @has_used_turn_of(old self) }
+  claim if result is not none { @has_paid_since(old self) }
 
-  bytes = try @outbox.pop_front()
-  if @position() >= @next_turn { @next_turn += @settings.samples_per_packet }
-  bytes
+  @outbox.take_next(@position())
 }
 
 // Turns one of this sender's packets into a timed one, for a Listener. Call it as the packet

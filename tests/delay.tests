@@ -113,7 +113,7 @@ test "after a group is hurried, narrower ones leave a packet a frame" {
   expect speaker.packets_per_push(101) == [0] + List.filled(100, 1)
 }
 
-test "each frame that's pushed between two asks brings a turn, unless nothing was waiting" {
+test "each frame that's pushed between two asks makes a packet due, unless nothing was waiting" {
   var speaker = Speaker(Settings(160, 4800), 480)
   for _ in 0..7 { push_voice(edit speaker.sender, 160) }
   expect speaker.speak(160).size == 1
@@ -123,7 +123,7 @@ test "each frame that's pushed between two asks brings a turn, unless nothing wa
   }
 }
 
-test "a packet that's taken with next_packet uses its frame's turn" {
+test "a packet that's taken with next_packet counts toward the pace" {
   var speaker = Speaker(Settings(160, 4800), 160)
   for _ in 0..20 {
     push_voice(edit speaker.sender, 160)
@@ -134,14 +134,14 @@ test "a packet that's taken with next_packet uses its frame's turn" {
 }
 
 // What left after one push, and whether any packet was kept back.
-data Turn { pushed: Int, sent: Int, could_have_waited: Int, has_kept: Bool }
+data Push { pushed: Int, sent: Int, could_have_waited: Int, has_kept: Bool }
 
 test "a packet leaves for each frame pushed, and more only if the limit needs it" (
   seed: u64,
   packet_size: PacketSize,
   frames: Frames,
 ) {
-  var rng = random.new(seed), turns = List<Turn>()
+  var rng = random.new(seed), pushes = List<Push>()
   settings = drawn_settings(edit rng, packet_size, frames)
   limit = settings.delay_limit
   var speaker = Speaker(settings, 1 + rng.below(limit))
@@ -153,7 +153,7 @@ test "a packet leaves for each frame pushed, and more only if the limit needs it
     could_have_waited = packets.count(bytes => next_end - header_of(bytes).start <= limit)
     var rest = copy speaker.sender
     has_kept = rest.next_packet() is not none
-    turns.push(Turn { pushed, sent: packets.size, could_have_waited, has_kept })
+    pushes.push(Push { pushed, sent: packets.size, could_have_waited, has_kept })
 
     if rng.below(20) == 0 { speaker.sender.flush() }
     if rng.below(4) == 0 { hear_drawn_report(edit rng, edit speaker.sender) }
@@ -161,13 +161,13 @@ test "a packet leaves for each frame pushed, and more only if the limit needs it
   }
 
   // No run of pushes sends too many, nor too few while packets are waiting.
-  for first in 0..turns.size {
-    for end in first + 1..=min(first + 10, turns.size) {
-      run = turns[first..end]
-      pushed = run.sum(turn => turn.pushed)
-      expect run.sum(turn => turn.could_have_waited) <= pushed.ceil_div(packet_size)
-      if run.all(turn => turn.has_kept) {
-        expect run.sum(turn => turn.sent) >= pushed / packet_size
+  for first in 0..pushes.size {
+    for end in first + 1..=min(first + 10, pushes.size) {
+      run = pushes[first..end]
+      pushed = run.sum(push => push.pushed)
+      expect run.sum(push => push.could_have_waited) <= pushed.ceil_div(packet_size)
+      if run.all(push => push.has_kept) {
+        expect run.sum(push => push.sent) >= pushed / packet_size
       }
     }
   }
@@ -180,7 +180,7 @@ test "a group ends early only if it can't wait for the next push" {
 }
 
 // Runs a call over a perfect network, on a clock that ticks once a sample. The receiver starts at
-// `start`, and plays `play_size` samples at a time. It returns how many were estimated.
+// `start`, and plays `play_size` samples at a time. It repushes how many were estimated.
 fn estimates_in_call(
   take speaker: Speaker,
   start: Int,

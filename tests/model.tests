@@ -130,15 +130,15 @@ test "a receiver that plays only what has reached the limit misses nothing, with
   settings = drawn_settings(edit rng, packet_size, frames)
   var sender = Sender(settings), receiver = Receiver(settings)
   input = noise(edit rng, 100 * packet_size)
-  var turns = 0
+  var frames_paced = 0
 
   while sender.position() < input.size {
     pushed = sender.position()
     sender.push(input[pushed..min(pushed + rng.below(3 * packet_size), input.size)])
     if rng.below(4) == 0 { hear_drawn_report(edit rng, edit sender) }
-    while turns < sender.position() / packet_size {
+    while frames_paced < sender.position() / packet_size {
       if sender.next_packet() is some(bytes) { expect receiver.receive(bytes) == :stored }
-      turns += 1
+      frames_paced += 1
     }
 
     played = receiver.position

@@ -13,14 +13,13 @@ pub proof fn short_backlog_can_wait(sender: Sender, wait: Int) {
   claim sender.has_sent_all_older_than(sender.settings.delay_limit - wait + 1)
 }
 
-// All that's before the group of the first waiting packet has left.
+// All that's before the first waiting packet's group has left, or if there's none, the open group.
 proof fn earlier_groups_have_left(sender: Sender) {
-  require sender.outbox.size > 0
-
-  spec start = header_of(sender.outbox.items()[0]).start
+  spec waiting = sender.outbox.packets
+  spec start = if waiting.size > 0 { header_of(waiting[0]).start } else { sender.group_start }
   claim every position in 0..start { are_covering(sender.sent(), position) }
 
-  prove every bytes in sender.outbox.items() { header_of(bytes).start >= start }
+  prove every bytes in sender.outbox.packets { header_of(bytes).start >= start }
 }
 
 // How many of a group's first `count` lanes are sent before a turn.
