@@ -1,12 +1,13 @@
-// Remembers the longest run of packets that the receiver lost recently.
+// Counts what a receiver lost, and remembers the longest recent run of lost packets.
 //
 // The stream is cut into periods, and "recently" means this period or the one before it. So a wide
 // spread outlasts a short lull, and forgetting needs no list of past losses.
 
 part lemmas/losses
 
+import ./group { Group }
 import ./packet { Header, Position, are_covering, header_of }
-import ./spread { SamplesPerPacket }
+import ./spread { SamplesPerPacket, lane_on_turn, turn_of }
 
 // Five seconds, if a packet is 20 ms.
 const frames_per_period = 250
@@ -61,6 +62,27 @@ pub spec fn Entry.is_true(self, stored: [List<u8>]) -> Bool {
     and every position in @header.start..@header.end() {
       if @header.covers(position) { @is_lost == not are_covering(stored, position) }
     }
+}
+
+spec fn gap_header(start: Int, end: Int) -> Header {
+  Header { start, size: end - start, spread: 1, lane: 0 }
+}
+
+pub spec fn gap_entries(start: Int, end: Int) -> [Entry] {
+  if start < end { [Entry { header: gap_header(start, end), is_lost: true }] } else { [] }
+}
+
+// Whether some entries are a group's first `count` lanes in sending order.
+pub spec fn are_turns_of(group: Group, entries: [Entry], count: Int) -> Bool {
+  entries.size == count and every turn, entry in entries {
+    lane = entry.header.lane
+    0 <= lane < group.shape.spread
+      and entry.header == group.shape.header(lane)
+      and entry.is_lost == not group.has(lane)
+      and every other in 0..group.shape.spread {
+        (other == lane) == (turn_of(group.shape.spread, other) == turn)
+      }
+  }
 }
 
 // What an entry adds to a burst if it's lost: a gap's samples, or a frame for a packet. A lane with
@@ -129,7 +151,38 @@ pub spec fn Losses.is_noted_by(self, now: Int) -> Bool {
 
 pub fn Losses.new(samples_per_packet: SamplesPerPacket) -> Losses { Losses { samples_per_packet } }
 
-pub fn Losses.note_arrival(edit self, header: ProofOnly<Header>) {
+// Counts a stretch that has no packet as lost. It's empty if its groups touch.
+pub fn Losses.note_gap(edit self, start: Position, end: Position) {
+  proved require @is_noted_by(start)
+  claim @entries == old @entries + gap_entries(start, end)
+  claim @is_noted_by(max(start, end)) and @samples_per_packet == old @samples_per_packet
+
+  if start < end {
+    @note_loss(end - start, end, proof_only(gap_header(start, end)))
+  }
+}
+
+// Counts a group's packets in sending order. Call it once the group is played out, so that a packet
+// that was only partly late isn't counted as lost. A wider spread would just make it later.
+pub fn Losses.note_group(edit self, group: Group) {
+  proved require @is_noted_by(group.shape.end())
+  claim @is_noted_by(group.shape.end()) and @samples_per_packet == old @samples_per_packet
+  claim (old @entries).is_prefix_of(@entries)
+  claim are_turns_of(group, @entries[old @entries.size..], group.shape.spread)
+
+  shape = group.shape
+  for turn in 0..shape.spread {
+    lane = lane_on_turn(shape.spread, turn)
+    if group.has(lane) {
+      @note_arrival(proof_only(shape.header(lane)))
+    } else {
+      weight = if lane < shape.size { @samples_per_packet } else { 0 }
+      @note_loss(weight, shape.end(), proof_only(shape.header(lane)))
+    }
+  }
+}
+
+fn Losses.note_arrival(edit self, header: ProofOnly<Header>) {
   claim @entries == old @entries + [Entry { header, is_lost: false }]
   claim @samples_per_packet == old @samples_per_packet and @period == old @period
 
@@ -138,7 +191,7 @@ pub fn Losses.note_arrival(edit self, header: ProofOnly<Header>) {
 }
 
 // Notes that the next packets in sending order, which count as this many samples, never came.
-pub fn Losses.note_loss(edit self, samples: Position, now: Position, header: ProofOnly<Header>) {
+fn Losses.note_loss(edit self, samples: Position, now: Position, header: ProofOnly<Header>) {
   proved require samples == weight_of(header, @samples_per_packet)
   proved require now == header.end() and @is_noted_by(now)
   claim @entries == old @entries + [Entry { header, is_lost: true }]

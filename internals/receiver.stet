@@ -8,13 +8,14 @@ part lemmas/receiver
 import ./estimate { Neighbor, is_estimate_at }
 import ./group { Group }
 import ./losses {
-  Entry, Losses, are_counting, burst_is_missing, burst_to_report, could_be_missing, is_true_account,
+  Entry, Losses, are_counting, are_turns_of, burst_is_missing, burst_to_report, could_be_missing,
+  gap_entries, is_true_account,
 }
 import ./packet {
-  Header, Position, are_carrying, are_compatible, are_covering, header_of, is_packet, sample_in,
+  Position, are_carrying, are_compatible, are_covering, header_of, is_packet, sample_in,
 }
 import ./report { Report, report_in }
-import ./spread { SamplesPerPacket, Settings, lane_on_turn, turn_of }
+import ./spread { SamplesPerPacket, Settings, turn_of }
 
 pub type Receiver {
   max_lead: Int,
@@ -411,9 +412,9 @@ fn Receiver.finish_group(edit self) {
   @position = group.shape.end()
   last = group.last_arrived()
   @previous = last
-  note_gap(@settled, group.shape.start, edit @losses)
+  @losses.note_gap(@settled, group.shape.start)
   spec noted = @losses.entries
-  note_losses(group, @position, edit @losses)
+  @losses.note_group(group)
   prove is_true_account(@losses.entries, @stored, @start, @position) by {
     gap_extends_account(old self, group.shape.start)
     group_extends_account(old self, noted, @losses.entries[noted.size..])
@@ -432,45 +433,6 @@ fn Receiver.finish_group(edit self) {
 
 fn Receiver.first_arrived_in(self, index: Size) -> Neighbor? {
   if index < @groups.size { @groups[index].first_arrived() } else { none }
-}
-
-spec fn gap_header(start: Int, end: Int) -> Header {
-  Header { start, size: end - start, spread: 1, lane: 0 }
-}
-
-spec fn gap_entries(start: Int, end: Int) -> [Entry] {
-  if start < end { [Entry { header: gap_header(start, end), is_lost: true }] } else { [] }
-}
-
-// Counts a stretch that has no packet as lost. It's empty if its groups touch.
-fn note_gap(start: Position, end: Position, edit losses: Losses) {
-  proved require losses.is_noted_by(start)
-  claim losses.entries == old losses.entries + gap_entries(start, end)
-  claim losses.is_noted_by(max(start, end))
-    and losses.samples_per_packet == old losses.samples_per_packet
-
-  if start < end {
-    losses.note_loss(end - start, end, proof_only(gap_header(start, end)))
-  }
-}
-
-// This waits for the group's end, so that a packet that was only partly late isn't counted as lost.
-// A wider spread would just make such packets later.
-fn note_losses(group: Group, now: Position, edit losses: Losses) {
-  proved require now == group.shape.end() and losses.is_noted_by(now)
-  claim losses.is_noted_by(now) and losses.samples_per_packet == old losses.samples_per_packet
-  claim (old losses.entries).is_prefix_of(losses.entries)
-  claim are_turns_of(group, losses.entries[old losses.entries.size..], group.shape.spread)
-
-  for turn in 0..group.shape.spread {
-    lane = lane_on_turn(group.shape.spread, turn)
-    if group.has(lane) {
-      losses.note_arrival(proof_only(group.shape.header(lane)))
-    } else {
-      weight = if lane < group.shape.size { losses.samples_per_packet } else { 0 }
-      losses.note_loss(weight, now, proof_only(group.shape.header(lane)))
-    }
-  }
 }
 
 // Plays up to the next group that has a packet, and returns how many samples that was.
@@ -534,7 +496,7 @@ pub fn Receiver.report(self) -> List<u8> {
   // The gap since the last group counts only in this report, as it may be part of the next group.
   var losses = @losses, gap_end = @position
   if @groups.first() is some(next) { gap_end = min(gap_end, next.shape.start) }
-  note_gap(@settled, gap_end, edit losses)
+  losses.note_gap(@settled, gap_end)
 
   Report { position: @position, longest_burst: losses.longest_burst(@position) }.encode()
 }

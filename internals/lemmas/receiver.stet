@@ -198,19 +198,6 @@ proof fn gap_extends_account(receiver: Receiver, end: Int) {
   )
 }
 
-// Whether some entries are a group's first `count` lanes in sending order.
-spec fn are_turns_of(group: Group, entries: [Entry], count: Int) -> Bool {
-  entries.size == count and every turn, entry in entries {
-    lane = entry.header.lane
-    0 <= lane < group.shape.spread
-      and entry.header == group.shape.header(lane)
-      and entry.is_lost == not group.has(lane)
-      and every other in 0..group.shape.spread {
-        (other == lane) == (turn_of(group.shape.spread, other) == turn)
-      }
-  }
-}
-
 proof fn group_extends_account(receiver: Receiver, entries: [Entry], turns: [Entry]) {
   require receiver.groups.size > 0
 
