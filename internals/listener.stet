@@ -13,19 +13,17 @@ import ./timed { Stamp, header_in, is_timed, plain_in, stamp_in }
 import ./timekeeper { Timekeeper }
 
 pub type Listener {
-  settings: Settings,
-  max_lead: Int,
   joins: Bool,
-  receiver: Receiver,  // It has no lead limit of its own, since it doesn't know the time.
+  receiver: Receiver,
   timekeeper: Timekeeper,
   furthest_end: Position = 0,  // Of the groups that a counted packet belongs to.
   newest_stamp: Stamp = 0,     // Of the packets that counted.
 
-  // For proofs: every packet that counted, and how many samples were played by hand.
+  // For proofs: its settings, every packet that counted, and how many samples were played by hand.
+  settings: ProofOnly<Settings>,
   pub readonly counted: ProofOnly<List<List<u8>>> = proof_only([]),
   pub readonly played_by_hand: ProofOnly<Position> = proof_only(0),
 }
-  claim @max_lead >= 0 and @receiver.lead_limit() == Int.max_value()
   claim @receiver.frame() == @settings.samples_per_packet
   claim @timekeeper.delay_limit == @settings.delay_limit
   claim @timekeeper.all_lags.size == @counted.size
@@ -45,7 +43,7 @@ pub type Listener {
 
   claim every pub method {
     @settings == old @settings
-      and @max_lead == old @max_lead
+      and @lead_limit() == (old self).lead_limit()
       and @joins == old @joins
       and @timekeeper.margin == old @timekeeper.margin
   }
@@ -69,7 +67,8 @@ pub fn Listener.new(
   claim result.timekeeper.margin == margin and result.timekeeper.latest == Int.min_value()
 
   timekeeper = Timekeeper(settings.delay_limit, margin)
-  Listener { settings, max_lead, joins, receiver: Receiver(settings), timekeeper }
+  receiver = Receiver(settings, max_lead)
+  Listener { joins, receiver, timekeeper, settings: proof_only(settings) }
 }
 
 // The position in the stream of the next sample to be played.
@@ -138,13 +137,8 @@ pub fn Listener.receive(edit self, bytes: [u8], time: Int) -> ignorable Arrival 
 
   arriving = timed.decode(bytes) else fail :malformed
   prove header.covers(header.start + header.lane)
-  if @is_waiting_to_join() {
-    @receiver = Receiver.starting_at(@settings, arriving.shape.start)
-  } else if arriving.shape.start - @lead_origin(time) > @max_lead {
-    fail :too_early
-  }
-
-  arrival = @receiver.receive(arriving.plain)
+  if @is_waiting_to_join() { @receiver = @receiver.restarted_at(arriving.shape.start) }
+  arrival = @receiver.receive_at(arriving.plain, @timekeeper.point_at(time))
 
   // An old copy's lag says nothing of the network now, and enough of them would stop the playing.
   if arrival == :stored or (arrival == :late and arriving.stamp >= @newest_stamp) {
@@ -159,12 +153,6 @@ pub fn Listener.receive(edit self, bytes: [u8], time: Int) -> ignorable Arrival 
 
 // Once a packet has counted or a sample has been played, it's too late to join.
 fn Listener.is_waiting_to_join(self) -> Bool { @joins and @furthest_end == 0 and @position() == 0 }
-
-// Where the lead limit counts from. Playing stops in an outage, but the clock's point goes on.
-fn Listener.lead_origin(self, time: Int) -> i128 {
-  point = @timekeeper.point_at(time) else return @position()
-  max(point, @position())
-}
 
 // The oldest samples that were due, and how many more are.
 pub data Answer { audio: Audio, more_due: Int }

@@ -34,10 +34,6 @@ pub data Shape { start: Position, size: GroupSize, spread: Spread }
 
 pub fn Shape.end(self) -> Position { @start + @size }
 
-pub spec fn Shape.overlaps(self, other: Shape) -> Bool {
-  @start < other.start + other.size and other.start < @start + @size
-}
-
 // How many of the group's samples are in a lane. Only a flushed group has lanes that differ.
 pub fn Shape.lane_size(self, lane: Lane) -> Size {
   require lane < @spread

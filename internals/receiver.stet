@@ -14,7 +14,7 @@ import ./losses {
   gap_entries, is_true_account,
 }
 import ./packet {
-  Position, are_carrying, are_compatible, are_covering, header_of, is_packet, sample_in,
+  Header, Position, are_carrying, are_compatible, are_covering, header_of, is_packet, sample_in,
 }
 import ./report { Report, report_in }
 import ./spread { SamplesPerPacket, Settings, turn_of }
@@ -38,6 +38,7 @@ pub type Receiver {
   // For proofs: every packet that was stored, in the order that they came.
   pub readonly stored: ProofOnly<List<List<u8>>> = proof_only([]),
 }
+  claim @max_lead >= 0
   claim every group in @groups.items() { @position < group.shape.end() }
   claim are_in_order(@groups.items())
   claim if @previous is some(it) { it.position < @settled }
@@ -82,7 +83,7 @@ pub type Receiver {
   claim is_true_account(@losses.entries, @stored, @start, @settled)
 
   claim every pub method { @has_setup_of(old self) }
-  claim every pub method except [receive] { @stored == old @stored }
+  claim every pub method except [receive, receive_at] { @stored == old @stored }
 
 // A receiver keeps every packet until it's played. To bound its memory on a network, give it a
 // max_lead: how many samples ahead of the playing position a group may start.
@@ -94,12 +95,14 @@ pub fn Receiver.new(settings: Settings, max_lead: Int = Int.max_value()) -> Rece
   Receiver { max_lead, losses: Losses(settings.samples_per_packet) }
 }
 
-// A receiver that begins partway through the stream. Nothing before there is played or counted.
-internal fn Receiver.starting_at(settings: Settings, start: Position) -> Receiver {
+// A new receiver like this one, which begins partway through the stream. Nothing before there is
+// played or counted.
+internal fn Receiver.restarted_at(self, start: Position) -> Receiver {
   claim result.start == start and result.position == start and result.stored.is_empty()
-  claim result.lead_limit() == Int.max_value() and result.frame() == settings.samples_per_packet
+  claim result.lead_limit() == @max_lead and result.frame() == @frame()
 
-  Receiver { ..Receiver(settings), start, position: start, settled: start }
+  losses = Losses(@losses.samples_per_packet)
+  Receiver { max_lead: @max_lead, start, position: start, losses, settled: start }
 }
 
 // What became of a packet. It's late only if every one of its samples has been played already.
@@ -120,60 +123,32 @@ pub BadPacket is Shown {
 // Takes a packet, in any order. If a lane arrives twice, the first copy is kept.
 pub fn Receiver.receive(edit self, bytes: [u8]) -> ignorable Arrival fails BadPacket {
   claim never panics
-  claim @position == old @position
-  claim if fails or result != :stored { identical(self, old self) }
-  claim if succeeds and result == :stored {
-    packet.decode(bytes) is some(stored) and every position: Int, sample: i16 {
-      @holds(position, sample)
-        == ((old self).holds(position, sample) or stored.sample_at(position) == sample)
-    }
-  }
+  claim if succeeds { @has_taken(old self, bytes, result) } else { identical(self, old self) }
 
-  claim if succeeds and result == :stored { @stored == old @stored + [bytes] }
-  claim if succeeds {
-    is_packet(bytes) and every position: Int {
-      if position >= @position and header_of(bytes).covers(position) {
-        are_covering(@stored, position)
-      }
-    }
-  }
-
-  claim if succeeds and result == :stored { header_of(bytes).start - @position <= @max_lead }
-
-  // The reason that it gives is a true one.
+  // The reason that it gives for a refusal is a true one.
   claim (fails :malformed) == not is_packet(bytes)
-  claim if fails :too_early { header_of(bytes).start - @position > @max_lead }
-  claim if fails :conflicting {
-    header_of(bytes).start < @start
-      or any other in @stored { not header_of(bytes).is_compatible(header_of(other)) }
-  }
+  claim (fails :too_early) == (old self).is_beyond_lead(bytes, none)
+  claim if fails :conflicting { @conflicts_with(bytes) }
 
-  claim if is_packet(bytes) {
-    has_none_due = every position: Int {
-      if position >= @position { not header_of(bytes).covers(position) }
-    }
+  @receive_at(bytes, clock_point: none)
+}
 
-    (succeeds and result == :late) == has_none_due
-  }
-
-  // A packet that's on time is turned away only for a reason.
-  claim if packet.decode(bytes) is some(offered) and offered.last_position() >= @position {
-    if fails {
-      offered.shape.start - @position > @max_lead
-        or offered.shape.start < @settled
-        or any group in @groups.items() {
-          group.shape != offered.shape and group.shape.overlaps(offered.shape)
-        }
-    } else {
-      result == :stored
-        or any group in @groups.items() { group.shape == offered.shape and group.has(offered.lane) }
-    }
-  }
+// Does the same for a listener. Playing stops in an outage, but the clock's point goes on, so the
+// lead limit counts from there if that's further on than the playing position.
+internal fn Receiver.receive_at(edit self, bytes: [u8], clock_point: i128?) -> Arrival
+    fails BadPacket {
+  claim never panics
+  claim @has_setup_of(old self)
+  claim if succeeds { @has_taken(old self, bytes, result) } else { identical(self, old self) }
+  claim (fails :malformed) == not is_packet(bytes)
+  claim (fails :too_early) == (old self).is_beyond_lead(bytes, clock_point)
+  claim if fails :conflicting { @conflicts_with(bytes) }
 
   arriving = packet.decode(bytes) else fail :malformed
   shape = arriving.shape
   if arriving.last_position() < @position { return :late }
-  if shape.start - @position > @max_lead { fail :too_early }
+  lead_origin = max(@position, clock_point else @position)
+  if shape.start - lead_origin > @max_lead { fail :too_early }
 
   // A group that's played out ended at `settled`, or the receiver began there, and this one goes on
   // past there.

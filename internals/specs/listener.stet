@@ -7,7 +7,7 @@ pub spec fn Listener.start(self) -> Int { @receiver.start }
 // The plain packets inside those that were stored.
 pub spec fn Listener.stored(self) -> [List<u8>] { @receiver.stored }
 
-pub spec fn Listener.lead_limit(self) -> Int { @max_lead }
+pub spec fn Listener.lead_limit(self) -> Int { @receiver.lead_limit() }
 
 // Whether some output is the stream from the playing position on: each sample that was stored, in
 // its place, and a marked estimate for each of the others.
@@ -29,8 +29,8 @@ spec fn Listener.point_at(self, time: Int) -> Int? {
 }
 
 spec fn Listener.is_beyond_lead(self, start: Int, time: Int) -> Bool {
-  start - @position() > @max_lead
-    and if @point_at(time) is some(point) { start - point > @max_lead }
+  start - @position() > @lead_limit()
+    and if @point_at(time) is some(point) { start - point > @lead_limit() }
 }
 
 // Whether a packet with a later stamp than this one has counted.

@@ -22,6 +22,63 @@ pub spec fn Receiver.has_setup_of(self, other: Receiver) -> Bool {
   @start == other.start and @max_lead == other.max_lead and @frame() == other.frame()
 }
 
+// Whether an earlier receiver took a well-formed packet, and gave the right answer. Unless it's
+// late, it's stored, or its lane was held already.
+pub spec fn Receiver.has_taken(self, earlier: Receiver, bytes: [u8], arrival: Arrival) -> Bool {
+  header = header_of(bytes)
+  is_packet(bytes)
+    and @position == earlier.position
+    and (arrival == :late) == @has_played_all_of(header)
+    and every position: Int {
+      if position >= @position and header.covers(position) { are_covering(@stored, position) }
+    }
+    and match arrival {
+      :stored => @has_stored(earlier, bytes)
+      :repeated => identical(self, earlier) and @holds_lane(header)
+      :late => identical(self, earlier)
+    }
+}
+
+// Whether it holds just what an earlier receiver did, and a packet's samples.
+spec fn Receiver.has_stored(self, earlier: Receiver, bytes: [u8]) -> Bool {
+  @stored == earlier.stored + [bytes] and every position: Int, sample: i16 {
+    @holds(position, sample)
+      == (earlier.holds(position, sample) or sample_in(bytes, position) == sample)
+  }
+}
+
+spec fn Receiver.has_played_all_of(self, header: Header) -> Bool {
+  every position: Int {
+    if position >= @position { not header.covers(position) }
+  }
+}
+
+spec fn Receiver.holds_lane(self, header: Header) -> Bool {
+  0 <= header.lane < 16 and any group in @groups.items() {
+    header.has_same_group(group.shape.header(0)) and group.has(header.lane)
+  }
+}
+
+// Whether some bytes are a packet whose group starts more than max_lead beyond the playing
+// position, and beyond the clock's point if there is one.
+pub spec fn Receiver.is_beyond_lead(self, bytes: [u8], clock_point: i128?) -> Bool {
+  start = header_of(bytes).start
+  is_packet(bytes)
+    and start - @position > @max_lead
+    and if clock_point is some(point) { start - point > @max_lead }
+}
+
+// Whether a packet that isn't late overlaps a different group, or the receiver's starting point.
+// That's said both of the packets that were ever stored, and of the groups that are held.
+pub spec fn Receiver.conflicts_with(self, bytes: [u8]) -> Bool {
+  header = header_of(bytes)
+  not @has_played_all_of(header)
+    and (header.start < @start
+      or any other in @stored { not header.is_compatible(header_of(other)) })
+    and (header.start < @settled
+      or any group in @groups.items() { not header.is_compatible(group.shape.header(0)) })
+}
+
 // Whether the output is what a receiver held: each arrived sample in its place, and the rest
 // marked.
 pub spec fn Receiver.is_played_as(self, samples: [i16], estimated: [Bool]) -> Bool {
