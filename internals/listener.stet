@@ -13,14 +13,15 @@ import ./timed { Stamp, header_in, is_timed, plain_in, stamp_in }
 import ./timekeeper { Timekeeper }
 
 pub type Listener {
-  joins: Bool,
   receiver: Receiver,
   timekeeper: Timekeeper,
+  is_waiting_to_join: Bool,
   furthest_end: Position = 0,  // Of the groups that a counted packet belongs to.
   newest_stamp: Stamp = 0,     // Of the packets that counted.
 
-  // For proofs: its settings, every packet that counted, and how many samples were played by hand.
+  // For proofs: how it was made, every packet that counted, and how much was played by hand.
   settings: ProofOnly<Settings>,
+  joins: ProofOnly<Bool>,
   pub readonly counted: ProofOnly<List<List<u8>>> = proof_only([]),
   pub readonly played_by_hand: ProofOnly<Position> = proof_only(0),
 }
@@ -33,6 +34,9 @@ pub type Listener {
   claim every bytes in @counted { stamp_in(bytes) <= @newest_stamp }
   claim @newest_stamp == 0 or any bytes in @counted { stamp_in(bytes) == @newest_stamp }
   claim if @counted.is_empty() { @stored().is_empty() }
+
+  // Once a packet has counted or a sample has been played, it's too late to join.
+  claim @is_waiting_to_join == (@joins and @counted.is_empty() and @played_by_hand == 0)
   claim @start() == 0 or (@joins and any plain in @stored() { header_of(plain).start == @start() })
 
   // Only playing by hand goes beyond the last known group, or gets ahead of the clock. So no packet
@@ -66,9 +70,13 @@ pub fn Listener.new(
   claim result.settings == settings and result.lead_limit() == max_lead and result.joins == joins
   claim result.timekeeper.margin == margin and result.timekeeper.latest == Int.min_value()
 
-  timekeeper = Timekeeper(settings.delay_limit, margin)
-  receiver = Receiver(settings, max_lead)
-  Listener { joins, receiver, timekeeper, settings: proof_only(settings) }
+  Listener {
+    receiver: Receiver(settings, max_lead),
+    timekeeper: Timekeeper(settings.delay_limit, margin),
+    is_waiting_to_join: joins,
+    settings: proof_only(settings),
+    joins: proof_only(joins),
+  }
 }
 
 // The position in the stream of the next sample to be played.
@@ -79,7 +87,7 @@ pub fn Listener.position(self) -> Position { @receiver.position }
 pub fn Listener.receive(edit self, bytes: [u8], time: Int) -> ignorable Arrival fails BadPacket {
   spec header = header_in(bytes)
   spec is_outdated = (old self).has_counted_after(stamp_in(bytes))
-  spec is_joining = old @joins and (old @counted).is_empty() and old @played_by_hand == 0
+  spec is_joining = old @is_waiting_to_join
 
   claim never panics
   claim @played_by_hand == old @played_by_hand
@@ -137,7 +145,11 @@ pub fn Listener.receive(edit self, bytes: [u8], time: Int) -> ignorable Arrival 
 
   arriving = timed.decode(bytes) else fail :malformed
   prove header.covers(header.start + header.lane)
-  if @is_waiting_to_join() { @receiver = @receiver.restarted_at(arriving.shape.start) }
+  if @is_waiting_to_join {
+    @receiver = @receiver.restarted_at(arriving.shape.start)
+    @is_waiting_to_join = false
+  }
+
   arrival = @receiver.receive_at(arriving.plain, @timekeeper.point_at(time))
 
   // An old copy's lag says nothing of the network now, and enough of them would stop the playing.
@@ -150,9 +162,6 @@ pub fn Listener.receive(edit self, bytes: [u8], time: Int) -> ignorable Arrival 
 
   arrival
 }
-
-// Once a packet has counted or a sample has been played, it's too late to join.
-fn Listener.is_waiting_to_join(self) -> Bool { @joins and @furthest_end == 0 and @position() == 0 }
 
 // The oldest samples that were due, and how many more are.
 pub data Answer { audio: Audio, more_due: Int }
@@ -205,6 +214,7 @@ pub fn Listener.play(edit self, count: Size) -> Audio {
   claim @played_by_hand == old @played_by_hand + count and identical(@timekeeper, old @timekeeper)
   claim never panics except [packet.advance]
 
+  if count > 0 { @is_waiting_to_join = false }
   audio = @receiver.play(count)
   proof played_from_stored(old @receiver, audio.samples, audio.estimated)
   @played_by_hand = proof_only(@played_by_hand + count)
@@ -220,6 +230,7 @@ pub fn Listener.play_into(edit self, edit samples: [i16], edit estimated: [Bool]
   claim identical(@timekeeper, old @timekeeper)
   claim never panics except [packet.advance]
 
+  if samples.size > 0 { @is_waiting_to_join = false }
   @receiver.play_into(edit samples, edit estimated)
   proof played_from_stored(old @receiver, samples, estimated)
   @played_by_hand = proof_only(@played_by_hand + samples.size)

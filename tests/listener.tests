@@ -210,7 +210,13 @@ test "a listener that joined at sample 0 doesn't join again" {
 test "a listener doesn't join once a sample has been played by hand" {
   (played, position) = each((0, 640), (1, 1))
   var listener = new_listener(settings, joins: true)
-  _ = listener.play(played)
+  var samples = List.filled(played, i16(0)), estimated = List.filled(played, false)
+  if each(true, false) {
+    _ = listener.play(played)
+  } else {
+    listener.play_into(edit samples, edit estimated)
+  }
+
   expect listener.receive(steady_speech(settings, 1280)[4], 6280) == :stored
   expect listener.position() == position
 }
