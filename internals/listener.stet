@@ -99,7 +99,8 @@ pub fn Listener.receive(edit self, bytes: [u8], time: Int) -> ignorable Arrival 
       and @timekeeper.latest == now
       and @timekeeper.all_lags == old @timekeeper.all_lags + [i128(now) - stamp_in(bytes)]
       and @timekeeper.last_ask == old @timekeeper.last_ask
-      and (@timekeeper.last_ask is none or @timekeeper.lag_in_use == old @timekeeper.lag_in_use)
+      and @timekeeper.is_playing == old @timekeeper.is_playing
+      and (not @timekeeper.is_playing or @timekeeper.lag_in_use == old @timekeeper.lag_in_use)
   }
 
   // Only the packet that it joins at moves the position.
@@ -188,22 +189,15 @@ pub fn Listener.ask(edit self, time: Int, most: Size) -> Answer {
   claim @timekeeper.latest == max(time, old @timekeeper.latest)
   claim @timekeeper.all_lags == old @timekeeper.all_lags
   claim @timekeeper.has_moved_from(old @timekeeper)
-  claim @timekeeper.last_ask
-    == if given == 0 and old @timekeeper.last_ask is none { none } else { some(@timekeeper.latest) }
+  claim @timekeeper.last_ask == @timekeeper.latest
+  claim @timekeeper.is_playing == (old @timekeeper.is_playing or given > 0)
 
-  @timekeeper.note_ask(time)
-  due = @due_at(time)
+  // Nothing is due beyond the last known group, since the speaker may have stopped there.
+  due = @timekeeper.note_ask(time, most, @position(), end: @furthest_end)
   count = min(due, most)
-  if count > 0 { @timekeeper.note_playing() }
   audio = @receiver.play(count)
   proof played_from_stored(old @receiver, audio.samples, audio.estimated)
   Answer { audio, more_due: due - count }
-}
-
-// Nothing is due beyond the last known group, since the speaker may have stopped there.
-fn Listener.due_at(self, time: Int) -> Position {
-  point = @timekeeper.point_at(time) else return 0
-  Int(max(min(point, @furthest_end) - @position(), 0))
 }
 
 // Plays the next `count` samples, whether or not they're due, as at the end of a call whose last

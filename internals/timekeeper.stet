@@ -5,6 +5,7 @@
 //
 // A time can be any Int, so lags and points on the stream are i128s.
 
+import ./packet { Position }
 import ./timed { Stamp }
 
 // How many packets' lags are kept.
@@ -18,18 +19,20 @@ pub type Lag = i128 where -(1 << 64) <= it <= 1 << 63
 pub type Timekeeper {
   pub readonly delay_limit: Int,
   pub readonly margin: Int,
-  pub readonly latest: Int = Int.min_value(),  // The latest time that was taken.
-  pub readonly lag_in_use: Lag? = none,        // It's none until a packet counts.
-  pub readonly last_ask: Int? = none,          // It's none until an ask has given a sample.
-  lags: List<Lag> = [],                        // Those of the last packets that counted.
+  pub readonly latest: Int = Int.min_value(),    // The latest time that was taken.
+  pub readonly lag_in_use: Lag? = none,          // It's none until a packet counts.
+  pub readonly last_ask: Int = Int.min_value(),  // The time that the last ask was taken to have.
+  pub readonly is_playing: Bool = false,         // Whether an ask has given a sample.
+  lags: List<Lag> = [],                          // Those of the last packets that counted.
 
   // For proofs: the lag of every packet that counted, in order.
   pub readonly all_lags: ProofOnly<List<Lag>> = proof_only([]),
 }
   claim @lags == @recent_lags()
-  claim if @last_ask is some(time) { time <= @latest and @lag_in_use is not none }
+  claim @last_ask <= @latest
+  claim if @is_playing { @lag_in_use is not none }
   claim (@lag_in_use is none) == @all_lags.is_empty()
-  claim if @last_ask is none and @lag_in_use is some(lag) { is_least(lag, @recent_lags()) }
+  claim if not @is_playing and @lag_in_use is some(lag) { is_least(lag, @recent_lags()) }
 
   // However it moves, the lag in use is never less than that of the quickest packet.
   claim if @lag_in_use is some(lag) {
@@ -46,9 +49,9 @@ pub spec fn is_least(lag: Int, lags: [Lag]) -> Bool {
 
 // Whether the lag in use has moved from an earlier one as an ask should move it.
 pub spec fn Timekeeper.has_moved_from(self, earlier: Timekeeper) -> Bool {
-  last_ask = earlier.last_ask else return @lag_in_use == earlier.lag_in_use
+  if not earlier.is_playing { return @lag_in_use == earlier.lag_in_use }
   lag = earlier.lag_in_use else return @lag_in_use is none
-  step = (@latest - last_ask).ceil_div(100)
+  step = (@latest - earlier.last_ask).ceil_div(100)
   every least in @recent_lags() {
     if is_least(least, @recent_lags()) {
       @lag_in_use is some(it)
@@ -64,7 +67,7 @@ pub spec fn Timekeeper.has_reached(self, position: Int) -> Bool {
 
 pub fn Timekeeper.new(delay_limit: Int, margin: Int) -> Timekeeper {
   claim result.delay_limit == delay_limit and result.margin == margin
-  claim result.latest == Int.min_value() and result.all_lags.is_empty() and result.last_ask is none
+  claim result.latest == Int.min_value() and result.all_lags.is_empty() and not result.is_playing
 
   Timekeeper { delay_limit, margin }
 }
@@ -76,36 +79,46 @@ pub fn Timekeeper.point_at(self, time: Int) -> i128? {
 
 // Takes the lag of a packet that counts.
 pub fn Timekeeper.note_packet(edit self, time: Int, stamp: Stamp) {
-  claim @latest == max(time, old @latest) and @last_ask == old @last_ask
+  claim @latest == max(time, old @latest)
+    and @last_ask == old @last_ask
+    and @is_playing == old @is_playing
   claim @all_lags == old @all_lags + [i128(@latest) - stamp]
-  claim if @last_ask is not none { @lag_in_use == old @lag_in_use }
+  claim if @is_playing { @lag_in_use == old @lag_in_use }
 
   @latest = max(time, @latest)
   if @lags.size == window { @lags.remove(0) }
   lag: Lag = i128(@latest) - stamp
   @lags.push(lag)
   @all_lags = proof_only(@all_lags + [lag])
-  if @last_ask is none { @lag_in_use = @lags.min() }
+  if not @is_playing { @lag_in_use = @lags.min() }
 }
 
-// Moves the lag in use, as each ask does before it's answered.
-pub fn Timekeeper.note_ask(edit self, time: Int) {
-  claim @latest == max(time, old @latest) and @all_lags == old @all_lags
+// Takes an ask for up to `most` samples, and returns how many of those from `position` up to `end`
+// are due. Once an ask has given a sample, only asks move the lag in use.
+pub fn Timekeeper.note_ask(
+  edit self,
+  time: Int,
+  most: Size,
+  position: Position,
+  end: Position,
+) -> Position {
+  claim @latest == max(time, old @latest) and @last_ask == @latest and @all_lags == old @all_lags
   claim @has_moved_from(old self)
-  claim @last_ask == if old @last_ask is none { none } else { some(@latest) }
+  claim @is_playing == (old @is_playing or min(result, most) > 0)
+  claim result == match @lag_in_use {
+    some(lag) => max(min(@latest - lag - @delay_limit - @margin, end) - position, 0)
+    none => 0
+  }
 
   @latest = max(time, @latest)
-  if @last_ask is some(last_ask) and @lag_in_use is some(lag) and @lags.min() is some(least) {
-    fall = (i128(@latest) - last_ask + samples_per_fall - 1) / samples_per_fall
+  if @is_playing and @lag_in_use is some(lag) and @lags.min() is some(least) {
+    fall = (i128(@latest) - @last_ask + samples_per_fall - 1) / samples_per_fall
     @lag_in_use = max(least, lag - fall)
-    @last_ask = @latest
   }
-}
-
-// Notes that the ask just made gave a sample. From now on, a packet doesn't move the lag in use.
-pub fn Timekeeper.note_playing(edit self) {
-  proved require @lag_in_use is not none
-  claim identical(self, Timekeeper { ..old self, last_ask: @latest })
 
   @last_ask = @latest
+  point = @point_at(time) else return 0
+  due = Int(max(min(point, end) - position, 0))
+  if min(due, most) > 0 { @is_playing = true }
+  due
 }
