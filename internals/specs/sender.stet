@@ -36,7 +36,7 @@ pub spec fn Sender.delay_limit(self) -> Int { @settings.delay_limit }
 // How much is waiting to be sent, in samples. Each packet takes a frame, even if it isn't full.
 //
 // This is no part of the pace that `due_packet` keeps. It, and the claims that use it, serve only
-// the proof in proved.stet for a caller who paces `next_packet`.
+// `pacing_by_hand_keeps_the_limit`, which is the proof for a caller who paces `next_packet`.
 pub spec fn Sender.backlog(self) -> Int { @frames(@outbox.packets.size) + @gathered.size }
 
 // Whether every sample that was spoken at least this long ago has left in a packet.
