@@ -1,97 +1,82 @@
 # spreader
-A package that scatters neighboring voice samples across several packets, so a lost packet leaves small holes that can be filled from either side.
-
-A `Sender` deals 16-bit mono samples like cards across a group of 1, 2, 4, 8 or 16 packets. That number is the *spread*, and a *frame* is one packet's worth of time. A `Receiver` weaves them back together, estimates what's missing, and reports its losses, which set the spread of later groups. A `Listener` does the same, and also works out when to play, by its own clock.
+This package carries a voice call over a weak connection. It scatters neighboring samples across several packets, so a lost packet leaves small holes that can be filled from either side, and doesn't take a piece out of a word.
 
     spoken    a b c d e f g h i j k l
     packets   [a e i]  [c g k]  [b f j]  [d h l]    and the second is lost
     played    a b ~ d e f ~ h i j ~ l               where ~ is an estimate
 
-## Using it
-Add this folder to your program with `stet add DIR family/spreader`.
+It turns 16-bit mono samples into bytes and back. You supply the microphone, the network, the clock and the sound card.
+
+## How it works
+Every time and length is counted in samples, and a sample's *position* is its number in the stream, from 0. A *frame* is one packet's worth of samples.
+
+You *push* samples into a `Sender`, which gathers them into a *group*, and deals the group like cards across 1, 2, 4, 8 or 16 packets. That number is the *spread*. A wider spread leaves smaller holes, but takes longer to gather and send. The *delay limit* is the longest that a sample may wait at the sender, so it caps the spread. A *flush* ends a group early.
+
+A `Receiver` weaves the packets back together, and plays as many samples as you ask for. It estimates those that are missing, and marks them in a *mask*. It also makes *reports* of the longest recent *burst*, which is a run of lost packets. The sender hears those, and chooses the spread of later groups.
+
+A `Listener` is a receiver that also works out when to play, so the two ends' clocks needn't agree or run at quite the same rate. It takes *timed* packets, which carry a *stamp*: how many samples had been pushed when the packet left. You *ask* it for whatever is due. You choose three things when you make one:
+- Its *margin* is how much longer than the quickest packets the others may take. Set it to the jitter that you want to ride out.
+- Its *lead limit*, `max_lead`, is how far ahead a packet may be and still be kept. That bounds its memory.
+- If it *joins*, it starts at the group of the first packet that it gets. Otherwise it starts at position 0.
+
+## A live call
+This program runs both ends of a three-second call, over a pretend network. To try it, make a project with `stet new call tool empty`, and in that folder run `stet add DIR family/spreader`, where DIR is this package's folder. Then put this in src/main.stet, and run `stet run`.
 
 ```stet
-import family/spreader { Receiver, Sender, Settings }
+import family/spreader { Listener, Sender, Settings }
+
+const second = 16_000    // Everything is counted in samples, and this call runs at 16 kHz.
+const buffer_size = 160  // The microphone and the sound card each work in buffers of 10 ms.
 
 fn main() {
-  // Everything is counted in samples. At 16 kHz, these are 10 ms packets and a 70 ms limit.
-  settings = Settings(samples_per_packet: 160, delay_limit: 1120)
+  // Both ends need the same settings. These are 10 ms packets and a delay limit of 150 ms.
+  settings = Settings(samples_per_packet: 160, delay_limit: 2400)
   var sender = Sender(settings)
-  var receiver = Receiver(settings, max_lead: 160_000)  // It keeps up to 10 s of early packets.
+  var listener = Listener(settings, margin: 320, max_lead: 10 * second, joins: true)
 
-  sender.push(List.filled_by(640, i => i16(10 * i)))
-  sender.flush()  // The stream has ended.
+  // This stands in for a network. It takes 50 ms, and loses two packets in a row each second.
+  var network = Deque<(Int, List<u8>)>(), sent = 0
+  var sound_card = [i16(0); buffer_size], heard = 0, estimated = 0
 
-  _ = sender.next_packet()  // The network loses this one.
-  while sender.next_packet() is some(packet) {
-    _ = receiver.receive(packet) catch e { Log.line("ignored a packet: {e}") }
+  // In a real call, `now` is the listening end's own monotonic clock.
+  for now in buffer_size..=3 * second by buffer_size {
+    // The speaker pushes each buffer from the microphone, even silence, and sends all that's due.
+    microphone = List.filled_by(buffer_size, i => i16(100 * (i % 80)))
+    sender.push(microphone)
+    while sender.due_packet(next_push: buffer_size) is some(packet) {
+      sent += 1
+      if sent % 100 is not 50 | 51 { network.push_back((now + 800, sender.stamp(packet))) }
+    }
+
+    // The other end gives each packet to the listener as it arrives.
+    while network.first() is some((arrival, bytes)) and arrival <= now {
+      _ = listener.receive(bytes, arrival) catch e { Log.line("ignored a packet: {e}") }
+      network.pop_front()
+    }
+
+    // When the sound card wants a buffer, it asks how much is due, and takes about a buffer of it.
+    due = listener.ask(now, most: 0).more_due
+    audio = listener.ask(now, most: count_to_take(due, buffer_size)).audio
+    fit(audio.samples, edit sound_card)
+    heard += audio.samples.size
+    estimated += audio.estimated.count(is_estimate => is_estimate)
+
+    // A few times a second, it sends a report back to the speaker.
+    if now % (second / 4) == 0 {
+      _ = sender.hear(listener.report()) catch e { Log.line("ignored a report: {e}") }
+    }
+
+    if now % second == 0 {
+      spread = sender.spread
+      Console.print("{now / second} s: {heard} heard, {estimated} estimated, spread {spread}")
+    }
   }
-
-  audio = receiver.play(sender.position())
-  Console.print("{audio.samples[3..6]} {audio.estimated[3..6]}")  // [30, 40, 50] [false, true, false]
-
-  sender.hear(receiver.report())
-  Console.print("the next spread is {sender.spread}")  // 2
 }
-```
 
-| Call | What it does |
-|-|-|
-| `sender.push(samples)` | Adds any number of samples. |
-| `sender.due_packet(next_push)` | Returns the next packet's bytes, if it's time to send it. `next_push` is the most samples that you'll push before you ask again. |
-| `sender.next_packet()` | Returns the next packet's bytes, if one is waiting, whether or not it's due. |
-| `sender.flush()` | Turns an unfinished group into packets. If the stream has ended, then send every packet that's waiting. |
-| `sender.hear(bytes)` | Takes a report, and ignores one that's old or repeated. |
-| `sender.set_floor(floor)` | Sets the narrowest spread that you want, which `sender.floor` reads back. It fails unless that's 1, 2, 4, 8 or 16. |
-| `receiver.receive(bytes)` | Takes a packet, and says if it was `:stored`, `:repeated` or `:late`. It fails on one that's malformed, overlaps another group or is beyond `max_lead`. |
-| `receiver.play(count)` | Returns exactly `count` samples, and a mask that's true for each estimate. |
-| `receiver.play_into(edit samples, edit estimated)` | Does the same in your buffers. It never allocates, but it frees each group that it finishes. |
-| `receiver.report()` | Returns bytes for `hear`. A packet that was held up, but still stored, isn't counted as lost. |
-| `sender.stamp(packet)` | Returns the packet as a timed one, for a listener. Call it as the packet leaves. |
-| `Listener(settings, margin, max_lead, joins)` | Makes a listener. The last two are optional. |
-| `listener.receive(bytes, time)` | Takes a timed packet and its arrival time, and answers as a receiver does. |
-| `listener.ask(time, most)` | Returns the oldest samples that are due, up to `most`, as `audio`, and how many more are, as `more_due`. |
-| `listener.position()` | Returns the position of the next sample to be played. |
-| `listener.play`, `play_into`, `report` | Do as a receiver's do. Play by hand to finish a call whose last groups were lost. |
-| `is_report(bytes)` | Tells a report from a packet of either kind, if they share a socket. |
+const unevenness = 320  // How far behind an even pace the sound card may ask.
 
-### A live call
-The two ends have their own clocks, which needn't agree or run at quite the same rate. The speaker pushes the microphone's samples as they come (silence too), and after each push sends all that's due, timed:
-
-    sender.push(buffer)
-    while sender.due_packet(largest_buffer_size) is some(packet) { send(sender.stamp(packet)) }
-
-The other end gives each packet to a listener as it arrives, and asks whenever the sound card wants a buffer. `now` is that end's own time in samples, counted from anywhere, by a clock that never jumps.
-
-    var listener = Listener(settings, margin: 320, max_lead: 160_000, joins: true)
-
-    // When a packet arrives:
-    _ = listener.receive(bytes, now) catch e { Log.line("ignored a packet: {e}") }
-
-    // When the sound card wants a buffer:
-    due = listener.ask(now, 0).more_due
-    fit(listener.ask(now, count_to_take(due, buffer.size)).audio.samples, edit buffer)
-
-Send `listener.report()` back a few times a second. `live_call` in demo/main.stet does all this.
-
-A packet's *lag* is its arrival time less its stamp. A sample comes due once the least recent lag, the delay limit and the `margin` have passed, so set the margin to the jitter that you want to ride out. The listener follows a lag that falls by playing 1% faster, and one that has risen for 100 packets by waiting. It ignores a late packet that's stamped earlier than one it has already used, so old copies can't hold it back. Nothing comes due beyond the last group that it knows of. With `joins: true` it starts at the group of its first packet, and otherwise at sample 0. NOTES.md has the exact rules.
-
-**Catching up is slow.** When a long hold-up ends, each second of it takes 100 seconds to catch up. Each ask rounds its 1% up to a whole sample, so it can be sooner: 80 seconds if you ask every 160 samples.
-
-**Times have to come from a clock that never jumps,** such as a monotonic one, and never the time of day. A listener can't know which time was wrong, so a jump either way has a cost:
-- **A jump back** silences the listener for as long as the jump. It's then that far behind, and catches up as slowly as ever. If the jump is about `max_lead` or more, then from `max_lead` after it every new packet is `:too_early`, for minutes or for good.
-- **A jump ahead** makes samples come due before they can arrive. Up to about 100 packets' worth of speech is estimated, until the listener follows the new lag.
-- **One time that's too far ahead** is a jump ahead and then a jump back. One that's an hour ahead silences the listener for good.
-
-The cure is to make a new listener that joins, and go on with the clock as it now is.
-
-**Fitting what's due to the sound card is your job,** so copy `count_to_take` and `fit`, which are below and in demo/card.stet. More or less than a buffer comes due between asks, as the clocks drift and the card asks unevenly. Nothing does before the call or during an outage, and then the whole outage comes due at once.
-
-`count_to_take` leaves a reserve in the listener, and steers it by taking up to an eighth more or less than a buffer. It skips a large backlog, or you'd never catch up. `fit` stretches or squeezes an answer that's nearly right, pads a shorter one with silence, and keeps the end of a longer one. A real resampler would sound better.
-
-```stet
-const unevenness = 320  // How far behind an even pace the card may ask.
-
+// Leaves a reserve in the listener, and steers it by taking up to an eighth more or less than a
+// buffer. It skips a large backlog, or the call would never catch up.
 fn count_to_take(due: Int, size: Size) -> Size {
   spare = due - size
   if spare > 4 * unevenness { return size + min(spare - unevenness, 16_000) }
@@ -99,6 +84,8 @@ fn count_to_take(due: Int, size: Size) -> Size {
   (due - reserve).clamp(size - size / 8, size + size / 8)
 }
 
+// Stretches or squeezes samples that nearly fit the buffer. It pads fewer with silence, and keeps
+// the newest of more.
 fn fit(samples: [i16], edit buffer: [i16]) {
   slack = buffer.size / 8
   newest = samples.last_items(buffer.size + slack)
@@ -111,9 +98,57 @@ fn fit(samples: [i16], edit buffer: [i16]) {
 }
 ```
 
-**The card may ask up to 20 ms behind an even pace,** which is `unevenness` at 16 kHz, for buffers of 16 samples or more. Two 10 ms buffers that it wants together count as 10 ms, since the first is that late. **The reserve adds 20 to 40 ms of delay,** or up to 80 ms for a moment while it's being steered back. It builds up in about the first 160 ms of sound, which are stretched by an eighth. For another card or sample rate, change `unevenness`, and those times change in proportion.
+It prints:
 
-**If both ends share a clock,** plain packets and a `Receiver` will do. Start playing once `delay_limit`, the network's worst usual delay and the length of your longest `play` have all passed since the first sample was spoken, and then play as fast as the clock runs. The last of those is there because `play` needs all its samples at once.
+```text
+1 s: 12160 heard, 320 estimated, spread 4
+2 s: 28160 heard, 640 estimated, spread 4
+3 s: 44160 heard, 960 estimated, spread 4
+```
+
+The listener is 240 ms behind the speaker: 50 for the network, 150 for the delay limit, 20 for the margin and 20 for the sound card's reserve. Each second, two packets' worth of samples are estimated. The spread began at 8, the widest that the limit allows, and the reports have settled it at twice the burst.
+
+Copy `count_to_take` and `fit` into your own program, since fitting what's due to the sound card is your job. More or less than a buffer comes due between asks, as the clocks drift and the card asks unevenly. Nothing does before the call or during an outage, and then the whole outage comes due at once. A real resampler would sound better than `fit`.
+
+## The rest of the package
+| Call | What it does |
+|-|-|
+| `Settings(samples_per_packet, delay_limit)` | Makes the settings that both ends share. It fails if they're out of range. |
+| `Sender(settings)` | Makes a sender. `sender.position()` is how many samples it has been given. |
+| `sender.push(samples)` | Adds any number of samples. |
+| `sender.due_packet(next_push)` | Returns the next packet's bytes, if it's time to send it. `next_push` is the most samples that you'll push before you ask again. |
+| `sender.next_packet()` | Returns the next packet's bytes, if one is waiting, whether or not it's due. |
+| `sender.stamp(packet)` | Returns the packet as a timed one, for a listener. Call it as the packet leaves. |
+| `sender.flush()` | Turns an unfinished group into packets. If the stream has ended, then send every packet that's waiting. |
+| `sender.hear(bytes)` | Takes a report, and ignores one that's old or repeated. |
+| `sender.set_floor(floor)` | Sets the narrowest spread that you want, which `sender.floor` reads back. It fails unless that's 1, 2, 4, 8 or 16. |
+| `Receiver(settings, max_lead)` | Makes a receiver. `max_lead` is optional, and counts from the playing position. |
+| `receiver.receive(bytes)` | Takes a packet, and says if it was `:stored`, `:repeated` or `:late`. It fails on one that's malformed, overlaps another group or is beyond `max_lead`. |
+| `receiver.play(count)` | Returns exactly `count` samples, and a mask that's true for each estimate. |
+| `receiver.play_into(edit samples, edit estimated)` | Does the same in your buffers. It never allocates, but it frees each group that it finishes. |
+| `receiver.report()` | Returns bytes for `hear`. A packet that was held up, but still stored, isn't counted as lost. |
+| `Listener(settings, margin, max_lead, joins)` | Makes a listener. The last two are optional. |
+| `listener.receive(bytes, time)` | Takes a timed packet and its arrival time, and answers as a receiver does. |
+| `listener.ask(time, most)` | Returns the oldest samples that are due, up to `most`, as `audio`, and how many more are, as `more_due`. |
+| `listener.position()` | Returns the position of the next sample to be played. |
+| `listener.play`, `play_into`, `report` | Do as a receiver's do. Playing *by hand* like this finishes a call whose last groups were lost. |
+| `is_report(bytes)` | Tells a report from a packet of either kind, if they share a socket. |
+
+A packet is *stored* if it's new and still has a sample to be played. It's *late* if all its samples have been played, and *repeated* if it's a copy of a stored one and isn't yet late. It's *refused* if `receive` fails.
+
+### When packets leave
+`due_packet` gives a packet for each frame that you push, whatever the spread and `next_push`, so that a short outage can't catch a whole group. It hurries a packet only if keeping it through the next push would make its group's first sample wait longer than the delay limit. If a group can't wait for the next push, it ends the group early.
+
+### How a listener keeps time
+A packet's *lag* is its arrival time less its stamp, so it includes both the network's delay and the difference between the clocks.
+
+A packet *counts* if the listener keeps time by it. Every stored packet counts. So does a late one, unless it's stamped earlier than one that has counted, so that old copies can't hold the listener back. Any other packet changes nothing.
+
+The *lag in use* follows the least lag of the last 100 packets that counted. When that falls, the listener catches up by playing 1% faster. When it rises, the listener waits.
+
+The *clock's point* is the position that should be playing by now. It's the time less the lag in use, the delay limit and the margin. The samples before it are *due*, up to the furthest end of a counted packet's group.
+
+A listener counts its lead limit from the playing position, or from the clock's point if that's further on. So a call comes back after an outage.
 
 ### A floor under the spread
 After a few calm seconds the spread narrows to 2, so the next burst can take a piece out of a word. If you know that the connection has turned weak, as when a phone leaves Wi-Fi, give the sender a *floor*:
@@ -127,16 +162,48 @@ Two rules outrank the floor:
 - **The delay limit.** A floor that's wider than the limit allows is accepted, and reads back as you set it, but gives only the widest spread allowed. With 10 ms packets, a spread of 8 needs a limit of 150 ms.
 - **A group keeps its spread.** If one has begun, the new floor applies from the next, and `sender.spread` shows it then. To have it apply from the very next sample, call `flush` too.
 
-### Limits
-**The delay limit** sets the widest spread. A spread of N needs 2N - 1 frames: N to gather its group, and N - 1 more to send it. So spreads of 2, 4, 8 and 16 need limits of 3, 7, 15 and 31 frames.
+### If both ends share a clock
+Plain packets and a `Receiver` will do, with no stamps. Start playing once the delay limit, the network's worst usual delay and the length of your longest `play` have all passed since the first sample was spoken, and then play as fast as the clock runs. The last of those is there because `play` needs all its samples at once. `call` in demo/main.stet does this.
 
-`due_packet` gives a packet for each frame that you push, whatever the spread and `next_push`. It hurries a packet only if keeping it through the next push would make its group's first sample wait longer than the limit. If a group can't wait for the next push, it ends the group early. A push that's longer than the limit has already broken it. Pacing `next_packet` yourself, one to a frame, can be late by up to a push. After a flush, it falls behind for good unless you send all that's waiting, and by up to a frame unless you count frames from the flush.
+## Limits
+The times here are for 10 ms packets at 16 kHz.
 
-**`max_lead`** has to be longer than the listener's wait, or good packets are refused. It also limits what forged packets can cost. At 160,000, a flood of one-sample groups in random order took about 100 MB, and 0.14 ms a packet.
+### At the sender
+- **A packet holds 1 to 4,095 samples,** and the delay limit has to be at least one packet.
+- **The delay limit sets the widest spread.** A spread of N needs 2N - 1 frames: N to gather its group, and N - 1 more to send it. So spreads of 2, 4, 8 and 16 need limits of 3, 7, 15 and 31 frames. A push that's longer than the limit has already broken it.
+- **The delay limit ends when a packet leaves.** It covers neither the network nor the listener's margin.
+- **Pacing `next_packet` yourself can be late.** Taking one packet a frame can be late by up to a push. After a flush, it falls behind for good unless you send all that's waiting, and by up to a frame unless you count frames from the flush.
+- **A sender should hear only one listener's reports.** Each report that it takes replaces the last, so a listener on a good connection would narrow the spread for one on a bad connection. Give each listener its own sender.
+- **A pause in pushes acts as a rise in lag, and costs speech.** Stamps stand still while the listener's clock goes on, so push silence too. At a spread of 8, a pause of a second has 0.91 seconds of what follows estimated.
 
-A listener counts `max_lead` from its clock's point, the position that should be playing by now, if that's ahead of what it has played. So a call comes back after an outage. But if the only packet that it has had, or each of the last 100, was held up for longer than `max_lead`, or a slow clock loses that much in one outage, every new packet is `:too_early`. If that goes on, make a new listener that joins.
+### When the lag changes
+- **A rise in lag costs speech.** The listener follows it only after 100 packets, and until then it estimates whatever comes too late.
+- **A wider spread makes a rise in lag cost more,** and so a floor does too. With a limit of 150 ms, a rise of 200 ms has 0.5 seconds estimated at a spread of 2, and 0.91 seconds at a spread of 8.
+- **Catching up is slow.** When a long hold-up ends, each second of it takes 100 seconds to catch up. Each ask rounds its 1% up to a whole sample, so it can be sooner: 80 seconds if you ask every 160 samples.
+- **A late copy with the newest stamp counts.** So 100 of them in an outage look like a rise in lag, and put the listener behind by as long as they were held up.
 
-**Your transport** has to keep out damaged and forged packets, and those of other calls, since packets have no checksum or signature. A forged stamp can move a listener's clock's point, and so its lead limit, and make any amount due. `most` still bounds each answer. The formats are at the tops of internals/packet.stet, internals/timed.stet and internals/report.stet.
+### The lead limit
+- **`max_lead` has to be longer than the listener's wait,** or good packets are refused.
+- **A listener that doesn't join never starts if more than the call's first `max_lead` is lost.** It has no clock's point until a packet counts, so every packet is `:too_early`.
+- **A listener that's more than `max_lead` behind refuses every new packet.** That happens if the only packet that it has had, or each of the last 100, was held up for longer than `max_lead`, or if a slow clock loses that much in one outage. If packets go on being `:too_early`, make a new listener that joins.
+- **Only `max_lead` bounds the packets that are held.** With none, a receiver or a listener keeps a packet however early it is. At 160,000, a flood of forged one-sample groups in random order took about 100 MB, and 0.14 ms a packet.
+
+### The listener's clock
+Times have to come from a clock that never jumps, such as a monotonic one, and never from the time of day. It may count from anywhere. A listener can't know which time was wrong, so a jump either way has a cost. The cure is to make a new listener that joins, and go on with the clock as it now is.
+- **A jump back** silences the listener for as long as the jump. It's then that far behind, and catches up as slowly as ever. If the jump is about `max_lead` or more, then from `max_lead` after it every new packet is `:too_early`, for minutes or for good.
+- **A jump ahead** makes samples come due before they can arrive. Up to about 100 packets' worth of speech is estimated, until the listener follows the new lag.
+- **One time that's too far ahead** is a jump ahead and then a jump back. One that's an hour ahead silences the listener for good.
+
+### The sound card
+These are limits of the example's `count_to_take` and `fit`. For another card or sample rate, change `unevenness`, and the times change in proportion.
+- **The card may ask up to 20 ms behind an even pace,** for buffers of 16 samples or more. Two 10 ms buffers that it wants together count as 10 ms, since the first is that late.
+- **The reserve adds 20 to 40 ms of delay,** or up to 80 ms for a moment while it's being steered back. It builds up in about the first 160 ms of sound, which are stretched by an eighth.
+
+### The network
+- **Your transport has to keep out damaged and forged packets,** and those of other calls, since packets have no checksum or signature. A forged stamp can move a listener's clock's point, and so its lead limit, and make any amount due. `most` still bounds each answer. The formats are at the tops of internals/packet.stet, internals/timed.stet and internals/report.stet.
+
+### Panics
+- **Some mistakes of your own are panics.** It's checked at run time that `play_into`'s buffers are the same size, that counts, `margin` and `max_lead` aren't negative, and that a stream is no longer than 2^62 samples.
 
 ## The demo, and speed
 Build the demo with `stet build demo/main.stet -o tmp/demo`, and run `tmp/demo`. It sends a minute of a synthetic vowel over a network that loses bursts of one to three packets. A dropout is a hole of a frame or more, and clarity is the signal-to-noise ratio.
@@ -208,12 +275,12 @@ The proofs rely on Stet's compiler and its standard library. They speak of what 
 - That the parts of frames in several pushes add up, so that short pushes also give a packet a frame.
 - That a listener misses nothing as the clocks drift by 500 parts per million, and that a call comes back after an outage.
 - What a clock that jumps costs, and that a new listener cures it.
-- That the code above for a sound card skips no speech on a perfect network, cuts or pads no buffer after the first second as the clocks drift, adds only the delay that's given, and is back in step within a second of an outage's end.
+- What it costs when the lag rises or falls, the pushes pause, the start of a call is lost, the newest packet is copied, or a sender hears two listeners.
+- That the example runs as shown, and prints what's shown.
+- That the example's code for a sound card, as it stands in demo/card.stet, skips no speech on a perfect network, cuts or pads no buffer after the first second as the clocks drift, adds only the delay that's given, and is back in step within a second of an outage's end.
 - That a second copy of a stored packet is answered `:repeated` until it's late, and so doesn't move a listener's lag.
 - That a reported burst is no longer than a run of packets that were really lost.
 - That losing up to half a group's packets in a row never takes three neighbors, among full groups of one spread.
 - That spreading makes losses less audible, that a floor of 8 stops bursts of four packets causing dropouts, and that the spread narrows again over a whole call once the network is calm.
 
 Whole calls are also compared with slow models of the output and the reports, in tests/model.tests, of the spread, in tests/floor.tests, and of keeping time, in tests/timing.tests. The speeds above were measured by hand, and nothing checks them.
-
-It's checked at run time that `play_into`'s buffers are the same size, that counts, `margin` and `max_lead` aren't negative, and that a stream is no longer than 2^62 samples. Each of those is a panic.

@@ -98,3 +98,15 @@ test "100 late copies of the newest packet put a listener behind" {
   expect counts[375_560] == 34
   for now in 375_720..=last_ask by 160 { expect counts[now] == 162 }
 }
+
+test "a second listener's reports undo what the first one's asked for" {
+  var speaker = Speaker(healthy, 160)
+  for _ in 0..96 { speaker.speak(160) }  // That ends a group, so a new spread shows at once.
+  var weak =
+    healthy_call(speaker.timed_packets, stamp => if 8000 <= stamp < 8640 { none } else { 5000 })
+  var strong = healthy_call(speaker.timed_packets, _ => 5000)
+  _ = weak.ask(20_000)
+  _ = strong.ask(20_160)
+  expect speaker.sender.hear(weak.listener.report()) and speaker.sender.spread == 8
+  expect speaker.sender.hear(strong.listener.report()) and speaker.sender.spread == 2
+}
