@@ -230,48 +230,53 @@ It then runs a ten-minute live call, with the listener's clock slow or fast, up 
 bench/main.stet is built the same way, and times an hour of 48 kHz voice at each spread. On one core with AVX2, sending takes 0.2 to 0.3 ns a sample, and receiving 0.2 to 0.5 ns, with up to a fifth of the packets lost.
 
 ## What's proved
-The rules that compare what's played with what was pushed assume that both ends have the same settings, and that no packet is forged or damaged. The network may still lose, repeat, reorder and hold up packets, and forge reports. Those rules are in proved.stet.
+`stet prove` checks these rules for every input. The names after each rule are the functions and types whose claims state it. Those of `Call`, `PerfectCall` and `TimedCall` are in proved/calls.stet, the three that read as sentences are in proved/sending.stet, and the rest are in internals/.
+
+The rules that compare what's played with what was pushed assume that both ends have the same settings, and that no packet is forged or damaged. The network may still lose, repeat, reorder and hold up packets, and forge reports.
 
 **Samples**
-- Every sample that arrives in time is played as it was pushed, in its position, unless `max_lead` refuses its packet. The mask marks exactly the other samples.
-- Each pushed sample leaves in just one packet, once its group is full or flushed. A receiver with no `max_lead` never refuses such a packet.
-- Whatever bytes arrive, a well-formed packet that's in time is stored, unless it's a repeat, overlaps a different group or is beyond `max_lead`. Its samples that are still due are then played unchanged. No two groups that overlap are ever stored, and a packet that isn't stored changes nothing. The reason given for a refusal is true.
-- Playing gives exactly as many samples as were asked for, and no packet moves a receiver's playing position.
+
+A sample is *in time* if its packet is received before that sample is played, even if the packet's earlier samples were missed.
+- Every sample that arrives in time is played as it was pushed, in its position, unless `max_lead` refuses its packet. The mask marks exactly the other samples. (`Call.deliver`, `Call.play`)
+- Each pushed sample leaves in just one packet, once its group is full or flushed. A receiver with no `max_lead` never refuses such a packet. (`Sender.next_packet`, `Call.finish`, `Call.deliver`)
+- Whatever bytes arrive, a well-formed packet that's in time is stored, unless it's a repeat, overlaps a different group or is beyond `max_lead`. Its samples that are still due are then played unchanged. No two groups that overlap are ever stored, and a packet that isn't stored changes nothing. The reason given for a refusal is true. (`Receiver`, `Receiver.receive`, `Receiver.play`)
+- Playing gives exactly as many samples as were asked for, and no packet moves a receiver's playing position. (`Receiver.play`, `Receiver.receive`)
 
 **Estimates**
-- Each estimate that's played is within 1 of the straight line between the nearest samples that have arrived, or of the fade in a long hole. It's never louder than the louder of those two.
+- Each estimate that's played is within 1 of the straight line between the nearest samples that have arrived, or of the fade in a long hole. It's never louder than the louder of those two. (`Call.play`, `TimedCall.ask`)
 
 **Delay and spread**
 
 A wait is counted in samples pushed. So it leaves out the network, and any time in which you push nothing. Before you stop pushing, flush and send every packet that's waiting.
-- If all that's due is taken after each push, no sample waits longer than `delay_limit`, counting its time in the microphone's buffer. That holds for any limit, flushes, reports and floors, as long as no push is longer than the `next_push` given before it, and `next_push` is within the limit.
-- If all that's due is taken straight after each push, a packet leaves for each whole frame in the push, as long as one is waiting. After a push of a frame or less, any packet beyond the first leaves only if keeping it through the next push would make its group's first sample wait longer than the limit. So does any beyond one for each frame or part of a frame, after a longer push.
-- If you pace `next_packet` yourself, a sample leaves by the end of the push in which it reaches the limit. For that, call it once for each frame that you push. After a flush, take every waiting packet, and start counting frames again from there.
-- However packets are taken, none has a spread whose 2N - 1 frames exceed the limit.
-- Two packets that leave are of the same group, with the same spread, or their groups don't overlap. A group's packets have the spread that was set when its first sample was pushed, and leave in bit-reversed order.
-- A sender takes every report that's newer than the last and about samples that were pushed, and no other. The report asks for the narrowest spread that's at least twice its burst, and at least 2, as far as the limit allows.
-- Groups that haven't begun get what the last report taken asked for, or the floor if that's wider, as far as the limit allows. Before any report, they get the widest allowed. No report narrows the spread to less than the floor.
-- The floor starts at 1, and changes only when you set it to 1, 2, 4, 8 or 16. Any other number is refused, and changes nothing. Setting it changes nothing else but the spread of groups that haven't begun.
-- On a network that loses and delays nothing, a receiver that shares the speaker's clock and starts as described above plays every sample as it was pushed. That holds for any settings, pushes, flushes, reports, floors and sizes of `play`, if it has no `max_lead`, and the speaker pushes on time, keeps `next_push` within the limit, and takes all that's due after each push or flush.
+- If all that's due is taken after each push, no sample waits longer than `delay_limit`, counting its time in the microphone's buffer. That holds for any limit, flushes, reports and floors, as long as no push is longer than the `next_push` given before it, and `next_push` is within the limit. (`no_sample_waits_past_the_limit`)
+- If all that's due is taken straight after each push, a packet leaves for each whole frame in the push, as long as one is waiting. After a push of a frame or less, any packet beyond the first leaves only if keeping it through the next push would make its group's first sample wait longer than the limit. So does any beyond one for each frame or part of a frame, after a longer push. (`a_packet_leaves_for_each_frame`)
+- If you pace `next_packet` yourself, a sample leaves by the end of the push in which it reaches the limit. For that, call it once for each frame that you push. After a flush, take every waiting packet, and start counting frames again from there. (`pacing_by_hand_keeps_the_limit`)
+- However packets are taken, none has a spread whose 2N - 1 frames exceed the limit. (`Sender`, `Sender.next_packet`)
+- Two packets that leave are of the same group, with the same spread, or their groups don't overlap. A group's packets have the spread that was set when its first sample was pushed, and leave in bit-reversed order. (`Call.send`, `Sender`)
+- A sender takes every report that's newer than the last and about samples that were pushed, and no other. The report asks for the narrowest spread that's at least twice its burst, and at least 2, as far as the limit allows. (`Sender.hear`)
+- Groups that haven't begun get what the last report taken asked for, or the floor if that's wider, as far as the limit allows. Before any report, they get the widest allowed. No report narrows the spread to less than the floor. (`Sender`, `Sender.new`, `Sender.hear`)
+- The floor starts at 1, and changes only when you set it to 1, 2, 4, 8 or 16. Any other number is refused, and changes nothing. Setting it changes nothing else but the spread of groups that haven't begun. (`Sender`, `Sender.new`, `Sender.set_floor`)
+- On a network that loses and delays nothing, a receiver that shares the speaker's clock and starts as described above plays every sample as it was pushed. That holds for any settings, pushes, flushes, reports, floors and sizes of `play`, if it has no `max_lead`, and the speaker pushes on time, keeps `next_push` within the limit, and takes all that's due after each push or flush. (`PerfectCall.play`)
 
 **Reports**
-- A report counts each played sample once: as arrived if its packet was stored, and otherwise as lost. It counts nothing before the point where a listener joined. A stored group is left out until it has finished playing.
-- The report gives the longest recent run of those losses in sending order, in packets, up to 255. A stretch for which nothing came counts as the fewest packets that could carry it.
+- A report counts each played sample once: as arrived if its packet was stored, and otherwise as lost. It counts nothing before the point where a listener joined. A stored group is left out until it has finished playing. (`Receiver.report`, `Listener.report`)
+- The report gives the longest recent run of those losses in sending order, in packets, up to 255. A stretch for which nothing came counts as the fewest packets that could carry it. (`Receiver.report`, `Listener.report`)
 
 **Keeping time**
-- Whatever the times, each answer goes on from where playing had got to. It has each stored sample as it was pushed, and a marked estimate for each of the others. Nothing comes due that wasn't spoken.
-- A packet is in time for all its samples from the listener's starting point on, if it left within the delay limit, and its lag is at most the margin above the least lag of the whole call so far. That assumes that the times you give never go back, and that you haven't played by hand. A listener's clock that runs fast uses the margin up (20 ms in 200 seconds, at 100 parts per million), and from then on this is only tested.
-- The lag in use, the clock's point, what's due and the lead limit follow the rules in NOTES.md exactly. A repeat or a refused packet changes nothing, and the reason given for a refusal is true.
-- A late packet changes nothing if it's stamped earlier than one that has counted. Every other late or stored packet counts.
-- A listener that joins starts at the group of its first well-formed packet, unless you've played by hand. No other packet moves the playing position.
-- A stamp is the number of samples pushed. In a call's first 2^61 samples, only the lead limit can refuse a sender's timed packet.
+- Whatever the times, each answer goes on from where playing had got to. It has each stored sample as it was pushed, and a marked estimate for each of the others. Nothing comes due that wasn't spoken. (`TimedCall.ask`)
+- A packet is in time for all its samples from the listener's starting point on, if it left within the delay limit, and its lag is at most the margin above the least lag of the whole call so far. That assumes that the times you give never go back, and that you haven't played by hand. A listener's clock that runs fast uses the margin up (20 ms in 200 seconds, at 100 parts per million), and from then on this is only tested. (`Listener.receive`)
+- The lag in use, the clock's point, what's due and the lead limit follow the rules above and in NOTES.md exactly. A repeat or a refused packet changes nothing, and the reason given for a refusal is true. (`Timekeeper`, `Listener.ask`, `Listener.receive`)
+- A late packet changes nothing if it's stamped earlier than one that has counted. Every other late or stored packet counts. (`Listener.receive`)
+- A listener that joins starts at the group of its first well-formed packet, unless you've played by hand. No other packet moves the playing position. (`Listener`, `Listener.receive`)
+- A stamp is the number of samples pushed. In a call's first 2^61 samples, only the lead limit can refuse a sender's timed packet. (`Sender.stamp`, `TimedCall.deliver`)
 
 **Crashes**
-- No packet, report, floor or time can cause a panic, short of running out of memory.
+- No packet, report, floor or time can cause a panic, short of running out of memory. (`Receiver.receive`, `Listener.receive`, `Listener.ask`, `Sender.hear`, `Sender.set_floor`)
 
 The proofs rely on Stet's compiler and its standard library. They speak of what was pushed, sent, stored and counted through `ProofOnly` fields, which aren't in the built program.
 
 ## What's only tested
+`stet test --scripts` checks these on chosen and generated calls, but nothing proves them:
 - That the parts of frames in several pushes add up, so that short pushes also give a packet a frame.
 - That a listener misses nothing as the clocks drift by 500 parts per million, and that a call comes back after an outage.
 - What a clock that jumps costs, and that a new listener cures it.
