@@ -193,6 +193,7 @@ fn pack(
   for turn in 0..shape.spread {
     spec added = outbox.packets[old outbox.packets.size..]
 
+    // The packets so far are those of the earlier turns, in order.
     invariant are_in_sending_order(added)
     invariant added.size == lanes_before(shape.spread, min(shape.spread, shape.size), turn)
     invariant every bytes in added {

@@ -97,11 +97,6 @@ pub fn PerfectCall.go_on(edit self, event: Event, next_push: Size) {
   @next_push = next_push
   while @sender.due_packet(next_push) is some(bytes) {
     invariant every stored in @receiver.stored { @sender.sent().has(stored) }
-    invariant every position: Int {
-      if position >= @receiver.position and are_covering(@sender.sent(), position) {
-        are_covering(@receiver.stored, position)
-      }
-    }
 
     proof sent_is_spoken(@sender)
     @receiver.receive(bytes)

@@ -18,8 +18,6 @@ proof fn earlier_groups_have_left(sender: Sender) {
   spec waiting = sender.outbox.packets
   spec start = if waiting.size > 0 { header_of(waiting[0]).start } else { sender.group_start }
   claim every position in 0..start { are_covering(sender.sent(), position) }
-
-  prove every bytes in sender.outbox.packets { header_of(bytes).start >= start }
 }
 
 // How many of a group's first `count` lanes are sent before a turn.
