@@ -183,7 +183,7 @@ The times here are for 10 ms packets at 16 kHz.
 - **A late copy with the newest stamp counts.** So 100 of them in an outage look like a rise in lag, and put the listener behind by as long as they were held up.
 
 ### The lead limit
-- **`max_lead` has to be longer than the listener's wait,** or good packets are refused.
+- **`max_lead` has to be longer than samples wait to be played,** or good packets are refused. For a listener, that wait is the delay limit and the margin.
 - **A listener that doesn't join never starts if more than the call's first `max_lead` is lost.** It has no clock's point until a packet counts, so every packet is `:too_early`.
 - **A listener that's more than `max_lead` behind refuses every new packet.** That happens if the only packet that it has had, or each of the last 100, was held up for longer than `max_lead`, or if a slow clock loses that much in one outage. If packets go on being `:too_early`, make a new listener that joins.
 - **Only `max_lead` bounds the packets that are held.** With none, a receiver or a listener keeps a packet however early it is. At 160,000, a flood of forged one-sample groups in random order took about 100 MB, and 0.14 ms a packet.
